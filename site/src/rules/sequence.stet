@@ -72,3 +72,7 @@ pub fn holds(hand: [Card], cards: [Card]) -> Bool {
 }
 
 fn copies(cards: [Card], card: Card) -> Int { cards.count(other => other == card) }
+
+pub fn shape(cards: [Card]) -> List<Step> {
+  List.filled_by(max(cards.size - 1, 0), i => step(cards[i], cards[i + 1]))
+}
