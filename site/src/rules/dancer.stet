@@ -29,6 +29,12 @@ pub fn Dancer.new(seed: Int) -> Dancer {
   Dancer { hand, stamina: full_stamina, pile }
 }
 
+pub fn Dancer.holding(hand: [Card], stamina: Stamina = full_stamina, seed: Int = 0) -> Dancer {
+  require 1 <= hand.size <= hand_limit
+
+  Dancer { hand, stamina, pile: Pile(seed) }
+}
+
 // Pays for the cards, and then draws by the stamina that's left.
 pub fn Dancer.dance(edit self, cards: [Card]) {
   proved require holds(@hand, cards) and differences(cards) <= @stamina

@@ -1,9 +1,3 @@
-pub fn holding(hand: [Card], stamina: Stamina = full_stamina) -> Dancer {
-  require 1 <= hand.size <= hand_limit
-
-  Dancer { hand, stamina, pile: Pile(0) }
-}
-
 test "a dancer starts fresh, with a full hand in order" (seed: Int) {
   dancer = Dancer(seed)
   expect dancer.stamina == 20 and dancer.hand.size == 8
@@ -19,23 +13,23 @@ test "each pack has three of every card" (seed: Int) {
 }
 
 test "large jumps cost stamina, and so cost cards" {
-  var smooth = holding([1, 1, 2, 5, 8, 9, 9, 9])
+  var smooth = Dancer.holding([1, 1, 2, 5, 8, 9, 9, 9])
   smooth.dance([1, 1, 2, 5, 8])
   expect (smooth.stamina, smooth.hand.size) == (13, 3 + 3)
 
-  var wild = holding([1, 1, 2, 5, 8, 9, 9, 9])
+  var wild = Dancer.holding([1, 1, 2, 5, 8, 9, 9, 9])
   wild.dance([1, 8, 2, 5, 1])
   expect (wild.stamina, wild.hand.size) == (0, 3 + 1)
 }
 
 test "a rest stops at full stamina and a full hand" {
-  var dancer = holding([1, 2, 3, 4, 5, 6], stamina: 17)
+  var dancer = Dancer.holding([1, 2, 3, 4, 5, 6], stamina: 17)
   dancer.rest(8)
   expect (dancer.stamina, dancer.hand.size) == (20, 8)
 }
 
 test "a rest draws by the stamina that it ends with" {
-  var dancer = holding([1], stamina: 2)
+  var dancer = Dancer.holding([1], stamina: 2)
   dancer.rest(8)
   expect (dancer.stamina, dancer.hand.size) == (10, 1 + 3)
 }

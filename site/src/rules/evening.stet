@@ -1,0 +1,130 @@
+// The whole contest. `Evening.play` is the only way to change one.
+import ./dancer { Dancer }
+import ./exchange { Exchange, Side, longest_opening }
+import ./sequence { Card, cost, differences, first_slip, holds, is_answer }
+
+pub const exchanges_in_an_evening = 6
+pub const rest_after_bowing = 8
+pub const rest_after_winning = 4
+
+pub type Move = dance(List<Card>) | bow_out
+
+pub type Refusal =
+  | evening_over
+  | must_open
+  | not_in_hand
+  | slip(at: Int)
+  | too_short(missing: Int)
+  | too_long
+  | too_tired
+
+pub type Evening {
+  pub readonly you: Dancer,
+  pub readonly rival: Dancer,
+  pub readonly current: Exchange,
+  pub readonly past: List<Exchange>,
+}
+
+pub fn Evening.new(you: Dancer, rival: Dancer) -> Evening {
+  Evening { you, rival, current: Exchange(:rival), past: [] }
+}
+
+pub fn Evening.dancer(self, side: Side) -> read Dancer {
+  if side == :you { @you } else { @rival }
+}
+
+pub fn Evening.applause(self, side: Side) -> Int {
+  @past.sum(exchange => if exchange.winner() == side { exchange.applause() } else { 0 })
+}
+
+// Who gets the closing solo. A tie after the last exchange is settled by one more.
+pub fn Evening.winner(self) -> Side? {
+  claim if result is some(side) { @applause(side) > @applause(side.other()) }
+  claim (result is none) == (@past.size < 6 or @applause(:you) == @applause(:rival))
+
+  lead = @applause(:you) - @applause(:rival)
+  if @past.size < exchanges_in_an_evening or lead == 0 { return none }
+  if lead > 0 { :you } else { :rival }
+}
+
+// Why the dancer whose turn it is can't make this move, or none if they can.
+pub fn Evening.refusal(self, move: Move) -> Refusal? {
+  spec mover = @dancer(@current.turn())
+  spec is_allowed = match move {
+    :dance(cards) =>
+      @current.allows(cards) and holds(mover.hand, cards) and differences(cards) <= mover.stamina
+    :bow_out => @current.sequences.size > 0
+  }
+
+  claim (result is none) == (@winner() is none and is_allowed)
+
+  if @winner() is not none { return :evening_over }
+  :dance(cards) = move else return if @current.call() is none { :must_open } else { none }
+  if fault_in_shape(cards, @current.call()) is some(fault) { return fault }
+
+  dancer = @dancer(@current.turn())
+  if not holds(dancer.hand, cards) { return :not_in_hand }
+  if cost(cards) > dancer.stamina { return :too_tired }
+  none
+}
+
+fn fault_in_shape(cards: [Card], previous: List<Card>?) -> Refusal? {
+  call = previous else {
+    if cards.is_empty() { return :too_short(1) }
+    return if cards.size > longest_opening { :too_long } else { none }
+  }
+
+  if is_answer(cards, call) { return none }
+  if first_slip(cards, call) is some(at) { return :slip(at) }
+  if cards.size <= call.size { :too_short(call.size + 1 - cards.size) } else { :too_long }
+}
+
+// Makes a move for the dancer whose turn it is.
+pub fn Evening.play(edit self, move: Move) {
+  spec before = old self
+  spec side = before.current.turn()
+  claim succeeds == (before.refusal(move) is none)
+  claim if fails { identical(self, before) }
+
+  // A dance costs its dancer the exact differences, and leaves the other dancer as they were.
+  claim if succeeds and move is :dance(cards) {
+    @dancer(side).stamina == before.dancer(side).stamina - differences(cards)
+      and @dancer(side).hand.size
+        == min(before.dancer(side).hand.size - cards.size + 1 + @dancer(side).stamina / 5, 8)
+      and identical(@dancer(side.other()), before.dancer(side.other()))
+      and @current.sequences == before.current.sequences + [cards]
+      and @current.turn() == side.other()
+      and identical(@past, before.past)
+  }
+
+  // Bowing out gives up this exchange's applause and no more, and is the better rest.
+  claim if succeeds and move is :bow_out {
+    @applause(side) == before.applause(side)
+      and @applause(side.other()) == before.applause(side.other()) + before.current.applause()
+      and @dancer(side).stamina == min(before.dancer(side).stamina + 8, 20)
+      and @dancer(side.other()).stamina == min(before.dancer(side.other()).stamina + 4, 20)
+  }
+
+  if @refusal(move) is some(reason) { fail reason }
+
+  is_yours = @current.turn() == :you
+  match move {
+    :dance(cards) => {
+      if is_yours { @you.dance(cards) } else { @rival.dance(cards) }
+      @current.add(cards)
+    }
+    :bow_out => {
+      @you.rest(if is_yours { rest_after_bowing } else { rest_after_winning })
+      @rival.rest(if is_yours { rest_after_winning } else { rest_after_bowing })
+      next = Exchange(@current.opener.other())
+      @past.push(replace(edit @current, next))
+    }
+  }
+}
+
+// However tired or unlucky a dancer is, they can bow out, or else open with a single card.
+pub proof fn nobody_is_ever_stuck(evening: Evening) {
+  require evening.winner() is none
+  claim evening.refusal(:bow_out) is none
+    or evening.refusal(:dance([evening.dancer(evening.current.turn()).hand[0]])) is none
+}

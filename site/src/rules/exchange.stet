@@ -1,0 +1,43 @@
+// One exchange: an opening, and then answers in turn until somebody bows out.
+import ./sequence { Card, answers }
+
+pub const longest_opening = 3
+
+pub type Side = you | rival
+
+pub fn Side.other(self) -> Side {
+  if self == :you { :rival } else { :you }
+}
+
+pub type Exchange { pub readonly opener: Side, pub readonly sequences: List<List<Card>> }
+  // Every sequence but the opening answers the one before it.
+  claim every i in 1..@sequences.size { answers(@sequences[i], @sequences[i - 1]) }
+
+pub fn Exchange.new(opener: Side) -> Exchange { Exchange { opener, sequences: [] } }
+
+// The sequence that has to be answered, or none before the opening.
+pub fn Exchange.call(self) -> List<Card>? { @sequences.last() }
+
+// Who dances the sequence at this position.
+pub fn Exchange.dancer_of(self, at: Size) -> Side {
+  if at % 2 == 0 { @opener } else { @opener.other() }
+}
+
+pub fn Exchange.turn(self) -> Side { @dancer_of(@sequences.size) }
+
+// Once somebody has bowed out, the exchange belongs to whoever danced last.
+pub fn Exchange.winner(self) -> Side { @turn().other() }
+
+// The crowd claps once for each card that either dancer has laid.
+pub fn Exchange.applause(self) -> Int { @sequences.sum(cards => cards.size) }
+
+pub spec fn Exchange.allows(self, cards: [Card]) -> Bool {
+  if @sequences.is_empty() { return 1 <= cards.size <= longest_opening }
+  answers(cards, @sequences[@sequences.size - 1])
+}
+
+pub fn Exchange.add(edit self, cards: [Card]) {
+  proved require @allows(cards)
+
+  @sequences.push(cards)
+}
