@@ -122,6 +122,11 @@ pub fn Evening.play(edit self, move: Move) {
   }
 }
 
+// The same evening with other dancers in it, for a rival to think ahead with.
+pub fn Evening.recast(self, you: Dancer, rival: Dancer) -> Evening {
+  Evening { ..self, you, rival }
+}
+
 // However tired or unlucky a dancer is, they can bow out, or else open with a single card.
 pub proof fn nobody_is_ever_stuck(evening: Evening) {
   require evening.winner() is none

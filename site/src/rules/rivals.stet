@@ -1,0 +1,109 @@
+// The three rivals, and how each chooses a move. They only propose: `Evening.play` holds them to
+// the same rules as the player. None of them looks at the player's cards, or at either pile.
+import random
+import ./dancer { Dancer }
+import ./evening { Evening, Move }
+import ./pile { Pile }
+import ./search { Goal, cheapest }
+import ./sequence { Card, Step, cost, shape }
+
+pub table Rival | title: Str | animal: Str       | level: Str | manner: Str {
+  hummingbird   | "Q'inti"   | "the hummingbird" | "Gentle"   | "Adds steps on a whim, and never counts the cost."
+  fox           | "Atuq"     | "the fox"         | "Steady"   | "Never spends more stamina than an answer needs."
+  condor        | "Kuntur"   | "the condor"      | "Fierce"   | "Thinks ahead, sets traps, and knows when to bow."
+}
+
+// How many hands the condor imagines the player holding.
+const guesses = 12
+
+// What the condor thinks things are worth when an exchange ends.
+const worth_of_applause = 5
+const worth_of_strength = 4
+const worth_of_the_solo = 200
+
+// The same evening always gets the same move, so reloading the page doesn't change a rival's mind.
+pub fn Rival.choose(self, evening: Evening) -> Move {
+  match self {
+    :hummingbird => whimsical_move(evening)
+    :fox => thrifty_move(evening)
+    :condor => farsighted_move(evening)
+  }
+}
+
+fn dance_or_bow(found: List<Card>?) -> Move {
+  if found is some(cards) { :dance(cards) } else { :bow_out }
+}
+
+fn whimsical_move(evening: Evening) -> Move {
+  choices = options(evening)
+  var whim = random.new(evening.rival.hand.sum())
+  dance_or_bow(whim.choice(choices))
+}
+
+// The cheapest answer, or the cheapest pair to open with, for whichever dancer has the turn.
+pub fn thrifty_move(evening: Evening) -> Move {
+  mover = evening.dancer(evening.current.turn())
+  call = evening.current.call() else {
+    pair = cheapest(Goal { steps: [], size: 2 }, mover.hand, mover.stamina)
+    return :dance(pair else [mover.hand[0]])
+  }
+
+  dance_or_bow(
+    cheapest(Goal { steps: shape(call), size: call.size + 1 }, mover.hand, mover.stamina)
+  )
+}
+
+// The cheapest way for the rival to dance each shape that's open to them.
+fn options(evening: Evening) -> List<List<Card>> {
+  shapes = if evening.current.call() is some(call) { extensions(shape(call)) } else { openings() }
+  shapes.filter_map(steps => {
+    cheapest(Goal { steps, size: steps.size + 1 }, evening.rival.hand, evening.rival.stamina)
+  })
+}
+
+fn extensions(steps: [Step]) -> List<List<Step>> { Step.all.map(added => steps + [added]) }
+
+fn openings() -> List<List<Step>> {
+  single: List<List<Step>> = [[]]
+  single + extensions([]) + extensions([]).flat_map(steps => extensions(steps))
+}
+
+fn farsighted_move(evening: Evening) -> Move {
+  var moves = options(evening).map(cards => Move.dance(cards))
+  if evening.refusal(:bow_out) is none { moves.push(:bow_out) }
+  imagined = List.filled_by(guesses, guess => imagine(evening, guess))
+  moves.max_by(move => imagined.sum(guess => outcome(guess, move)))
+    else panic("nobody is ever stuck")
+}
+
+// Keeps what the rival can see, and makes up the player's cards and both piles.
+fn imagine(evening: Evening, guess: Int) -> Evening {
+  seed = (evening.past.size * guesses + guess) * 3
+  var unseen = Pile(seed)
+  hand = List.filled_by(evening.you.hand.size, _ => unseen.draw())
+  evening.recast(
+    Dancer.holding(hand, stamina: evening.you.stamina, seed: seed + 1),
+    Dancer.holding(evening.rival.hand, stamina: evening.rival.stamina, seed: seed + 2),
+  )
+}
+
+// How well the exchange ends for the rival, if both dancers are thrifty after this move.
+fn outcome(start: Evening, first: Move) -> Int {
+  var evening = copy start, move = copy first
+  loop {
+    evening.play(move) catch _ { panic("the search finds only moves that are allowed") }
+    if move is :bow_out { return standing(evening) }
+    move = thrifty_move(evening)
+  }
+}
+
+fn standing(evening: Evening) -> Int {
+  lead = worth_of_applause * (evening.applause(:rival) - evening.applause(:you))
+  match evening.winner() {
+    some(:rival) => lead + worth_of_the_solo
+    some(:you) => lead - worth_of_the_solo
+    none => lead + worth_of_strength * (strength(evening.rival) - strength(evening.you))
+  }
+}
+
+fn strength(dancer: Dancer) -> Int { dancer.stamina + dancer.hand.size }

@@ -1,0 +1,44 @@
+// Plays a whole evening for someone who always takes the hint. A refused move fails the test.
+fn contest(rival: Rival, seed: Int) -> Evening {
+  var evening = Evening(Dancer(2 * seed), Dancer(2 * seed + 1))
+  while evening.winner() is none {
+    is_yours = evening.current.turn() == :you
+    evening.play(if is_yours { thrifty_move(evening) } else { rival.choose(evening) })
+  }
+
+  evening
+}
+
+fn wins(rival: Rival, evenings: Size) -> Int {
+  List.filled_by(evenings, seed => contest(rival, seed)).count(ended => ended.winner() == :rival)
+}
+
+test "every rival keeps to the rules, and an evening ends in time" (rival: Rival, seed: u16) {
+  set_time_limit(120s)
+  expect 6 <= contest(rival, seed).past.size <= 7
+}
+
+test "each rival is harder to beat than the one before" {
+  set_time_limit(120s)
+  expect wins(:hummingbird, 40) < wins(:fox, 40) < wins(:condor, 40)
+}
+
+test "no rival's move depends on cards that are hidden" (rival: Rival, seed: u16, other: u16) {
+  set_time_limit(120s)
+  var evening = Evening(Dancer(seed), Dancer(Int(seed) + 1))
+  while evening.past.is_empty() {
+    if evening.current.turn() == :rival {
+      expect rival.choose(imagine(evening, other)) == rival.choose(evening)
+    }
+
+    evening.play(thrifty_move(evening))
+  }
+}
+
+test "the condor bows out of an exchange that it could answer, when it's spent" {
+  var evening = Evening(Dancer.holding([1, 2, 3, 4, 5, 6, 7, 8]), Dancer.holding([5]))
+  for move in [Move.dance([5]), Move.bow_out, Move.dance([1, 2])] { evening.play(move) }
+  spent = evening.recast(evening.you, Dancer.holding([3, 5, 6], stamina: 4))
+  expect Rival.fox.choose(spent) == :dance([3, 5, 6])
+  expect Rival.condor.choose(spent) == :bow_out
+}
