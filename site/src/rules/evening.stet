@@ -1,4 +1,5 @@
 // The whole contest. `Evening.play` is the only way to change one.
+import json { Json }
 import ./dancer { Dancer }
 import ./exchange { Exchange, Side, longest_opening }
 import ./sequence { Card, cost, differences, first_slip, holds, is_answer }
@@ -8,6 +9,7 @@ pub const rest_after_bowing = 8
 pub const rest_after_winning = 4
 
 pub type Move = dance(List<Card>) | bow_out
+pub Move is Json
 
 pub type Refusal =
   | evening_over

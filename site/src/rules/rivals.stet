@@ -1,5 +1,6 @@
 // The three rivals, and how each chooses a move. They only propose: `Evening.play` holds them to
 // the same rules as the player. None of them looks at the player's cards, or at either pile.
+import json { Json }
 import random
 import ./dancer { Dancer }
 import ./evening { Evening, Move }
@@ -12,6 +13,8 @@ pub table Rival | title: Str | animal: Str       | level: Str | manner: Str {
   fox           | "Atuq"     | "the fox"         | "Steady"   | "Never spends more stamina than an answer needs."
   condor        | "Kuntur"   | "the condor"      | "Fierce"   | "Thinks ahead, sets traps, and knows when to bow."
 }
+
+pub Rival is Json
 
 // How many hands the condor imagines the player holding.
 const guesses = 12

@@ -1,0 +1,21 @@
+// What's saved of an evening. It's only the deal and the moves, and is read back by playing them
+// again, so a damaged or edited record can't put an evening outside the rules.
+import json { Json }
+import ./dancer { Dancer }
+import ./evening { Evening, Move }
+import ./rivals { Rival }
+
+pub data Record { rival: Rival, deal: u32, moves: List<Move> = [] }
+pub Record is Json
+
+pub fn dealt(deal: u32) -> Evening { Evening(Dancer(2 * Int(deal)), Dancer(2 * Int(deal) + 1)) }
+
+// Returns none if one of the moves is against the rules.
+pub fn Record.replay(self) -> Evening? {
+  var evening = dealt(@deal)
+  for move in @moves {
+    evening.play(move) catch _ { return none }
+  }
+
+  evening
+}
