@@ -16,6 +16,9 @@ pub table Rival | title: Str | animal: Str       | level: Str | manner: Str {
 
 pub Rival is Json
 
+// The most that the fox spends on an opening.
+const modest_opening = 3
+
 // How many hands the condor imagines the player holding.
 const guesses = 12
 
@@ -27,7 +30,10 @@ const worth_of_the_solo = 200
 // The same evening always gets the same move, so reloading the page doesn't change a rival's mind.
 pub fn Rival.choose(self, evening: Evening) -> Move {
   match self {
-    :hummingbird => whimsical_move(evening)
+    :hummingbird => on_a_whim(options(evening), evening)
+    // The very cheapest opening is nearly always a pair, which would be dull to answer all evening.
+    :fox if evening.current.call() is none =>
+      on_a_whim(options(evening).filter(cards => cost(cards) <= modest_opening), evening)
     :fox => thrifty_move(evening)
     :condor => farsighted_move(evening)
   }
@@ -37,10 +43,11 @@ fn dance_or_bow(found: List<Card>?) -> Move {
   if found is some(cards) { :dance(cards) } else { :bow_out }
 }
 
-fn whimsical_move(evening: Evening) -> Move {
-  choices = options(evening)
+// Any of the choices, though a single card only if there's nothing else.
+fn on_a_whim(choices: [List<Card>], evening: Evening) -> Move {
   var whim = random.new(evening.rival.hand.sum())
-  dance_or_bow(whim.choice(choices))
+  chosen = whim.choice(choices.filter(cards => cards.size > 1))
+  dance_or_bow(if chosen is none { choices.first() } else { chosen })
 }
 
 // The cheapest answer, or the cheapest pair to open with, for whichever dancer has the turn.

@@ -42,3 +42,19 @@ test "the condor bows out of an exchange that it could answer, when it's spent" 
   expect Rival.fox.choose(spent) == :dance([3, 5, 6])
   expect Rival.condor.choose(spent) == :bow_out
 }
+
+test "the fox opens with many shapes" {
+  var shapes = Set<List<Step>>()
+  for seed in 0..30 {
+    if Rival.fox.choose(Evening(Dancer(0), Dancer(seed))) is :dance(cards) {
+      shapes.add(shape(cards))
+    }
+  }
+
+  expect shapes.size >= 6
+}
+
+test "a spent rival with no pair opens with a single card" (rival: Rival) {
+  evening = Evening(Dancer(0), Dancer.holding([2, 7], stamina: 0))
+  expect rival.choose(evening) == :dance([2])
+}
