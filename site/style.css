@@ -13,16 +13,19 @@
   --wrong: #ff8878;
   --panel: #1a1029d9;
   --line: #fff3dc2e;
+  --card-width: clamp(4.4rem, min(6.6vw, 11vh), 6.5rem);
   --background: var(--ink);
   --foreground: var(--wool);
-  --card: #251839;
-  --popover: #251839;
   --primary: var(--gold);
   --primary-foreground: var(--ink);
 }
 
 .you { --cloth: #0f9f9a; --trim: #ff7a45; --thread: #55e0d2; }
-.rival { --cloth: #d62b6b; --trim: #8fd14f; --thread: #ff92bb; }
+.rival { --cloth: var(--rival-cloth, #d62b6b); --trim: var(--rival-trim, #8fd14f); --thread: var(--rival-thread, #ff92bb); }
+.as-fox { --rival-cloth: #d9541e; --rival-trim: #5aa9ff; --rival-thread: #ffb070; }
+.as-condor { --rival-cloth: #7445d1; --rival-trim: #ff5468; --rival-thread: #c9adff; }
+
+dialog { background: #251839; }
 
 /* These are registered so that the sky can fade from one hour to the next. */
 @property --sky-top { syntax: "<color>"; inherits: true; initial-value: #000; }

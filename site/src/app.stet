@@ -1,20 +1,21 @@
-import ./art/figure { Figure }
-import ./art/poses
-import ./art/scenery { Scenery }
+import ./game
+import ./views/tray { Tray }
+import ./views/welcome { Welcome }
+import ./wording
 
 view Page() {
-  <main>
-    <Scenery hour={0} is_cheering={false}/>
-    <h1>"Answer and Add a Step"</h1>
-    <svg viewBox="0 -310 1900 330" role="img" aria-label="The nine moves">
-      for card in 1..=9 {
-        <g
-          class={if card % 2 == 0 { "rival" } else { "you" }}
-          transform="translate({card * 205 - 80} 0)"
-        >
-          <Figure pose={poses.of_card(card)}/>
-        </g>
-      }
-    </svg>
-  </main>
+  <div class="page">
+    if game.phase is :welcome {
+      <Welcome/>
+    } else {
+      <header>
+        <h1>"Answer and Add a Step"</h1>
+        <button class="ghost small" on.click={game.leave()}>"Rivals"</button>
+      </header>
+      <main class="as-{game.rival.name}">
+        <p>{wording.listed(game.shown.call() else [])}</p>
+        <Tray/>
+      </main>
+    }
+  </div>
 }

@@ -1,3 +1,74 @@
-import test_tabs { css, open_tab }
+import test_tabs { css, open_tab, wait }
+import ./helpers { dance, first_turn, hand, lay, prompt }
 
-test "the nine moves are drawn" with test_tabs { expect open_tab("/").count(css(".figure")) == 9 }
+with test_tabs
+
+test "the chosen rival opens, and then it's the player's turn" {
+  name = each("Q'inti", "Atuq", "Kuntur")
+  tab = open_tab("/")
+  tab.click(css(".challenge", showing: name))
+  expect prompt(tab) == "{name} is thinking…"
+  wait(3s)
+  expect prompt(tab) == "Echo the shape with any numbers, then add one more card."
+  expect tab.count(css(".hand button")) == 8
+}
+
+test "an evening goes on after a reload in the middle of a dance" {
+  tab = first_turn()
+  lay(tab, [5, 1, 2, 1])
+  tab.click(css("#dance"))
+  tab.reload()
+  tab.click("Continue with Atuq")
+  expect prompt(tab) == "Atuq is thinking…"
+  expect hand(tab) == "4 4 6 7 7 9 9"
+}
+
+test "the rival doesn't move in an evening that's been left" {
+  tab = first_turn()
+  lay(tab, [5, 1, 2, 1])
+  tab.click(css("#dance"))
+  wait(2s)
+  expect prompt(tab) == "Atuq is thinking…"
+  before = tab.stored(:local, "evening")
+  tab.click("Rivals")
+  wait(10s)
+  expect tab.is_visible("Choose your rival")
+  expect tab.stored(:local, "evening") == before
+}
+
+test "an unfinished evening is given up only after a question" {
+  tab = first_turn()
+  dance(tab, [5, 1, 2, 1])
+  lay(tab, [9])
+  tab.click("Rivals")
+  tab.click(css(".as-condor"))
+  tab.click("Keep it")
+  expect tab.is_visible("Continue with Atuq")
+  tab.click(css(".as-condor"))
+  tab.click("Start a new one")
+  expect prompt(tab) == "Kuntur is thinking…"
+  expect tab.count(css(".hand [aria-pressed=false]")) == 8
+}
+
+test "a damaged or cheating save isn't offered" {
+  tab = open_tab("/")
+  tab.store(:local, "evening", `{"rival":"fox","deal":16,"moves":[{"dance":[8]}]}`)
+  expect tab.is_visible("Continue with Atuq")
+  tab.store(:local, "evening", each(`{"rival":"fox","deal":16,"moves":[{"dance":[9]}]}`, `{"ri`))
+
+  // An open page keeps the last save that it could read.
+  tab.reload()
+  expect not tab.is_visible("Continue with Atuq")
+}
+
+test "two tabs that play at once each keep to their own evening" {
+  first = first_turn()
+  second = first_turn()
+  lay(first, [5, 1, 2, 1])
+  second.click(css("#bow"))
+  first.click(css("#dance"))
+  expect (hand(first), hand(second)) == ("4 4 6 7 7 9 9", "1 1 2 5 7 7 9 9")
+  second.reload()
+  second.click("Continue with Atuq")
+  expect hand(second) == "4 4 6 7 7 9 9"
+}

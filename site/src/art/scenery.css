@@ -2,6 +2,7 @@
   --shade: color-mix(in oklab, #120d2e, var(--sky-top) 25%);
   position: absolute;
   inset: 0;
+  overflow: hidden;
   z-index: -1;
   background: linear-gradient(var(--sky-top), var(--sky-low) 62%);
   transition: --sky-top 2s, --sky-low 2s, --night 2s;
@@ -14,7 +15,7 @@
 .hour-5 { --sky-top: #090b2b; --sky-low: #212c6b; --night: 1; }
 .hour-6 { --sky-top: #10173f; --sky-low: #4e7b96; --night: .92; }
 
-svg { display: block; width: 100%; height: 100%; }
+svg { position: absolute; bottom: 0; width: 100%; height: var(--land-height, 100%); overflow: visible; }
 .stars { fill: #fff8ea; opacity: calc(var(--night) * 1.3 - .3); }
 .sun { fill: #fff0bd; filter: drop-shadow(0 0 30px #ffd27a); translate: 0 calc(var(--night) * 330px); }
 .moon { fill: #f4f0dc; translate: 0 calc((1 - var(--night)) * 260px); }

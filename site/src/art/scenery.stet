@@ -14,7 +14,7 @@ fn scatter(count: Size, seed: Int, top: Int, bottom: Int) -> List<Dot> {
   })
 }
 
-const stars = scatter(70, 1, 0, 330)
+const stars = scatter(130, 1, -300, 330)
 const onlookers = scatter(46, 2, 490, 500).filter(dot => (dot.x - width / 2).abs() > 80)
 
 // `hour` counts the exchanges that are over.

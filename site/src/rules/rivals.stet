@@ -46,8 +46,8 @@ fn dance_or_bow(found: List<Card>?) -> Move {
 // Any of the choices, though a single card only if there's nothing else.
 fn on_a_whim(choices: [List<Card>], evening: Evening) -> Move {
   var whim = random.new(evening.rival.hand.sum())
-  chosen = whim.choice(choices.filter(cards => cards.size > 1))
-  dance_or_bow(if chosen is none { choices.first() } else { chosen })
+  shapely = choices.filter(cards => cards.size > 1)
+  dance_or_bow(if shapely.is_empty() { whim.choice(choices) } else { whim.choice(shapely) })
 }
 
 // The cheapest answer, or the cheapest pair to open with, for whichever dancer has the turn.

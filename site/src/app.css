@@ -1,0 +1,5 @@
+.page, main { display: flex; flex-direction: column; }
+.page { min-height: 100dvh; outline: none; }
+main { flex: 1; }
+header { display: flex; gap: .25rem; align-items: center; padding: .35rem 1rem; }
+h1 { margin-inline-end: auto; font-size: clamp(1rem, 4vw, 1.25rem); }

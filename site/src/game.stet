@@ -1,0 +1,109 @@
+// The evening that's being played, and the pace at which it's shown.
+import storage
+import ./rules/evening as rules { Move }
+import ./rules/exchange { Exchange, longest_opening }
+import ./rules/record as records { Record }
+import ./rules/rivals { Rival }
+import ./rules/sequence { Card }
+
+pub const beat_length = 420ms
+const thinking_time = 800ms
+
+// A move takes effect at once. `dancing` then shows it a card at a time, and `bowed` waits for the
+// player to go on.
+pub type Phase = welcome | choosing | thinking | dancing(beat: Size) | bowed | finale
+
+live saved = storage.slot("evening", Record { rival: :hummingbird, deal: 0 })
+
+var record = Record { rival: :hummingbird, deal: 0 }
+pub var evening = records.dealt(0)
+pub var phase = Phase.welcome
+
+// The positions in the player's hand of the cards that they've laid so far, in order.
+pub var picked: List<Int> = []
+
+pub live rival = @record.rival
+pub live draft: List<Card> = @picked.map(at => @evening.you.hand[at])
+pub live draft_refusal = @evening.refusal(:dance(@draft))
+pub live is_choosing = @phase is :choosing
+pub live can_dance = @is_choosing and @draft_refusal is none
+pub live can_bow = @is_choosing and @evening.refusal(:bow_out) is none
+
+live longest_draft = @evening.current.call().map(call => call.size + 1) else longest_opening
+pub live can_pick = @is_choosing and @picked.size < @longest_draft
+
+// An exchange that's over stays on show until the player goes on.
+pub live exchange_index = @evening.past.size - Int(@phase is :bowed | :finale)
+pub live shown: Exchange = @evening.past.get(@exchange_index) else @evening.current
+
+// The rival in a saved evening that's begun and isn't over.
+pub live waiting_rival: Rival? = if is_unfinished(@saved.value) { @saved.value.rival } else { none }
+
+fn is_unfinished(kept: Record) -> Bool {
+  not kept.moves.is_empty() and kept.replay() is some(replayed) and replayed.winner() is none
+}
+
+pub fn challenge(chosen: Rival) {
+  open(Record { rival: chosen, deal: u32(Random.below(1 << 32)) })
+  @saved.set(@record)
+}
+
+pub fn resume() { open(@saved.value) }
+
+fn open(kept: Record) {
+  @evening = kept.replay() else return
+  @record = kept
+  @picked = []
+  go_on()
+}
+
+pub fn leave() { @phase = :welcome }
+
+pub fn go_on() {
+  @phase = match @evening.current.turn() {
+    _ if @evening.winner() is not none => :finale
+    :you => :choosing
+    :rival => :thinking
+  }
+}
+
+// Lays the card at this position in the hand, or takes it back if it's already laid.
+pub fn toggle(at: Int) {
+  if @picked.has(at) { @picked.retain(other => other != at) } else if @can_pick { @picked.push(at) }
+}
+
+pub fn clear() { @picked = [] }
+
+pub fn dance() {
+  if @can_dance { play(:dance(@draft)) }
+}
+
+pub fn bow_out() {
+  if @can_bow { play(:bow_out) }
+}
+
+fn play(move: Move) {
+  @picked = []
+  @evening.play(move) catch _ { panic("a move is checked before it's played") }
+  @record.moves.push(move)
+  @saved.set(@record)
+  @phase = if move is :bow_out { :bowed } else { :dancing(0) }
+}
+
+// All waiting is here, so leaving an evening stops whatever was about to happen in it.
+task keep_time {
+  restart on @phase
+
+  match @phase {
+    :thinking => {
+      await sleep(thinking_time)
+      play(@rival.choose(@evening))
+    }
+    :dancing(beat) => {
+      cards = @shown.call() else panic("a dance has just been played")
+      await sleep(beat_length)
+      if beat + 1 < cards.size { @phase = :dancing(beat + 1) } else { go_on() }
+    }
+    else => {}
+  }
+}

@@ -1,0 +1,45 @@
+// Steps that the page tests share.
+import json
+import test_tabs { BrowserTab, css, open_tab, wait }
+import ./rules/evening { Move }
+import ./rules/record { Record }
+import ./rules/sequence { Card }
+
+// Opens an evening against Atuq, after these moves.
+pub fn resume(moves: [Move], deal: u32 = 16) -> BrowserTab {
+  tab = open_tab("/")
+  tab.store(:local, "evening", json.encode(Record { rival: :fox, deal, moves }))
+  tab.click("Continue with Atuq")
+  tab
+}
+
+// The player holds 1 1 2 5 7 7 9 9, and has to answer 4, 3, 5: a fall and then a rise.
+pub fn first_turn() -> BrowserTab { resume([:dance([4, 3, 5])]) }
+
+// Clicks the first card of each number that isn't laid yet.
+pub fn lay(tab: BrowserTab, cards: [Card]) {
+  for card in cards {
+    for at, number in hand(tab).split(' ').list() {
+      if number == "{card}" and tab.attribute(card_at(at), "aria-pressed") != "true" {
+        tab.click(card_at(at))
+        break
+      }
+    }
+  }
+}
+
+// Dances these cards, and waits for the rival's reply to play out.
+pub fn dance(tab: BrowserTab, cards: [Card]) {
+  lay(tab, cards)
+  tab.click(css("#dance"))
+  wait(10s)
+}
+
+pub fn card_at(at: Int) -> Text { css(".hand button:nth-child({at + 1})") }
+
+// The texts of all that matches, with spaces between.
+pub fn words(tab: BrowserTab, selector: Str) -> Text { tab.texts(css(selector)).join(" ") }
+
+pub fn hand(tab: BrowserTab) -> Text { words(tab, ".hand b") }
+
+pub fn prompt(tab: BrowserTab) -> Text { words(tab, ".prompt") }

@@ -1,0 +1,15 @@
+import ../art/figure { Figure }
+import ../art/poses
+import ../rules/sequence { Card }
+
+// A move card, with `children` as a tag on its top edge.
+pub view MoveCard(card: Card, children: view(), ...button) {
+  live pose = poses.of_card(card)
+
+  <button class="plain move you" aria-label="{card}, {@pose.name}" ...>
+    <b>{card}</b>
+    <svg viewBox="-112 -300 224 320" aria-hidden="true"><Figure pose={@pose}/></svg>
+    <span class="name">{@pose.name}</span>
+    children()
+  </button>
+}

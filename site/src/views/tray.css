@@ -1,0 +1,40 @@
+.tray {
+  display: grid;
+  grid-template: "prompt prompt prompt" "aids hand main" / 11.5rem calc(8 * var(--card-width) + 7 * .5rem) 11.5rem;
+  gap: 1.1rem 1.5rem;
+  align-items: center;
+  justify-content: center;
+  padding: .7rem 1rem 1.1rem;
+  outline: none;
+}
+.prompt { grid-area: prompt; margin: 0; font: 1.25rem/1.3 var(--font-heading); text-align: center; }
+.wrong { color: var(--wrong); }
+.hand { grid-area: hand; display: flex; flex-wrap: wrap; gap: .9rem .45rem; justify-content: center; }
+.hand .unfit { opacity: .4; }
+.price {
+  position: absolute;
+  top: -.6rem;
+  right: 2px;
+  padding: 0 .4rem;
+  border-radius: 1rem;
+  background: var(--thread);
+  font-size: .72rem;
+  font-weight: 700;
+}
+
+.aids { grid-area: aids; display: flex; flex-wrap: wrap; gap: .5rem; }
+.aids button { flex: 1; }
+#bow, .primary { flex-direction: column; gap: 0; height: auto; }
+#bow { flex-basis: 100%; min-height: 3.3rem; }
+.primary { grid-area: main; min-height: 4.6rem; font-size: 1.15rem; font-weight: 700; }
+small { color: inherit; font-size: .8rem; font-weight: 400; }
+
+@media (max-width: 1060px) {
+  .tray { grid-template: "prompt prompt" "hand hand" "aids main" / minmax(0, 22rem) minmax(0, 22rem); gap: .9rem .5rem; }
+  .primary { align-self: stretch; }
+}
+@media (max-width: 760px) {
+  .tray { padding: .4rem .75rem .75rem; row-gap: .7rem; }
+  .prompt { display: grid; place-items: center; min-height: 2.6em; font-size: 1.05rem; }
+  .hand { max-width: calc(4 * var(--card-width) + 2rem); margin-inline: auto; }
+}

@@ -1,0 +1,68 @@
+import test_tabs { css, wait }
+import ../helpers { card_at, dance, first_turn, hand, lay, prompt, words }
+
+with test_tabs
+
+test "the player is talked through an answer" {
+  tab = first_turn()
+  lay(tab, [5])
+  expect prompt(tab) == "The next card has to fall below 5."
+  expect words(tab, ".price") == "costs 4 costs 4 costs 3"
+  expect words(tab, ".unfit b") == "7 7 9 9"
+  lay(tab, [1])
+  expect prompt(tab) == "The next card has to rise above 1."
+  lay(tab, [2])
+  expect prompt(tab) == "Now add a step of your own: any card."
+  expect tab.is_disabled(css("#dance"))
+  lay(tab, [1])
+  expect words(tab, "#dance small") == "Spend 6, draw 3"
+  expect tab.is_disabled(card_at(7))
+  tab.double_click(css("#dance"))
+  expect prompt(tab) == "You dance."
+  expect hand(tab) == "4 4 6 7 7 9 9"
+  expect tab.is_disabled(card_at(0)) and tab.is_disabled(css("#bow"))
+}
+
+test "a card that breaks the shape is named, and can be taken back" {
+  tab = first_turn()
+  lay(tab, [5, 1, 1, 2])
+  expect prompt(tab) == "Card 3 breaks the shape. It has to rise above 1."
+  expect tab.is_disabled(css("#dance"))
+  tab.click(card_at(1))
+  expect prompt(tab) == "Now add a step of your own: any card."
+  tab.click("Clear")
+  expect tab.count(css(".hand [aria-pressed=false]")) == 8
+}
+
+test "a valid answer that's too tiring can't be danced" {
+  tab = first_turn()
+  lay(tab, [9, 1, 9, 1])
+  expect prompt(tab) == "That costs 24 stamina, and you have 20."
+  expect tab.is_disabled(css("#dance"))
+}
+
+test "spending everything draws one card, which leaves too few to answer with" {
+  tab = first_turn()
+  lay(tab, [9, 1, 7, 1])
+  expect words(tab, "#dance small") == "Spend 20, draw 1"
+  dance(tab, [])
+  expect prompt(tab) == "An answer takes 6 cards, and you hold 5. Bow out."
+  expect words(tab, "#bow small") == "Concede 12, regain 8"
+}
+
+test "bowing out keeps the cards that were laid, and then the player opens" {
+  tab = first_turn()
+  lay(tab, [5, 1])
+  expect words(tab, "#bow small") == "Concede 3, regain 0"
+  tab.double_click(css("#bow"))
+  wait(10s)
+  expect prompt(tab) == "You bow out. Atuq wins 3 applause."
+  tab.click("Next exchange")
+  expect hand(tab) == "1 1 2 5 7 7 9 9"
+  expect prompt(tab) == "You open. Lay one, two or three cards, in any shape."
+  expect tab.is_disabled(css("#bow")) and tab.is_disabled(css("#dance"))
+  lay(tab, [7])
+  expect words(tab, "#dance small") == "Spend 0, draw 1"
+  lay(tab, [9, 9])
+  expect tab.is_disabled(card_at(0))
+}

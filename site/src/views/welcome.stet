@@ -1,0 +1,55 @@
+// The first screen, where a rival is chosen.
+import widgets/dialog
+import ../art/figure { Figure }
+import ../art/poses
+import ../art/scenery { Scenery }
+import ../game
+import ../rules/rivals { Rival }
+import ../rules/sequence { Card }
+
+table favorite_move(rival: Rival) -> Card {
+  :hummingbird => 6
+  :fox         => 4
+  :condor      => 7
+}
+
+action challenge(rival: Rival) {
+  skip if running
+
+  if game.waiting_rival is some(waiting) {
+    question = "Give up your evening with {waiting.title}?"
+    if not await dialog.confirm(question, accept: "Start a new one", decline: "Keep it") { return }
+  }
+
+  game.challenge(rival)
+}
+
+pub view Welcome() {
+  <main class="welcome">
+    <Scenery hour={2} is_cheering={false}/>
+    <hgroup>
+      <p class="kicker">"A card duel after the scissor dance of the Andes"</p>
+      <h1>"Answer and Add a Step"</h1>
+      <p>"Echo the rises and falls of your rival's cards, then go one card further."</p>
+    </hgroup>
+    if game.waiting_rival is some(waiting) {
+      <button class="primary" on.click={game.resume()}>"Continue with {waiting.title}"</button>
+    }
+    <h2>"Choose your rival"</h2>
+    <div class="rivals">
+      for rival in Rival.all { <Challenge rival={rival}/> }
+    </div>
+    <dialog.ConfirmDialog/>
+  </main>
+}
+
+view Challenge(rival: Rival) {
+  <button class="plain challenge rival as-{rival.name}" on.click={challenge(rival)}>
+    <svg viewBox="-130 -240 260 255" aria-hidden="true">
+      <Figure pose={poses.of_card(favorite_move(rival))}/>
+    </svg>
+    <span class="kicker">{rival.level}</span>
+    <strong>"{rival.title}, {rival.animal}"</strong>
+    <span class="manner">{rival.manner}</span>
+  </button>
+}

@@ -1,0 +1,59 @@
+// The sentences that tell the player what's happening, and what they can do.
+import ./rules/dancer { cards_drawn, full_stamina }
+import ./rules/evening { Evening, rest_after_bowing }
+import ./rules/exchange { Exchange }
+import ./rules/sequence { Card, Step, cost, shape }
+
+pub fn listed(cards: [Card]) -> Text { cards.map(card => "{card}").join(", ") }
+
+// What to do next, for a player who has laid these cards.
+pub fn advice(evening: Evening, draft: [Card]) -> Text {
+  refusal = evening.refusal(:dance(draft))
+  if refusal == :too_tired {
+    return "That costs {cost(draft)} stamina, and you have {evening.you.stamina}."
+  }
+
+  call = evening.current.call() else return "You open. Lay one, two or three cards, in any shape."
+  if evening.you.hand.size <= call.size {
+    return "An answer takes {call.size + 1} cards, and you hold {evening.you.hand.size}. Bow out."
+  }
+
+  match refusal {
+    none => "That answers it, and adds a step. Dance!"
+    some(:slip(at)) =>
+      "Card {at + 1} breaks the shape. It has to {demand(shape(call)[at - 1], draft[at - 1])}."
+    else => next_card(call, draft)
+  }
+}
+
+fn next_card(call: [Card], draft: [Card]) -> Text {
+  last = draft.last() else return "Echo the shape with any numbers, then add one more card."
+  step = shape(call).get(draft.size - 1) else return "Now add a step of your own: any card."
+  "The next card has to {demand(step, last)}."
+}
+
+fn demand(step: Step, from: Card) -> Text {
+  match step {
+    :rise => "rise above {from}"
+    :fall => "fall below {from}"
+    :repeat => "repeat the {from}"
+  }
+}
+
+// What dancing these cards would do, which the dancer has to be able to afford.
+pub fn dance_forecast(evening: Evening, draft: [Card]) -> Text {
+  drawn = cards_drawn(evening.you.stamina - cost(draft), evening.you.hand.size - draft.size)
+  "Spend {cost(draft)}, draw {drawn}"
+}
+
+pub fn bow_forecast(evening: Evening) -> Text {
+  regained = min(rest_after_bowing, full_stamina - evening.you.stamina)
+  "Concede {evening.current.applause()}, regain {regained}"
+}
+
+pub fn outcome(exchange: Exchange, rival: Str) -> Text {
+  match exchange.winner() {
+    :you => "{rival} bows out. You win {exchange.applause()} applause!"
+    :rival => "You bow out. {rival} wins {exchange.applause()} applause."
+  }
+}
