@@ -1,7 +1,7 @@
 import ./game
+import ./views/stage { Stage }
 import ./views/tray { Tray }
 import ./views/welcome { Welcome }
-import ./wording
 
 view Page() {
   <div class="page">
@@ -13,7 +13,7 @@ view Page() {
         <button class="ghost small" on.click={game.leave()}>"Rivals"</button>
       </header>
       <main class="as-{game.rival.name}">
-        <p>{wording.listed(game.shown.call() else [])}</p>
+        <Stage/>
         <Tray/>
       </main>
     }

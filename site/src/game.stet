@@ -36,6 +36,9 @@ pub live can_pick = @is_choosing and @picked.size < @longest_draft
 pub live exchange_index = @evening.past.size - Int(@phase is :bowed | :finale)
 pub live shown: Exchange = @evening.past.get(@exchange_index) else @evening.current
 
+// Which card of the latest sequence is being danced.
+pub live beat: Int? = if @phase is :dancing(at) { at } else { none }
+
 // The rival in a saved evening that's begun and isn't over.
 pub live waiting_rival: Rival? = if is_unfinished(@saved.value) { @saved.value.rival } else { none }
 

@@ -1,10 +1,21 @@
 // The sentences that tell the player what's happening, and what they can do.
 import ./rules/dancer { cards_drawn, full_stamina }
-import ./rules/evening { Evening, rest_after_bowing }
+import ./rules/evening { Evening, exchanges_in_an_evening, rest_after_bowing }
 import ./rules/exchange { Exchange }
 import ./rules/sequence { Card, Step, cost, shape }
 
-pub fn listed(cards: [Card]) -> Text { cards.map(card => "{card}").join(", ") }
+pub const hours: List<Text> = [
+  "Afternoon", "Sunset", "Dusk", "Moonrise", "Starlight", "Midnight", "Cockcrow",
+]
+
+pub fn heading(index: Int) -> Text {
+  if index == exchanges_in_an_evening { return "{hours[index]} · the tiebreak" }
+  "{hours[index]} · exchange {index + 1} of {exchanges_in_an_evening}"
+}
+
+pub fn listed(cards: [Card]) -> Text {
+  if cards.is_empty() { "no cards" } else { cards.map(card => "{card}").join(", ") }
+}
 
 // What to do next, for a player who has laid these cards.
 pub fn advice(evening: Evening, draft: [Card]) -> Text {

@@ -1,0 +1,21 @@
+text { text-anchor: middle; dominant-baseline: central; font-weight: 700; }
+.step, .node, .label { animation: appear .2s; }
+.step path { stroke: var(--thread); stroke-width: 4; }
+.step rect { fill: var(--ink); }
+.jump { fill: var(--wool); font-size: 14px; font-weight: 400; }
+.slip path { stroke: #ff4d3d; stroke-dasharray: 3 3; }
+.slip rect { fill: #c62a1c; }
+
+.node rect { fill: var(--thread); transition: scale .15s; }
+.node text { fill: var(--ink); font-size: 22px; }
+.on-beat rect { fill: var(--gold); scale: 1.25; }
+.blank { opacity: .55; }
+.blank rect { fill: none; stroke: var(--thread); stroke-width: 1.5; stroke-dasharray: 4 3; }
+.blank text { fill: var(--thread); font-size: 20px; }
+
+.label { color: var(--wool); }
+.added { color: var(--gold); }
+.label path { fill: none; stroke: currentColor; stroke-width: 2.2; stroke-linecap: round; stroke-linejoin: round; }
+.label text { fill: currentColor; font-size: 15px; font-weight: 400; }
+
+@keyframes appear { from { opacity: 0; } }

@@ -1,0 +1,22 @@
+.board {
+  grid-area: board;
+  display: flex;
+  flex-direction: column;
+  min-height: 16rem;
+  border: 1px solid var(--line);
+  border-radius: 14px;
+  background: var(--panel);
+}
+header { display: flex; gap: .5rem; align-items: baseline; justify-content: space-between; padding: .5rem .9rem 0; }
+h2 { font: 700 1rem var(--font-heading); }
+.stake { margin: 0; color: var(--faded); font-size: .85rem; }
+.stake b { color: var(--gold); font-size: 1.1rem; }
+svg { flex: 1 1 0; width: 100%; min-height: 0; }
+.band { fill: #fff3dc12; }
+.remark { fill: var(--thread); font: italic 26px var(--font-heading); text-anchor: middle; dominant-baseline: central; }
+
+@media (max-width: 760px) {
+  .board { min-height: 14rem; border: 0; border-radius: 0; background: #221534; }
+  header { padding-top: .2rem; }
+  h2 { font-size: .88rem; }
+}

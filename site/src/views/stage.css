@@ -1,0 +1,27 @@
+.stage {
+  position: relative;
+  isolation: isolate;
+  display: grid;
+  flex: 1;
+  grid-template:
+    "your-gauge board rival-gauge" auto
+    "your-dancer board rival-dancer" 1.7fr
+    "your-dancer . rival-dancer" 1fr
+    / minmax(11rem, 19rem) minmax(0, 39rem) minmax(11rem, 19rem);
+  column-gap: 1rem;
+  justify-content: center;
+  padding: .75rem 1rem .25rem;
+}
+
+@media (max-width: 760px) {
+  .stage {
+    grid-template:
+      "your-gauge rival-gauge" auto
+      "your-dancer rival-dancer" minmax(7rem, 1fr)
+      "board board" auto
+      / 1fr 1fr;
+    column-gap: 0;
+    padding: 0;
+  }
+  .backdrop { position: absolute; inset: 0; grid-area: 1 / 1 / 3 / 3; }
+}
