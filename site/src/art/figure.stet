@@ -99,3 +99,10 @@ view Head() {
   <path class="gold" d="M 0 -103 l 8 10 l -8 10 l -8 -10 Z"/>
   <circle class="white" cy="-93" r="3"/>
 }
+
+// A figure in a picture of its own, with room for its highest leap.
+pub view Portrait(pose: Pose, ...svg) {
+  <svg viewBox="-112 -295 224 315" aria-hidden="true" data-pose={pose.name} ...>
+    <Figure pose={pose}/>
+  </svg>
+}

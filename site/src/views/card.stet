@@ -1,4 +1,4 @@
-import ../art/figure { Figure }
+import ../art/figure { Portrait }
 import ../art/poses
 import ../rules/sequence { Card }
 
@@ -8,7 +8,7 @@ pub view MoveCard(card: Card, children: view(), ...button) {
 
   <button class="plain move you" aria-label="{card}, {@pose.name}" ...>
     <b>{card}</b>
-    <svg viewBox="-112 -300 224 320" aria-hidden="true"><Figure pose={@pose}/></svg>
+    <Portrait class="picture" pose={@pose}/>
     <span class="name">{@pose.name}</span>
     children()
   </button>

@@ -12,6 +12,11 @@
   justify-content: center;
   padding: .75rem 1rem .25rem;
 }
+.dancer { position: relative; }
+.dancer.you { grid-area: your-dancer; }
+.dancer.rival { grid-area: rival-dancer; scale: -1 1; }
+.dancing { --snip: snip; }
+.picture { position: absolute; bottom: 0; width: 100%; max-height: 100%; overflow: visible; }
 
 @media (max-width: 760px) {
   .stage {

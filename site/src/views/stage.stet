@@ -1,13 +1,38 @@
 // The square, with a dancer on each side of the board.
+import ../art/figure { Portrait }
+import ../art/poses { Pose }
 import ../art/scenery { Scenery }
 import ../game
+import ../rules/exchange { Side }
 import ./board { Board }
+import ./gauge { Gauge }
+
+fn pose_of(side: Side) -> Pose {
+  has_turn = game.shown.turn() == side
+  match game.phase {
+    :bowed => if has_turn { poses.bowing } else { poses.cheering }
+    :dancing(beat) if not has_turn and game.shown.call() is some(cards) =>
+      poses.of_card(cards[beat])
+    // The player's dancer tries out each card as it's laid.
+    :choosing if has_turn and game.draft.last() is some(card) => poses.of_card(card)
+    else => poses.ready
+  }
+}
 
 pub view Stage() {
   <div class="stage">
     <div class="backdrop">
       <Scenery hour={game.exchange_index} is_cheering={game.phase is :bowed}/>
     </div>
+    for side in Side.all {
+      <Gauge side={side}/>
+      <div
+        class="dancer {side.name}"
+        class.dancing={game.beat is not none and game.shown.turn() != side}
+      >
+        <Portrait class="picture" pose={pose_of(side)}/>
+      </div>
+    }
     <Board/>
   </div>
 }

@@ -1,0 +1,25 @@
+.gauge {
+  display: grid;
+  gap: .2rem;
+  padding: .4rem .75rem .5rem;
+  border-top: 3px solid var(--thread);
+  border-radius: 12px;
+  background: var(--panel);
+  color: var(--faded);
+  font-size: .85rem;
+}
+.you { grid-area: your-gauge; }
+.rival { grid-area: rival-gauge; }
+p { display: flex; align-items: baseline; justify-content: space-between; margin: 0; line-height: 1.25; white-space: nowrap; }
+strong { color: var(--thread); font: 700 1.45em var(--font-heading); }
+b { color: var(--wool); }
+.applause b { color: var(--gold); font-size: 1.7em; }
+
+.pips, .backs { display: flex; gap: 2px; }
+.pips i { flex: 1; height: .7em; border-radius: 2px; background: var(--line); transition: background .8s; }
+.pips .lit { background: var(--thread); }
+.ends-group:not(:last-child) { margin-inline-end: 4px; }
+.backs i { width: .6em; height: .85em; border: 1px solid var(--thread); border-radius: 2px; background: var(--cloth); }
+
+@media (max-width: 1060px) { .gauge { padding-inline: .5rem; font-size: .75rem; } }
+@media (max-width: 760px) { .gauge { gap: .1rem; margin: .3rem .3rem 0; padding-block: .1rem .3rem; } }

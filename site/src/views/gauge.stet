@@ -1,0 +1,33 @@
+import ../game
+import ../rules/dancer { draw_allowance, full_stamina, stamina_per_card }
+import ../rules/exchange { Side }
+
+// A dancer's applause, stamina and cards. Each full group of pips is one more card to draw.
+pub view Gauge(side: Side) {
+  live name = if side == :you { "You" } else { game.rival.title }
+  live stamina = game.evening.dancer(side).stamina
+  live held = game.evening.dancer(side).hand.size
+
+  <section class="gauge {side.name}" aria-label={@name}>
+    <p>
+      <strong>{@name}</strong> <span class="applause">
+        <b>{game.evening.applause(side)}</b>" applause"
+      </span>
+    </p>
+    <div class="pips" aria-hidden="true">
+      for pip in 1..=full_stamina {
+        <i class.lit={pip <= @stamina} class.ends-group={pip % stamina_per_card == 0}></i>
+      }
+    </div>
+    <p class="strength">
+      <span><b>{@stamina}</b>" stamina"</span>
+      <span>"draws up to {draw_allowance(@stamina)}"</span>
+    </p>
+    <p class="held">
+      <span>{@held.with_noun("card", "cards")}</span>
+      <span class="backs" aria-hidden="true">
+        for back in 0..@held { <i></i> }
+      </span>
+    </p>
+  </section>
+}

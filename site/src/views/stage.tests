@@ -1,0 +1,47 @@
+import test_tabs { BrowserTab, css, wait }
+import ../helpers { dance, first_turn, lay, words }
+
+with test_tabs
+
+fn gauge(tab: BrowserTab, side: Side) -> Text {
+  words(tab, ".gauge.{side.name} p > span:not(.backs)")
+}
+
+fn stances(tab: BrowserTab) -> Text {
+  Side.all.filter_map(side => tab.attribute(css(".dancer.{side.name} svg"), "data-pose")).join(" ")
+}
+
+test "the gauges follow what each dancer spends, draws, regains and wins" {
+  tab = first_turn()
+  expect gauge(tab, :you) == "0 applause 20 stamina draws up to 5 8 cards"
+  expect gauge(tab, :rival) == "0 applause 17 stamina draws up to 4 8 cards"
+
+  // Atuq replies with 8, 7, 8, 7, 3, which costs 7.
+  dance(tab, [5, 1, 2, 1])
+  expect gauge(tab, :you) == "0 applause 14 stamina draws up to 3 7 cards"
+  expect gauge(tab, :rival) == "0 applause 10 stamina draws up to 3 6 cards"
+  expect (tab.count(css(".you .lit")), tab.count(css(".rival .lit"))) == (14, 10)
+  expect tab.count(css(".rival .backs i")) == 6
+
+  tab.click(css("#bow"))
+  expect gauge(tab, :you) == "0 applause 20 stamina draws up to 5 8 cards"
+  expect gauge(tab, :rival) == "12 applause 14 stamina draws up to 3 8 cards"
+}
+
+test "the dancers strike each card's pose in turn, and the one who gives way bows" {
+  tab = first_turn()
+  lay(tab, [5, 1, 2, 1])
+  expect stances(tab) == "Splits Ready"
+  tab.click(css("#dance"))
+  wait(100ms)
+  for name in ["Heel", "Splits", "Squat", "Splits"] {
+    expect stances(tab) == "{name} Ready"
+    wait(game.beat_length)
+  }
+
+  wait(800ms)
+  expect stances(tab) == "Ready Spring"
+  wait(5s)
+  tab.click(css("#bow"))
+  expect stances(tab) == "Bow Cheer"
+}
