@@ -11,7 +11,7 @@
   --faded: #cdbfd9;
   --gold: #f7c548;
   --wrong: #ff8878;
-  --panel: #1a1029d9;
+  --panel: #1a1029eb;
   --line: #fff3dc2e;
   --card-width: clamp(4.4rem, min(6.6vw, 11vh), 6.5rem);
   --background: var(--ink);
@@ -25,6 +25,9 @@
 .as-fox { --rival-cloth: #d9541e; --rival-trim: #5aa9ff; --rival-thread: #ffb070; }
 .as-condor { --rival-cloth: #7445d1; --rival-trim: #ff5468; --rival-thread: #c9adff; }
 
+button:not(.primary, .ghost, .plain) { background: #3a2856; }
+button:not(.primary, .ghost, .plain):enabled:hover { background: #4c366f; }
+h1, h2 { margin: 0; }
 dialog { background: #251839; }
 
 /* These are registered so that the sky can fade from one hour to the next. */

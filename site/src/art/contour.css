@@ -1,10 +1,9 @@
 text { text-anchor: middle; dominant-baseline: central; font-weight: 700; }
 .step, .node, .label { animation: appear .2s; }
 .step path { stroke: var(--thread); stroke-width: 4; }
-.step rect { fill: var(--ink); }
-.jump { fill: var(--wool); font-size: 14px; font-weight: 400; }
+.jump { fill: var(--faded); font-size: 15px; font-weight: 400; }
 .slip path { stroke: #ff4d3d; stroke-dasharray: 3 3; }
-.slip rect { fill: #c62a1c; }
+.slip .jump { fill: var(--wrong); }
 
 .node rect { fill: var(--thread); transition: scale .15s; }
 .node text { fill: var(--ink); font-size: 22px; }

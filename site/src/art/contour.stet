@@ -15,12 +15,13 @@ pub view Contour(cards: [Card], call: [Card] = [], beat: Int? = none) {
     (from, to) = (cards[at - 1], cards[at])
     <g class="step" class.slip={at < call.size and not echoes_at(cards, call, at)}>
       <path d="M {column(at - 1)} {level(from)} L {column(at)} {level(to)}"/>
-      <g transform="translate({at * column_width} {(level(from) + level(to)) / 2})">
-        <rect x="-12" y="-9" width="24" height="18" rx="9"/>
-        <text class="jump">
-          if from == to { "0" } else { "−{jump(from, to)}" }
-        </text>
-      </g>
+      <text
+        class="jump"
+        x={at * column_width}
+        y={(level(from) + level(to)) / 2 - 12 - jump(from, to)}
+      >
+        {jump(from, to)}
+      </text>
     </g>
   }
   for at, card in cards key at {

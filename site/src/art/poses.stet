@@ -13,7 +13,7 @@ fn pose(name: Str, height: Int, bend: Int, legs: (Limb, Limb), arms: (Limb, Limb
   Pose { name, height, bend, legs, arms }
 }
 
-pub const ready = pose("Ready", 84, 0, ((14, -12), (14, -12)), ((38, -75), (52, 88)))
+pub const ready = pose("Ready", 84, 0, ((14, -12), (14, -12)), ((42, -28), (52, 88)))
 pub const bowing = pose("Bow", 80, 52, ((26, 4), (24, -30)), ((55, 10), (50, -85)))
 pub const cheering = pose("Cheer", 84, -4, ((16, -8), (16, -8)), ((115, 25), (115, 25)))
 

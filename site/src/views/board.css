@@ -16,7 +16,7 @@ svg { flex: 1 1 0; width: 100%; min-height: 0; }
 .remark { fill: var(--thread); font: italic 26px var(--font-heading); text-anchor: middle; dominant-baseline: central; }
 
 @media (max-width: 760px) {
-  .board { min-height: 14rem; border: 0; border-radius: 0; background: #221534; }
+  .board { min-height: 15rem; border: 0; border-radius: 0; background: #221534; }
   header { padding-top: .2rem; }
   h2 { font-size: .88rem; }
 }

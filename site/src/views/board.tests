@@ -8,7 +8,7 @@ test "the call is drawn with its shape and costs, above a place for each card of
   expect words(tab, ".board h2") == "Afternoon · exchange 1 of 6"
   expect words(tab, ".stake") == "3 applause at stake"
   expect words(tab, ".board .rival .node") == "4 3 5"
-  expect words(tab, ".board .rival .jump") == "−1 −2"
+  expect words(tab, ".board .rival .jump") == "1 2"
   expect words(tab, ".board .label") == "fall rise any"
   expect tab.count(css(".board .you .blank")) == 4
 }
@@ -18,7 +18,7 @@ test "the player's cards are drawn at their heights as they're laid, and a slip 
   lay(tab, [9, 1, 1])
   expect tab.name_of(css(".board svg")) == "Atuq: 4, 3, 5. You: 9, 1, 1."
   expect words(tab, ".board .you .node") == "9 1 1"
-  expect words(tab, ".board .you .jump") == "−8 0"
+  expect words(tab, ".board .you .jump") == "8 0"
   expect tab.attribute(css(".board .you .step:not(.slip) path"), "d") == "M 36 18 L 108 98"
   expect tab.attribute(css(".board .slip path"), "d") == "M 108 98 L 180 98"
   expect tab.count(css(".board .you .blank")) == 1

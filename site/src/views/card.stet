@@ -7,9 +7,8 @@ pub view MoveCard(card: Card, children: view(), ...button) {
   live pose = poses.of_card(card)
 
   <button class="plain move you" aria-label="{card}, {@pose.name}" ...>
-    <b>{card}</b>
     <Portrait class="picture" pose={@pose}/>
-    <span class="name">{@pose.name}</span>
+    <span class="caption"><b>{card}</b>{@pose.name}</span>
     children()
   </button>
 }

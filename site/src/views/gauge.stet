@@ -1,11 +1,13 @@
 import ../game
 import ../rules/dancer { draw_allowance, full_stamina, stamina_per_card }
 import ../rules/exchange { Side }
+import ../rules/sequence { cost }
 
 // A dancer's applause, stamina and cards. Each full group of pips is one more card to draw.
 pub view Gauge(side: Side) {
   live name = if side == :you { "You" } else { game.rival.title }
   live stamina = game.evening.dancer(side).stamina
+  live promised = if side == :you { cost(game.draft) } else { 0 }
   live held = game.evening.dancer(side).hand.size
 
   <section class="gauge {side.name}" aria-label={@name}>
@@ -16,7 +18,11 @@ pub view Gauge(side: Side) {
     </p>
     <div class="pips" aria-hidden="true">
       for pip in 1..=full_stamina {
-        <i class.lit={pip <= @stamina} class.ends-group={pip % stamina_per_card == 0}></i>
+        <i
+          class.lit={pip <= @stamina}
+          class.promised={pip > @stamina - @promised}
+          class.ends-group={pip % stamina_per_card == 0}
+        ></i>
       }
     </div>
     <p class="strength">

@@ -45,3 +45,9 @@ test "the dancers strike each card's pose in turn, and the one who gives way bow
   tab.click(css("#bow"))
   expect stances(tab) == "Bow Cheer"
 }
+
+test "the stamina that the laid cards would cost is marked on the gauge" {
+  tab = first_turn()
+  lay(tab, [9, 2, 5])
+  expect tab.count(css(".lit.promised")) == 7 + 3
+}

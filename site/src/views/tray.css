@@ -27,6 +27,7 @@
 #bow, .primary { flex-direction: column; gap: 0; height: auto; }
 #bow { flex-basis: 100%; min-height: 3.3rem; }
 .primary { grid-area: main; min-height: 4.6rem; font-size: 1.15rem; font-weight: 700; }
+.primary:disabled { background: var(--line); color: var(--wool); }
 small { color: inherit; font-size: .8rem; font-weight: 400; }
 
 @media (max-width: 1060px) {
