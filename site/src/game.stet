@@ -4,6 +4,7 @@ import ./rules/evening as rules { Move }
 import ./rules/exchange { Exchange, longest_opening }
 import ./rules/record as records { Record }
 import ./rules/rivals { Rival }
+import ./rules/search { cheapest_answer }
 import ./rules/sequence { Card }
 
 pub const beat_length = 420ms
@@ -22,12 +23,16 @@ pub var phase = Phase.welcome
 // The positions in the player's hand of the cards that they've laid so far, in order.
 pub var picked: List<Int> = []
 
+// Whether `picked` is just as the hint left it, which is empty if it found no answer.
+pub var is_hinted = false
+
 pub live rival = @record.rival
 pub live draft: List<Card> = @picked.map(at => @evening.you.hand[at])
 pub live draft_refusal = @evening.refusal(:dance(@draft))
 pub live is_choosing = @phase is :choosing
 pub live can_dance = @is_choosing and @draft_refusal is none
 pub live can_bow = @is_choosing and @evening.refusal(:bow_out) is none
+pub live can_hint = @is_choosing and @evening.current.call() is not none
 
 live longest_draft = @evening.current.call().map(call => call.size + 1) else longest_opening
 pub live can_pick = @is_choosing and @picked.size < @longest_draft
@@ -56,7 +61,7 @@ pub fn resume() { open(@saved.value) }
 fn open(kept: Record) {
   @evening = kept.replay() else return
   @record = kept
-  @picked = []
+  clear()
   go_on()
 }
 
@@ -72,10 +77,31 @@ pub fn go_on() {
 
 // Lays the card at this position in the hand, or takes it back if it's already laid.
 pub fn toggle(at: Int) {
+  @is_hinted = false
   if @picked.has(at) { @picked.retain(other => other != at) } else if @can_pick { @picked.push(at) }
 }
 
-pub fn clear() { @picked = [] }
+// Lays a card with this number, if there's one left in the hand and room for it.
+pub fn lay(card: Card) {
+  if not @can_pick { return }
+  for at in 0..@evening.you.hand.size {
+    if @evening.you.hand[at] == card and not @picked.has(at) { return toggle(at) }
+  }
+}
+
+pub fn clear() {
+  @picked = []
+  @is_hinted = false
+}
+
+// Lays the cheapest answer in place of whatever was laid.
+pub fn hint() {
+  if not @can_hint { return }
+  call = @evening.current.call() else return
+  clear()
+  for card in cheapest_answer(call, @evening.you.hand) else [] { lay(card) }
+  @is_hinted = true
+}
 
 pub fn dance() {
   if @can_dance { play(:dance(@draft)) }
@@ -86,7 +112,7 @@ pub fn bow_out() {
 }
 
 fn play(move: Move) {
-  @picked = []
+  clear()
   @evening.play(move) catch _ { panic("a move is checked before it's played") }
   @record.moves.push(move)
   @saved.set(@record)

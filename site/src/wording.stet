@@ -51,6 +51,13 @@ fn demand(step: Step, from: Card) -> Text {
   }
 }
 
+// `found` is the hint's answer, or empty if there is none.
+pub fn hint(found: [Card], stamina: Int) -> Text {
+  if found.is_empty() { return "Your hand has no answer to this. Bow out, and rest." }
+  cheapest = "Your cheapest answer is {listed(found)}, for {cost(found)} stamina"
+  if cost(found) > stamina { "{cheapest}, but you have {stamina}. Bow out." } else { "{cheapest}." }
+}
+
 // What dancing these cards would do, which the dancer has to be able to afford.
 pub fn dance_forecast(evening: Evening, draft: [Card]) -> Text {
   drawn = cards_drawn(evening.you.stamina - cost(draft), evening.you.hand.size - draft.size)

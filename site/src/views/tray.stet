@@ -1,4 +1,5 @@
 // The player's side of the table: what to do next, their hand, and their buttons.
+import icons { Icon }
 import ../game
 import ../rules/search { can_follow }
 import ../rules/sequence { jump, shape }
@@ -6,6 +7,7 @@ import ../wording
 import ./card { MoveCard }
 
 live prompt = match game.phase {
+  :choosing if game.is_hinted => wording.hint(game.draft, game.evening.you.stamina)
   :choosing => wording.advice(game.evening, game.draft)
   :thinking => "{game.rival.title} is thinking…"
   :dancing(_) if game.shown.turn() == :rival => "You dance."
@@ -20,6 +22,9 @@ pub view Tray() {
   <section class="tray" aria-label="Your side" tabindex="-1">
     <p class="prompt" class.wrong={@is_wrong} role="status">{@prompt}</p>
     <div class="aids">
+      <button disabled={not game.can_hint} on.click={game.hint()}>
+        <Icon name={icons.lightbulb}/>"Hint"
+      </button>
       <button disabled={game.picked.is_empty()} on.click={game.clear()}>"Clear"</button>
       <button id="bow" disabled={not game.can_bow} on.click={game.bow_out()}>
         "Bow out "
