@@ -1,4 +1,5 @@
 import ./game
+import ./views/sash { Sash }
 import ./views/stage { Stage }
 import ./views/tray { Tray }
 import ./views/welcome { Welcome }
@@ -14,6 +15,7 @@ view Page() {
       </header>
       <main class="as-{game.rival.name}">
         <Stage/>
+        <Sash/>
         <Tray/>
       </main>
     }

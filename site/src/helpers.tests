@@ -2,7 +2,8 @@
 import json
 import test_tabs { BrowserTab, css, open_tab, wait }
 import ./rules/evening { Move }
-import ./rules/record { Record }
+import ./rules/record { Record, dealt }
+import ./rules/rivals { Rival, thrifty_move }
 import ./rules/sequence { Card }
 
 // Opens an evening against Atuq, after these moves.
@@ -15,6 +16,23 @@ pub fn resume(moves: [Move], deal: u32 = 16) -> BrowserTab {
 
 // The player holds 1 1 2 5 7 7 9 9, and has to answer 4, 3, 5: a fall and then a rise.
 pub fn first_turn() -> BrowserTab { resume([:dance([4, 3, 5])]) }
+
+// The moves of this many exchanges between Atuq and a thrifty player. Deal 16 is tied after six.
+pub fn moves_through(exchanges: Int, deal: u32 = 16) -> List<Move> {
+  var played = dealt(deal), moves = List<Move>()
+  while played.past.size < exchanges {
+    move = if played.current.turn() == :you {
+      thrifty_move(played)
+    } else {
+      Rival.fox.choose(played)
+    }
+
+    played.play(move)
+    moves.push(move)
+  }
+
+  moves
+}
 
 // Clicks the first card of each number that isn't laid yet.
 pub fn lay(tab: BrowserTab, cards: [Card]) {

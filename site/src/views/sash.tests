@@ -1,0 +1,24 @@
+import test_tabs { css }
+import ../helpers { dance, first_turn, moves_through, resume, words }
+
+with test_tabs
+
+test "an exchange is woven in with its winner, its applause and its last shape" {
+  tab = first_turn()
+  expect words(tab, ".sash li") == "Afternoon Sunset Dusk Moonrise Starlight Midnight"
+  dance(tab, [5, 1, 2, 1])
+  tab.click(css("#bow"))
+  tab.click("Next exchange")
+  expect words(tab, ".woven") == "Atuq +12"
+  expect words(tab, ".now") == "Sunset"
+
+  // This is 8, 7, 8, 7, 3.
+  expect tab.attribute(css(".woven polyline"), "points") == "15,3 25,5 35,3 45,5 55,13"
+}
+
+test "a tie adds a panel" {
+  tab = resume(moves_through(6))
+  expect words(tab, ".applause b") == "36 36"
+  expect words(tab, ".now") == "Cockcrow"
+  expect words(tab, ".board h2") == "Cockcrow · the tiebreak"
+}
