@@ -1,4 +1,5 @@
 import ./game
+import ./views/finale { Finale }
 import ./views/sash { Sash }
 import ./views/stage { Stage }
 import ./views/tray { Tray }
@@ -14,9 +15,13 @@ view Page() {
         <button class="ghost small" on.click={game.leave()}>"Rivals"</button>
       </header>
       <main class="as-{game.rival.name}">
-        <Stage/>
-        <Sash/>
-        <Tray/>
+        if game.phase is :finale and game.evening.winner() is some(winner) {
+          <Finale winner={winner}/>
+        } else {
+          <Stage/>
+          <Sash/>
+          <Tray/>
+        }
       </main>
     }
   </div>

@@ -15,6 +15,7 @@ const thinking_time = 800ms
 pub type Phase = welcome | choosing | thinking | dancing(beat: Size) | bowed | finale
 
 live saved = storage.slot("evening", Record { rival: :hummingbird, deal: 0 })
+pub live beaten = storage.slot("beaten", List<Rival>())
 
 var record = Record { rival: :hummingbird, deal: 0 }
 pub var evening = records.dealt(0)
@@ -117,6 +118,11 @@ fn play(move: Move) {
   @record.moves.push(move)
   @saved.set(@record)
   @phase = if move is :bow_out { :bowed } else { :dancing(0) }
+  if @evening.winner() == :you { remember_win(@rival) }
+}
+
+fn remember_win(loser: Rival) {
+  @beaten.change(it => if not it.has(loser) { it.push(loser) })
 }
 
 // All waiting is here, so leaving an evening stops whatever was about to happen in it.

@@ -10,18 +10,20 @@ pub fn column(at: Int) -> Int { at * column_width + column_width / 2 }
 fn level(card: Card) -> Int { lane_height / 2 + (5 - card) * height_per_value }
 
 // Steps that don't echo `call` are marked, and so is the card that's being danced at `beat`.
-pub view Contour(cards: [Card], call: [Card] = [], beat: Int? = none) {
+pub view Contour(cards: [Card], call: [Card] = [], beat: Int? = none, is_free: Bool = false) {
   for at in 1..cards.size {
     (from, to) = (cards[at - 1], cards[at])
     <g class="step" class.slip={at < call.size and not echoes_at(cards, call, at)}>
       <path d="M {column(at - 1)} {level(from)} L {column(at)} {level(to)}"/>
-      <text
-        class="jump"
-        x={at * column_width}
-        y={(level(from) + level(to)) / 2 - 12 - jump(from, to)}
-      >
-        {jump(from, to)}
-      </text>
+      if not is_free {
+        <text
+          class="jump"
+          x={at * column_width}
+          y={(level(from) + level(to)) / 2 - 12 - jump(from, to)}
+        >
+          {jump(from, to)}
+        </text>
+      }
     </g>
   }
   for at, card in cards key at {

@@ -49,6 +49,11 @@ pub fn Evening.winner(self) -> Side? {
   if lead > 0 { :you } else { :rival }
 }
 
+// The closing solo strings together the sequences with which the winner won their exchanges.
+pub fn Evening.solo(self) -> List<Card> {
+  @past.filter(ended => @winner() == ended.winner()).flat_map(ended => ended.call() else [])
+}
+
 // Why the dancer whose turn it is can't make this move, or none if they can.
 pub fn Evening.refusal(self, move: Move) -> Refusal? {
   spec mover = @dancer(@current.turn())

@@ -48,7 +48,10 @@ view Challenge(rival: Rival) {
     <svg viewBox="-130 -240 260 255" aria-hidden="true">
       <Figure pose={poses.of_card(favorite_move(rival))}/>
     </svg>
-    <span class="kicker">{rival.level}</span>
+    <span class="kicker">
+      {rival.level}
+      if game.beaten.value.has(rival) { " · beaten ★" }
+    </span>
     <strong>"{rival.title}, {rival.animal}"</strong>
     <span class="manner">{rival.manner}</span>
   </button>

@@ -1,0 +1,66 @@
+import test_tabs { BrowserTab, css, wait }
+import ../helpers { moves_through, prompt, resume, words }
+
+with test_tabs
+
+// The player wins with 7 6 9 7 4 4, then 5 4 1 1 3 3, and 9 8 9 7 7 6 in the tiebreak.
+fn win() -> BrowserTab {
+  moves = moves_through(7)
+  tab = resume(moves[..moves.size - 1])
+  wait(1s)
+  expect prompt(tab) == "Atuq bows out. You win 18 applause!"
+  tab.click("The closing solo")
+  tab
+}
+
+fn lose() -> BrowserTab {
+  moves = moves_through(6, deal: 2)
+  tab = resume(moves[..moves.size - 1], deal: 2)
+  tab.click(css("#bow"))
+  tab.click("The closing solo")
+  tab
+}
+
+test "the winner's solo is made of the sequences that went unanswered" {
+  tab = win()
+  expect tab.is_visible("The closing solo is yours") and tab.is_visible("54 applause to 36")
+  wait(3s)
+  expect words(tab, ".node") == "7 6 9 7 4 4 5 4"
+  wait(10s)
+  expect words(tab, ".node") == "3 3 9 8 9 7 7 6"
+  tab.click("Encore")
+  expect words(tab, ".node") == "7"
+}
+
+test "a player who has won can interrupt the solo with any moves" {
+  tab = win()
+  for name in ["1, Splits", "9, Leap", "9, Leap"] { tab.click(name) }
+  expect tab.attribute(css(".soloist svg"), "data-pose") == "Leap"
+  wait(10s)
+  expect words(tab, ".node") == "7 1 9 9"
+}
+
+test "a rival who wins dances the solo alone" {
+  tab = lose()
+  expect tab.is_visible("Atuq takes the closing solo") and tab.is_visible("47 applause to 18")
+  expect tab.count(css(".hand button")) == 0
+  wait(3s)
+  expect words(tab, ".node") == "8 8 9 7 9 1 1 4"
+}
+
+test "a rematch in the middle of the solo starts from nothing" {
+  tab = lose()
+  tab.click("Rematch")
+  expect prompt(tab) == "Atuq is thinking…"
+  expect words(tab, ".gauge b") == "0 20 0 20"
+  expect tab.count(css(".woven")) == 0
+}
+
+test "a win is remembered, a loss isn't, and neither can be continued" {
+  has_won = each(true, false)
+  tab = if has_won { win() } else { lose() }
+  tab.reload()
+  expect words(tab, ".challenge .kicker")
+    == if has_won { "Gentle Steady · beaten ★ Fierce" } else { "Gentle Steady Fierce" }
+  expect not tab.is_visible("Continue with Atuq")
+}
