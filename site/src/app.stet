@@ -1,19 +1,20 @@
+import icons { Icon }
 import ./game
 import ./views/finale { Finale }
+import ./views/help { Help }
 import ./views/sash { Sash }
 import ./views/stage { Stage }
 import ./views/tray { Tray }
 import ./views/welcome { Welcome }
 
+var is_help_open = false
+
 view Page() {
   <div class="page">
     if game.phase is :welcome {
-      <Welcome/>
+      <Welcome on.help={@is_help_open = true}/>
     } else {
-      <header>
-        <h1>"Answer and Add a Step"</h1>
-        <button class="ghost small" on.click={game.leave()}>"Rivals"</button>
-      </header>
+      <TopBar/>
       <main class="as-{game.rival.name}">
         if game.phase is :finale and game.evening.winner() is some(winner) {
           <Finale winner={winner}/>
@@ -24,5 +25,17 @@ view Page() {
         }
       </main>
     }
+    if @is_help_open { <Help on.close={@is_help_open = false}/> }
   </div>
+}
+
+view TopBar() {
+  <header>
+    <h1>"Answer and Add a Step"</h1>
+    <button class="ghost small" aria-label="How to play" on.click={@is_help_open = true}>
+      <Icon name={icons.book_open}/>
+      <span class="wide-only">"How to play"</span>
+    </button>
+    <button class="ghost small" on.click={game.leave()}><Icon name={icons.users}/>"Rivals"</button>
+  </header>
 }

@@ -24,7 +24,7 @@ action challenge(rival: Rival) {
   game.challenge(rival)
 }
 
-pub view Welcome() {
+pub view Welcome(on.help) {
   <main class="welcome">
     <Scenery hour={2} is_cheering={false}/>
     <hgroup>
@@ -39,6 +39,7 @@ pub view Welcome() {
     <div class="rivals">
       for rival in Rival.all { <Challenge rival={rival}/> }
     </div>
+    <button on.click={on.help()}>"How to play"</button>
     <dialog.ConfirmDialog/>
   </main>
 }
