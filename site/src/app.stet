@@ -1,5 +1,6 @@
 import icons { Icon }
 import ./game
+import ./keys
 import ./views/finale { Finale }
 import ./views/help { Help }
 import ./views/sash { Sash }
@@ -10,7 +11,7 @@ import ./views/welcome { Welcome }
 var is_help_open = false
 
 view Page() {
-  <div class="page">
+  <div class="page" on.keydown={keys.press(event)}>
     if game.phase is :welcome {
       <Welcome on.help={@is_help_open = true}/>
     } else {

@@ -7,6 +7,7 @@ figure { margin: 0 0 .8rem; padding: .6rem; border-radius: 12px; background: var
 svg { width: 100%; }
 figcaption, small { color: var(--faded); }
 figcaption { font-size: .85rem; text-align: center; }
+.keys { font-size: .85rem; }
 footer { display: flex; flex-wrap: nowrap; gap: 1.5rem; align-items: center; }
 footer button { flex: none; }
 

@@ -1,5 +1,7 @@
 import widgets/dialog { Dialog }
+import widgets/shortcuts
 import ../art/contour { Contour, ShapeLabels }
+import ../keys
 import ../rules/dancer { full_stamina, hand_limit, stamina_per_card }
 import ../rules/evening { exchanges_in_an_evening, rest_after_bowing, rest_after_winning }
 import ../rules/sequence { Card, cost, is_answer, shape }
@@ -17,6 +19,10 @@ pub view Help(on.close) {
       <Rules/>
       <div>
         <Example/>
+        <div class="keys wide-only">
+          <p>"Type a card's number to lay it, and Enter to dance."</p>
+          <shortcuts.Sheet commands={keys.named_commands}/>
+        </div>
       </div>
     </div>
     <footer>

@@ -1,0 +1,37 @@
+// Playing by keyboard. A card's number lays it.
+import widgets/shortcuts { Command, Listener }
+import ./game
+import ./rules/sequence { Card }
+import ./solo
+
+pub type Request = lay(Card) | take_back | hint | bow_out
+
+pub const named_commands: List<Command<Request>> = [
+  Command { id: :take_back, label: "Take back a card", keys: "backspace" },
+  Command { id: :hint, label: "Lay the cheapest answer", keys: "h" },
+  Command { id: :bow_out, label: "Bow out", keys: "b" },
+]
+
+const commands = named_commands + List.filled_by(9, i => card_command(i + 1))
+
+fn card_command(card: Card) -> Command<Request> {
+  Command { id: :lay(card), label: "Lay a {card}", keys: "{card}" }
+}
+
+var listener = Listener()
+
+pub fn press(event: KeyEvent) {
+  request = @listener.press(event, commands) else return
+
+  // A key that's held down mustn't lay a second card, or bow out of the next exchange too.
+  if event.repeat { return }
+  match request {
+    :lay(card) => if game.phase is :finale { solo.improvise(card) } else { game.lay(card) }
+    :take_back => if game.picked.last() is some(at) { game.toggle(at) }
+    :hint => game.hint()
+    :bow_out => game.bow_out()
+  }
+
+  // Enter isn't a shortcut, since it has to go on pressing whichever button has the focus.
+  if game.can_dance { Window.focus("dance") }
+}
