@@ -1,6 +1,7 @@
 import icons { Icon }
 import ./game
 import ./keys
+import ./music
 import ./views/finale { Finale }
 import ./views/help { Help }
 import ./views/sash { Sash }
@@ -33,6 +34,14 @@ view Page() {
 view TopBar() {
   <header>
     <h1>"Answer and Add a Step"</h1>
+    <button
+      class="ghost small icon"
+      aria-label="Sound"
+      aria-pressed={music.is_on}
+      on.click={music.toggle()}
+    >
+      <Icon name={if music.is_on { icons.volume_2 } else { icons.volume_x }}/>
+    </button>
     <button class="ghost small" aria-label="How to play" on.click={@is_help_open = true}>
       <Icon name={icons.book_open}/>
       <span class="wide-only">"How to play"</span>

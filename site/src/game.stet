@@ -1,5 +1,6 @@
 // The evening that's being played, and the pace at which it's shown.
 import storage
+import ./music
 import ./rules/evening as rules { Move }
 import ./rules/exchange { Exchange, longest_opening }
 import ./rules/record as records { Record }
@@ -79,7 +80,12 @@ pub fn go_on() {
 // Lays the card at this position in the hand, or takes it back if it's already laid.
 pub fn toggle(at: Int) {
   @is_hinted = false
-  if @picked.has(at) { @picked.retain(other => other != at) } else if @can_pick { @picked.push(at) }
+  if @picked.has(at) {
+    @picked.retain(other => other != at)
+  } else if @can_pick {
+    @picked.push(at)
+    music.pluck(@evening.you.hand[at])
+  }
 }
 
 // Lays a card with this number, if there's one left in the hand and room for it.
@@ -136,6 +142,7 @@ task keep_time {
     }
     :dancing(beat) => {
       cards = @shown.call() else panic("a dance has just been played")
+      music.accompany(cards[beat])
       await sleep(beat_length)
       if beat + 1 < cards.size { @phase = :dancing(beat + 1) } else { go_on() }
     }

@@ -1,5 +1,6 @@
 // The winner's closing solo, which needs no answer and costs no stamina.
 import ./game
+import ./music
 import ./rules/sequence { Card }
 
 const trail_length = 8
@@ -25,6 +26,7 @@ action perform(cards: List<Card>) {
     if game.phase is not :finale { return }
     if @trail.size == trail_length { _ = @trail.remove(0) }
     @trail.push(card)
+    music.accompany(card)
     await sleep(game.beat_length)
   }
 
