@@ -5,6 +5,9 @@
 
 :root {
   color-scheme: dark;
+  /* The whole game grows to fill a large window. */
+  font-size: max(100%, min(1.2vw, 2vh));
+  --font-size: .94rem;
   --font-heading: "Iowan Old Style", "Palatino Linotype", Palatino, Georgia, serif;
   --ink: #1a1029;
   --wool: #fff3dc;

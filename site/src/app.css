@@ -2,4 +2,6 @@
 .page { min-height: 100dvh; outline: none; }
 main { flex: 1; }
 header { display: flex; gap: .25rem; align-items: center; padding: .35rem 1rem; }
+header button { background: none; color: var(--wool); }
+header button:hover { background: var(--line); }
 h1 { margin-inline-end: auto; font-size: clamp(1rem, 4vw, 1.25rem); }

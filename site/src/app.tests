@@ -72,3 +72,20 @@ test "two tabs that play at once each keep to their own evening" {
   second.click("Continue with Atuq")
   expect hand(second) == "4 4 6 7 7 9 9"
 }
+
+test "the game fits a phone, a tablet and a small laptop without scrolling" {
+  set_time_limit(120s)
+  (width, height) = each((390, 720), (820, 1100), (1024, 768), (1366, 650))
+  tab = first_turn()
+  tab.resize(width, height)
+  tab.click("Hint")
+  expect not tab.overflows_horizontally(css("html"))
+  expect tab.bounding_box(css(".board")).width >= 390.0
+  button = tab.bounding_box(css("#dance"))
+  expect button.y + button.height <= F64(height)
+}
+
+test "nothing breaks under random clicks" {
+  set_time_limit(120s)
+  first_turn().run_random_steps(80)
+}

@@ -6,10 +6,12 @@ import ./rules/record { Record, dealt }
 import ./rules/rivals { Rival, thrifty_move }
 import ./rules/sequence { Card }
 
-// Opens an evening against Atuq, after these moves.
+// Opens an evening against Atuq, after these moves. It's muted, because sound needs a real
+// browser, which is slower.
 pub fn resume(moves: [Move], deal: u32 = 16) -> BrowserTab {
   tab = open_tab("/")
   tab.store(:local, "evening", json.encode(Record { rival: :fox, deal, moves }))
+  tab.store(:local, "muted", "true")
   tab.click("Continue with Atuq")
   tab
 }

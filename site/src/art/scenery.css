@@ -15,7 +15,7 @@
 .hour-5 { --sky-top: #090b2b; --sky-low: #212c6b; --night: 1; }
 .hour-6 { --sky-top: #10173f; --sky-low: #4e7b96; --night: .92; }
 
-svg { position: absolute; bottom: 0; width: 100%; height: var(--land-height, 100%); overflow: visible; }
+svg { position: absolute; bottom: 0; left: 0; width: 100%; height: var(--land-height, 100%); overflow: visible; }
 .stars { fill: #fff8ea; opacity: calc(var(--night) * 1.3 - .3); }
 .sun { fill: #fff0bd; filter: drop-shadow(0 0 30px #ffd27a); translate: 0 calc(var(--night) * 330px); }
 .moon { fill: #f4f0dc; translate: 0 calc((1 - var(--night)) * 260px); }

@@ -18,4 +18,8 @@
 .caption { display: flex; align-items: baseline; justify-content: space-between; padding: 1px 4px 0; font-size: .72rem; font-weight: 700; }
 b { font-size: 1.6rem; line-height: 1.05; }
 
-@media (max-width: 760px) { .picture { aspect-ratio: 7 / 5; } }
+@media (max-width: 760px) {
+  .picture { aspect-ratio: 3 / 4; }
+  .caption { justify-content: center; }
+  .name { display: none; }
+}

@@ -8,7 +8,7 @@ pub view MoveCard(card: Card, children: view(), ...button) {
 
   <button class="plain move you" aria-label="{card}, {@pose.name}" ...>
     <Portrait class="picture" pose={@pose}/>
-    <span class="caption"><b>{card}</b>{@pose.name}</span>
+    <span class="caption"><b>{card}</b><span class="name">{@pose.name}</span></span>
     children()
   </button>
 }

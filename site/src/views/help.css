@@ -1,5 +1,5 @@
 .help { width: min(56rem, 100vw - 1.5rem); max-width: none; }
-h2 { outline: none; font: 700 1.7rem var(--font-heading); }
+h2 { margin-bottom: .7rem; outline: none; font: 700 1.7rem var(--font-heading); }
 .halves { display: grid; grid-template-columns: 1.35fr 1fr; gap: 1.5rem; }
 ol { display: grid; gap: .5rem; align-content: start; margin: 0; padding-inline-start: 1.3rem; }
 b { color: var(--gold); }

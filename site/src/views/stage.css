@@ -7,7 +7,7 @@
     "your-gauge board rival-gauge" auto
     "your-dancer board rival-dancer" 1.7fr
     "your-dancer . rival-dancer" 1fr
-    / minmax(11rem, 19rem) minmax(0, 39rem) minmax(11rem, 19rem);
+    / min(23vw, 19rem) minmax(0, 39rem) min(23vw, 19rem);
   column-gap: 1rem;
   justify-content: center;
   padding: .75rem 1rem .25rem;
@@ -18,11 +18,14 @@
 .dancing { --snip: snip; }
 .picture { position: absolute; bottom: 0; width: 100%; max-height: 100%; overflow: visible; }
 
-@media (max-width: 760px) {
+/* In a short window the board needs the room more than the musicians do. */
+@media (max-height: 720px) { .stage { grid-template-rows: auto 1fr .5rem; } }
+
+@media (max-width: 760px), (orientation: portrait) {
   .stage {
     grid-template:
       "your-gauge rival-gauge" auto
-      "your-dancer rival-dancer" minmax(7rem, 1fr)
+      "your-dancer rival-dancer" minmax(5.5rem, 1fr)
       "board board" auto
       / 1fr 1fr;
     column-gap: 0;

@@ -35,7 +35,8 @@ small { color: inherit; font-size: .8rem; font-weight: 400; }
   .primary { align-self: stretch; }
 }
 @media (max-width: 760px) {
-  .tray { padding: .4rem .75rem .75rem; row-gap: .7rem; }
+  .tray { padding: .3rem .5rem .5rem; row-gap: .7rem; }
   .prompt { display: grid; place-items: center; min-height: 2.6em; font-size: 1.05rem; }
-  .hand { max-width: calc(4 * var(--card-width) + 2rem); margin-inline: auto; }
+  .hand { --card-width: min(4.4rem, (100vw - 2.4rem) / 8); flex-wrap: nowrap; gap: .2rem; }
+  .price { right: 0; padding: 0 .2rem; font-size: .6rem; white-space: nowrap; }
 }

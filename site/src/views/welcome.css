@@ -8,7 +8,7 @@
   gap: 1rem;
   align-items: center;
   justify-content: center;
-  padding: 1.5rem 1rem 18vh;
+  padding: 1rem 1rem clamp(1rem, 100vh - 40rem, 18vh);
   text-align: center;
 }
 h1 { margin: .2rem 0; font-size: clamp(2.2rem, 6vw, 4rem); line-height: 1.1; text-shadow: 0 3px 0 #0004; }
@@ -36,6 +36,7 @@ strong { font: 700 1.15rem var(--font-heading); }
 .manner { color: var(--faded); font-size: .88rem; }
 
 @media (max-width: 760px) {
+  .welcome { padding-bottom: 1.5rem; }
   .rivals { grid-template-columns: minmax(0, 26rem); gap: .6rem; }
   .challenge { grid-template-columns: 5.5rem 1fr; column-gap: .8rem; padding: .6rem; text-align: start; }
   .challenge svg { grid-row: span 3; height: 5.5rem; }
