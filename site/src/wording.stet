@@ -2,7 +2,7 @@
 import ./rules/dancer { cards_drawn, full_stamina }
 import ./rules/evening { Evening, exchanges_in_an_evening, rest_after_bowing }
 import ./rules/exchange { Exchange }
-import ./rules/sequence { Card, Step, cost, shape }
+import ./rules/sequence { Card, Step, cost, holds, shape }
 
 pub const hours: List<Text> = [
   "Afternoon", "Sunset", "Dusk", "Moonrise", "Starlight", "Midnight", "Cockcrow",
@@ -33,14 +33,16 @@ pub fn advice(evening: Evening, draft: [Card]) -> Text {
     none => "That answers it, and adds a step. Dance!"
     some(:slip(at)) =>
       "Card {at + 1} breaks the shape. It has to {demand(shape(call)[at - 1], draft[at - 1])}."
-    else => next_card(call, draft)
+    else => next_card(call, draft, evening.you.hand)
   }
 }
 
-fn next_card(call: [Card], draft: [Card]) -> Text {
+fn next_card(call: [Card], draft: [Card], hand: [Card]) -> Text {
   last = draft.last() else return "Echo the shape with any numbers, then add one more card."
   step = shape(call).get(draft.size - 1) else return "Now add a step of your own: any card."
-  "The next card has to {demand(step, last)}."
+  needed = "The next card has to {demand(step, last)}"
+  can_go_on = hand.any(card => sequence.step(last, card) == step and holds(hand, draft + [card]))
+  if can_go_on { "{needed}." } else { "{needed}, and none of yours does. Take one back." }
 }
 
 fn demand(step: Step, from: Card) -> Text {

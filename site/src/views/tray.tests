@@ -93,3 +93,12 @@ test "the hint says when even the cheapest answer is too tiring" {
   expect wording.hint([1, 4], 2)
     == "Your cheapest answer is 1, 4, for 3 stamina, but you have 2. Bow out."
 }
+
+test "a dead end is pointed out, though the card that's been laid would fit" {
+  tab = helpers.resume([:dance([3, 3])])
+  lay(tab, [7])
+  expect prompt(tab) == "The next card has to repeat the 7."
+  tab.click("Clear")
+  lay(tab, [5])
+  expect prompt(tab) == "The next card has to repeat the 5, and none of yours does. Take one back."
+}
