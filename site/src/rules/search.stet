@@ -98,10 +98,5 @@ proof fn a_beginning_asks_less(cards: [Card], begun: [Card], hand: [Card]) {
   if begun.size < cards.size {
     shorter = cards[..cards.size - 1]
     a_beginning_asks_less(shorter, begun, hand)
-    sum_same(
-      range_list(1, shorter.size),
-      i => (shorter[i] - shorter[i - 1]).abs(),
-      i => (cards[i] - cards[i - 1]).abs(),
-    )
   }
 }
