@@ -44,6 +44,7 @@ test "a rival who wins dances the solo alone" {
   tab = lose()
   expect tab.is_visible("Atuq takes the closing solo") and tab.is_visible("47 applause to 18")
   expect tab.count(css(".hand button")) == 0
+  tab.press("5")
   wait(3s)
   expect words(tab, ".node") == "8 8 9 7 9 1 1 4"
 }

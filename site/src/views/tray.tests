@@ -1,5 +1,5 @@
 import test_tabs { css, wait }
-import ../helpers { card_at, dance, first_turn, hand, lay, prompt, words }
+import ../helpers { card_at, dance, first_turn, hand, lay, moves_through, prompt, resume, words }
 
 with test_tabs
 
@@ -89,16 +89,30 @@ test "the hint says when there's no answer, and isn't offered for an opening" {
 }
 
 test "the hint says when even the cheapest answer is too tiring" {
+  moves = moves_through(3, deal: 5)
+  tab = resume(moves[..moves.size - 1], deal: 5)
+  tab.click("Hint")
+  expect prompt(tab).ends_with("9, 7, 7, 1, 6, 9, 1, for 24 stamina, but you have 16. Bow out.")
+  expect tab.is_disabled(css("#dance"))
   expect wording.hint([1, 4], 3) == "Your cheapest answer is 1, 4, for 3 stamina."
   expect wording.hint([1, 4], 2)
     == "Your cheapest answer is 1, 4, for 3 stamina, but you have 2. Bow out."
 }
 
 test "a dead end is pointed out, though the card that's been laid would fit" {
-  tab = helpers.resume([:dance([3, 3])])
+  tab = resume([:dance([3, 3])])
   lay(tab, [7])
   expect prompt(tab) == "The next card has to repeat the 7."
   tab.click("Clear")
   lay(tab, [5])
   expect prompt(tab) == "The next card has to repeat the 5, and none of yours does. Take one back."
+}
+
+test "a short hand draws as many cards as the button said" {
+  tab = resume(moves_through(1))
+  expect tab.count(css(".hand button")) == 5
+  lay(tab, [7])
+  expect words(tab, "#dance small") == "Spend 0, draw 2"
+  dance(tab, [])
+  expect tab.count(css(".hand button")) == 6
 }
