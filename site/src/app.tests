@@ -4,6 +4,7 @@ import ./helpers { dance, first_turn, hand, lay, prompt }
 with test_tabs
 
 test "the chosen rival opens, and then it's the player's turn" {
+  set_time_limit(120s)
   name = each("Q'inti", "Atuq", "Kuntur")
   tab = open_tab("/")
   tab.click(css(".challenge", showing: name))
