@@ -23,7 +23,24 @@ pub fn cards_drawn(stamina: Stamina, kept: Size) -> Int {
 pub type Dancer { pub readonly hand: List<Card>, pub readonly stamina: Stamina, pile: Pile }
   claim 1 <= @hand.size <= hand_limit
 
+// Whether this is `before` with just the `danced` cards gone from the hand, and in their place the
+// next cards of their own pile: one, and another for every 5 stamina, up to a hand of 8.
+pub spec fn Dancer.has_drawn(self, before: Dancer, danced: [Card]) -> Bool {
+  draws = min(1 + @stamina / 5, 8 - (before.hand.size - danced.size))
+  @hand.size == before.hand.size - danced.size + draws
+    and identical(@pile, before.pile.after(draws))
+    and every card: Card {
+      @hand.count_of(card)
+        == before.hand.count_of(card)
+          - danced.count_of(card)
+          + before.pile.upcoming(draws).count_of(card)
+    }
+}
+
 pub fn Dancer.new(seed: Int) -> Dancer {
+  claim result.stamina == 20 and is_permutation(result.hand, Pile(seed).upcoming(8))
+  claim identical(result.pile, Pile(seed).after(8))
+
   var pile = Pile(seed), hand = List<Card>()
   deal(edit pile, edit hand, hand_limit)
   Dancer { hand, stamina: full_stamina, pile }
@@ -40,6 +57,7 @@ pub fn Dancer.dance(edit self, cards: [Card]) {
   proved require holds(@hand, cards) and differences(cards) <= @stamina
   claim @stamina == old @stamina - differences(cards)
   claim @hand.size == min(old @hand.size - cards.size + draw_allowance(@stamina), hand_limit)
+  claim @has_drawn(old self, cards)
 
   // No card is lost that wasn't danced.
   claim every card: Card {
@@ -56,6 +74,7 @@ pub fn Dancer.dance(edit self, cards: [Card]) {
 pub fn Dancer.rest(edit self, recovery: Stamina) {
   claim @stamina == min(old @stamina + recovery, full_stamina)
   claim @hand.size == min(old @hand.size + draw_allowance(@stamina), hand_limit)
+  claim @has_drawn(old self, [])
 
   @stamina = min(@stamina + recovery, full_stamina)
   count = cards_drawn(@stamina, @hand.size)
@@ -64,6 +83,10 @@ pub fn Dancer.rest(edit self, recovery: Stamina) {
 
 fn without(hand: [Card], cards: [Card]) -> List<Card> {
   proved require holds(hand, cards)
+  claim result.size == hand.size - cards.size
+  claim every card: Card {
+    result.count_of(card) == hand.count_of(card) - cards.count_of(card)
+  }
 
   var kept: List<Card> = hand
   for done, card in cards {
@@ -78,7 +101,13 @@ fn without(hand: [Card], cards: [Card]) -> List<Card> {
   kept
 }
 
-fn deal(edit pile: Pile, edit hand: List<Card>, count: Int) {
+fn deal(edit pile: Pile, edit hand: List<Card>, count: Size) {
+  claim identical(pile, (old pile).after(count))
+  claim hand.size == old hand.size + count
+  claim every card: Card {
+    hand.count_of(card) == (old hand).count_of(card) + (old pile).upcoming(count).count_of(card)
+  }
+
   for _ in 0..count { hand.push(pile.draw()) }
   hand.sort()
 }

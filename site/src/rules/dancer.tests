@@ -33,3 +33,11 @@ test "a rest draws by the stamina that it ends with" {
   dancer.rest(8)
   expect (dancer.stamina, dancer.hand.size) == (10, 1 + 3)
 }
+
+// A save is only a deal and its moves, so a different shuffle would change a saved evening.
+test "a seed always gives the same packs" {
+  var pile = Pile(32)
+  drawn = List.filled_by(30, _ => pile.draw())
+  expect drawn[..11] == [9, 1, 9, 5, 1, 2, 7, 7, 4, 4, 6]
+  expect drawn[27..] == [1, 1, 6]
+}

@@ -98,6 +98,7 @@ pub fn Evening.play(edit self, move: Move) {
     @dancer(side).stamina == before.dancer(side).stamina - differences(cards)
       and @dancer(side).hand.size
         == min(before.dancer(side).hand.size - cards.size + 1 + @dancer(side).stamina / 5, 8)
+      and @dancer(side).has_drawn(before.dancer(side), cards)
       and identical(@dancer(side.other()), before.dancer(side.other()))
       and @current.sequences == before.current.sequences + [cards]
       and @current.turn() == side.other()
