@@ -113,6 +113,24 @@ pub fn Evening.play(edit self, move: Move) {
       and @dancer(side.other()).stamina == min(before.dancer(side.other()).stamina + 4, 20)
   }
 
+  // After a bow both dancers keep every card, and draw from their own piles by their new stamina.
+  claim if succeeds and move is :bow_out {
+    @you.has_drawn(before.you, []) and @rival.has_drawn(before.rival, [])
+  }
+
+  // The exchange joins the past ones, and the dancer who didn't open it opens the next.
+  claim if succeeds and move is :bow_out {
+    @past == before.past + [before.current]
+      and @current.sequences.is_empty()
+      and @current.turn() != before.current.opener
+  }
+
+  // Whatever the move, nobody loses a card that they didn't dance.
+  claim every holder: Side, card: Card {
+    @dancer(holder).hand.count_of(card) >= before.dancer(holder).hand.count_of(card)
+      or (holder == side and move is :dance(cards) and cards.has(card))
+  }
+
   if @refusal(move) is some(reason) { fail reason }
 
   is_yours = @current.turn() == :you

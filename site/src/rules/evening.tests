@@ -41,6 +41,20 @@ test "bowing out gives the rival every card's applause, and is the better rest" 
   expect evening.current.turn() == :you
 }
 
+test "after a bow both dancers keep their cards, and draw from their own piles" {
+  // The player's pile begins 9, 1, 9, and the rival's begins 1, 8, 3.
+  var evening = Evening(
+    Dancer.holding([2, 3], stamina: 3, seed: 32),
+    Dancer.holding([4, 8], stamina: 0, seed: 33),
+  )
+  evening.play(:dance([4]))
+  evening.play(:dance([2, 3]))
+  expect evening.you.hand == [9] and evening.rival.hand == [1, 8]
+  evening.play(:bow_out)
+  expect evening.you.hand == [1, 9, 9] and evening.rival.hand == [1, 3, 8, 8]
+  expect evening.past.map(ended => ended.sequences) == [[[4], [2, 3]]]
+}
+
 test "the most applause after six exchanges wins, and ends the evening" {
   var evening = fresh()
   for size in [1, 3, 1, 1, 1, 1] {
