@@ -27,22 +27,37 @@ pub type Evening {
   pub readonly past: List<Exchange>,
 }
 
+spec fn earned(exchanges: [Exchange], side: Side) -> Int {
+  exchanges.sum(exchange => exchange.earns(side))
+}
+
 pub fn Evening.new(you: Dancer, rival: Dancer) -> Evening {
+  claim identical(result.you, you) and identical(result.rival, rival)
+  claim result.past.is_empty() and result.current.sequences.is_empty()
+  claim result.current.turn() == :rival
+
   Evening { you, rival, current: Exchange(:rival), past: [] }
 }
 
 pub fn Evening.dancer(self, side: Side) -> read Dancer {
+  claim identical(result, match side {
+    :you => @you
+    :rival => @rival
+  })
+
   if side == :you { @you } else { @rival }
 }
 
 pub fn Evening.applause(self, side: Side) -> Int {
+  claim result == earned(@past, side)
+
   @past.sum(exchange => if exchange.winner() == side { exchange.applause() } else { 0 })
 }
 
 // Who gets the closing solo. A tie after the last exchange is settled by one more.
 pub fn Evening.winner(self) -> Side? {
-  claim if result is some(side) { @applause(side) > @applause(side.other()) }
-  claim (result is none) == (@past.size < 6 or @applause(:you) == @applause(:rival))
+  claim if result is some(side) { earned(@past, side) > earned(@past, side.other()) }
+  claim (result is none) == (@past.size < 6 or earned(@past, :you) == earned(@past, :rival))
 
   lead = @applause(:you) - @applause(:rival)
   if @past.size < exchanges_in_an_evening or lead == 0 { return none }
@@ -51,7 +66,13 @@ pub fn Evening.winner(self) -> Side? {
 
 // The closing solo strings together the sequences with which the winner won their exchanges.
 pub fn Evening.solo(self) -> List<Card> {
-  @past.filter(ended => @winner() == ended.winner()).flat_map(ended => ended.call() else [])
+  claim match @winner() {
+    some(side) => result == @past.flat_map(ended => ended.last_word_of(side))
+    none => result.is_empty()
+  }
+
+  soloist = @winner() else return []
+  @past.flat_map(ended => if ended.winner() == soloist { ended.call() else [] } else { [] })
 }
 
 // Why the dancer whose turn it is can't make this move, or none if they can.
@@ -108,7 +129,7 @@ pub fn Evening.play(edit self, move: Move) {
   // Bowing out gives up this exchange's applause and no more, and is the better rest.
   claim if succeeds and move is :bow_out {
     @applause(side) == before.applause(side)
-      and @applause(side.other()) == before.applause(side.other()) + before.current.applause()
+      and @applause(side.other()) == before.applause(side.other()) + before.current.cards_laid()
       and @dancer(side).stamina == min(before.dancer(side).stamina + 8, 20)
       and @dancer(side.other()).stamina == min(before.dancer(side.other()).stamina + 4, 20)
   }

@@ -6,6 +6,8 @@ pub const longest_opening = 3
 pub type Side = you | rival
 
 pub fn Side.other(self) -> Side {
+  claim result != self
+
   if self == :you { :rival } else { :you }
 }
 
@@ -23,13 +25,39 @@ pub fn Exchange.dancer_of(self, at: Size) -> Side {
   if at % 2 == 0 { @opener } else { @opener.other() }
 }
 
-pub fn Exchange.turn(self) -> Side { @dancer_of(@sequences.size) }
+pub fn Exchange.turn(self) -> Side {
+  claim (result == @opener) == (@sequences.size % 2 == 0)
+
+  @dancer_of(@sequences.size)
+}
 
 // Once somebody has bowed out, the exchange belongs to whoever danced last.
-pub fn Exchange.winner(self) -> Side { @turn().other() }
+pub fn Exchange.winner(self) -> Side {
+  claim (result == @opener) == (@sequences.size % 2 == 1)
+
+  @turn().other()
+}
 
 // The crowd claps once for each card that either dancer has laid.
-pub fn Exchange.applause(self) -> Int { @sequences.sum(cards => cards.size) }
+pub fn Exchange.applause(self) -> Int {
+  claim result == @cards_laid()
+
+  @sequences.sum(cards => cards.size)
+}
+
+pub spec fn Exchange.cards_laid(self) -> Int { @sequences.flat_map(cards => cards).size }
+
+// The rule for applause, in words that share nothing with the code that counts it. The opener
+// dances the odd sequences, and whoever danced the last one wins a clap for every card.
+pub spec fn Exchange.earns(self, side: Side) -> Int {
+  if (side == @opener) == (@sequences.size % 2 == 1) { @cards_laid() } else { 0 }
+}
+
+// The last sequence, if this side danced it.
+pub spec fn Exchange.last_word_of(self, side: Side) -> [Card] {
+  count = @sequences.size
+  if count > 0 and (side == @opener) == (count % 2 == 1) { @sequences[count - 1] } else { [] }
+}
 
 pub spec fn Exchange.allows(self, cards: [Card]) -> Bool {
   if @sequences.is_empty() { return 1 <= cards.size <= longest_opening }
