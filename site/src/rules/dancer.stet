@@ -57,7 +57,7 @@ pub fn Dancer.dance(edit self, cards: [Card]) {
   proved require holds(@hand, cards) and differences(cards) <= @stamina
   claim @stamina == old @stamina - differences(cards)
   claim @hand.size == min(old @hand.size - cards.size + draw_allowance(@stamina), hand_limit)
-  claim @has_drawn(old self, cards)
+  claim cards.size <= old @hand.size and @has_drawn(old self, cards)
 
   // No card is lost that wasn't danced.
   claim every card: Card {

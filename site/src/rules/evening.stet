@@ -26,6 +26,26 @@ pub type Evening {
   pub readonly current: Exchange,
   pub readonly past: List<Exchange>,
 }
+  // The rival opens the first exchange, and then the two take turns to.
+  claim every i, ended in @past { (ended.opener == :rival) == (i % 2 == 0) }
+  claim (@current.opener == :rival) == (@past.size % 2 == 0)
+  // Nobody bows out instead of opening, so every exchange is worth some applause.
+  claim every ended in @past { ended.sequences.size > 0 }
+  // There's a seventh exchange only after a tie, and it settles the evening.
+  claim @past.size <= 7
+  claim if @past.size == 7 { is_tied(@past[..6]) and not is_tied(@past) }
+  claim if @past.size >= 6 and @current.sequences.size > 0 { is_tied(@past) }
+
+spec fn is_tied(exchanges: [Exchange]) -> Bool {
+  earned(exchanges, :you) == earned(exchanges, :rival)
+}
+
+// An evening is at most seven exchanges, each of at most eight dances and a bow.
+spec fn Evening.most_moves_left(self) -> Int {
+  claim 0 <= result <= 63
+
+  9 * (7 - @past.size) - @current.sequences.size
+}
 
 spec fn earned(exchanges: [Exchange], side: Side) -> Int {
   exchanges.sum(exchange => exchange.earns(side))
@@ -57,7 +77,8 @@ pub fn Evening.applause(self, side: Side) -> Int {
 // Who gets the closing solo. A tie after the last exchange is settled by one more.
 pub fn Evening.winner(self) -> Side? {
   claim if result is some(side) { earned(@past, side) > earned(@past, side.other()) }
-  claim (result is none) == (@past.size < 6 or earned(@past, :you) == earned(@past, :rival))
+  claim (result is none) == (@past.size < 6 or is_tied(@past))
+  claim if @past.size >= 7 { result is not none }
 
   lead = @applause(:you) - @applause(:rival)
   if @past.size < exchanges_in_an_evening or lead == 0 { return none }
@@ -113,6 +134,9 @@ pub fn Evening.play(edit self, move: Move) {
   spec side = before.current.turn()
   claim succeeds == (before.refusal(move) is none)
   claim if fails { identical(self, before) }
+
+  // Nobody can draw an evening out for ever.
+  claim if succeeds { @most_moves_left() < before.most_moves_left() }
 
   // A dance costs its dancer the exact differences, and leaves the other dancer as they were.
   claim if succeeds and move is :dance(cards) {

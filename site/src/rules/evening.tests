@@ -73,3 +73,16 @@ test "a tie is settled by a seventh exchange" {
   open_and_win(edit evening, 1)
   expect evening.winner() == :rival
 }
+
+test "an exchange can reach eight sequences, and then the only move is to bow out" {
+  sevens = Dancer.holding([7, 7, 7, 7, 7, 7, 7, 7])
+  var evening = Evening(sevens, sevens)
+  for size in 1..=8 {
+    evening.play(:dance(sevens.hand[..size]))
+    evening = evening.recast(sevens, sevens)
+  }
+
+  expect evening.refusal(:dance(sevens.hand + [7])) == :not_in_hand
+  evening.play(:bow_out)
+  expect (evening.applause(:you), evening.applause(:rival)) == (36, 0)
+}

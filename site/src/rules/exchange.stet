@@ -1,4 +1,5 @@
 // One exchange: an opening, and then answers in turn until somebody bows out.
+import ./dancer { hand_limit }
 import ./sequence { Card, answers }
 
 pub const longest_opening = 3
@@ -14,6 +15,8 @@ pub fn Side.other(self) -> Side {
 pub type Exchange { pub readonly opener: Side, pub readonly sequences: List<List<Card>> }
   // Every sequence but the opening answers the one before it.
   claim every i in 1..@sequences.size { answers(@sequences[i], @sequences[i - 1]) }
+  // They grow by a card each time, and each came from one hand, so there can't be more than eight.
+  claim every i, cards in @sequences { i < cards.size <= hand_limit }
 
 pub fn Exchange.new(opener: Side) -> Exchange { Exchange { opener, sequences: [] } }
 
@@ -65,7 +68,7 @@ pub spec fn Exchange.allows(self, cards: [Card]) -> Bool {
 }
 
 pub fn Exchange.add(edit self, cards: [Card]) {
-  proved require @allows(cards)
+  proved require @allows(cards) and cards.size <= hand_limit
 
   @sequences.push(cards)
 }
