@@ -70,6 +70,8 @@ pub fn Evening.dancer(self, side: Side) -> read Dancer {
 
 pub fn Evening.applause(self, side: Side) -> Int {
   claim result == earned(@past, side)
+  claim 0 <= result <= 7 * 64
+  claim never panics
 
   @past.sum(exchange => if exchange.winner() == side { exchange.applause() } else { 0 })
 }
@@ -79,6 +81,7 @@ pub fn Evening.winner(self) -> Side? {
   claim if result is some(side) { earned(@past, side) > earned(@past, side.other()) }
   claim (result is none) == (@past.size < 6 or is_tied(@past))
   claim if @past.size >= 7 { result is not none }
+  claim never panics
 
   lead = @applause(:you) - @applause(:rival)
   if @past.size < exchanges_in_an_evening or lead == 0 { return none }
@@ -106,6 +109,7 @@ pub fn Evening.refusal(self, move: Move) -> Refusal? {
   }
 
   claim (result is none) == (@winner() is none and is_allowed)
+  claim never panics
 
   if @winner() is not none { return :evening_over }
   :dance(cards) = move else return if @current.call() is none { :must_open } else { none }
@@ -134,6 +138,8 @@ pub fn Evening.play(edit self, move: Move) {
   spec side = before.current.turn()
   claim succeeds == (before.refusal(move) is none)
   claim if fails { identical(self, before) }
+  claim never panics
+  claim terminates
 
   // Nobody can draw an evening out for ever.
   claim if succeeds { @most_moves_left() < before.most_moves_left() }

@@ -44,7 +44,10 @@ pub fn Exchange.winner(self) -> Side {
 // The crowd claps once for each card that either dancer has laid.
 pub fn Exchange.applause(self) -> Int {
   claim result == @cards_laid()
+  claim 0 <= result <= 64
+  claim never panics
 
+  prove @sequences.size <= 8
   @sequences.sum(cards => cards.size)
 }
 
