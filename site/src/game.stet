@@ -3,9 +3,9 @@ import storage
 import ./music
 import ./rules/evening as rules { Move }
 import ./rules/exchange { Exchange, longest_opening }
+import ./rules/hint as hints
 import ./rules/record as records { Record }
 import ./rules/rivals { Rival }
-import ./rules/search { cheapest_answer }
 import ./rules/sequence { Card }
 
 pub const beat_length = 420ms
@@ -29,7 +29,7 @@ pub var picked: List<Int> = []
 pub var is_hinted = false
 
 pub live rival = @record.rival
-pub live draft: List<Card> = @picked.map(at => @evening.you.hand[at])
+pub live draft: List<Card> = hints.cards_at(@evening.you.hand, @picked)
 pub live draft_refusal = @evening.refusal(:dance(@draft))
 pub live is_choosing = @phase is :choosing
 pub live can_dance = @is_choosing and @draft_refusal is none
@@ -105,9 +105,9 @@ pub fn clear() {
 pub fn hint() {
   if not @can_hint { return }
   call = @evening.current.call() else return
-  clear()
-  for card in cheapest_answer(call, @evening.you.hand) else [] { lay(card) }
+  @picked = hints.places(call, @evening.you.hand)
   @is_hinted = true
+  for card in @draft { music.pluck(card) }
 }
 
 pub fn dance() {

@@ -1,6 +1,8 @@
 // Steps that the page tests share.
 import json
+import random
 import test_tabs { BrowserTab, css, open_tab, wait }
+import ./model { every_answer, price }
 import ./rules/evening { Move }
 import ./rules/record { Record, dealt }
 import ./rules/rivals { Rival, thrifty_move }
@@ -36,6 +38,36 @@ pub fn moves_through(exchanges: Int, deal: u32 = 16) -> List<Move> {
   moves
 }
 
+// The record at each turn on which the player has to answer, in an evening with Atuq. This player
+// dances any answer that they can afford, and so is often tired.
+pub fn careless_turns(deal: u32) -> List<Record> {
+  var played = dealt(deal), record = Record { rival: :fox, deal }, turns = List<Record>()
+  var whim = random.new(deal)
+  while played.winner() is none {
+    var move = thrifty_move(played)
+    if played.current.turn() == :rival {
+      move = Rival.fox.choose(played)
+    } else if played.current.call() is some(call) {
+      turns.push(record)
+      affordable =
+        every_answer(call, played.you.hand).filter(cards => price(cards) <= played.you.stamina)
+      if whim.choice(affordable) is some(cards) { move = :dance(cards) }
+    }
+
+    played.play(move)
+    record.moves.push(move)
+  }
+
+  turns
+}
+
+// Leaves the evening in this tab for another one with Atuq.
+pub fn switch_to(tab: BrowserTab, record: Record) {
+  tab.click("Rivals")
+  tab.store(:local, "evening", json.encode(record))
+  tab.click("Continue with Atuq")
+}
+
 // Clicks the first card of each number that isn't laid yet.
 pub fn lay(tab: BrowserTab, cards: [Card]) {
   for card in cards {
@@ -63,3 +95,12 @@ pub fn words(tab: BrowserTab, selector: Str) -> Text { tab.texts(css(selector)).
 pub fn hand(tab: BrowserTab) -> Text { words(tab, ".hand b") }
 
 pub fn prompt(tab: BrowserTab) -> Text { words(tab, ".prompt") }
+
+pub fn number_in(tab: BrowserTab, selector: Str) -> Int {
+  words(tab, selector).to_int() else panic("{selector} isn't one number")
+}
+
+pub fn cards_in(tab: BrowserTab, selector: Str) -> List<Card> {
+  tab.texts(css(selector))
+    .map(text => Card.of(text.to_int() else 0) else panic("{text} isn't a card"))
+}

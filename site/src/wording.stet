@@ -2,6 +2,7 @@
 import ./rules/dancer { cards_drawn, full_stamina }
 import ./rules/evening { Evening, exchanges_in_an_evening, rest_after_bowing }
 import ./rules/exchange { Exchange }
+import ./rules/hint as hints
 import ./rules/sequence { Card, Step, cost, holds, shape }
 
 pub const hours: List<Text> = [
@@ -55,9 +56,12 @@ fn demand(step: Step, from: Card) -> Text {
 
 // `found` is the hint's answer, or empty if there is none.
 pub fn hint(found: [Card], stamina: Int) -> Text {
-  if found.is_empty() { return "Your hand has no answer to this. Bow out, and rest." }
   cheapest = "Your cheapest answer is {listed(found)}, for {cost(found)} stamina"
-  if cost(found) > stamina { "{cheapest}, but you have {stamina}. Bow out." } else { "{cheapest}." }
+  match hints.verdict(found, stamina) {
+    :no_answer => "Your hand has no answer to this. Bow out, and rest."
+    :too_tiring => "{cheapest}, but you have {stamina}. Bow out."
+    :affordable => "{cheapest}."
+  }
 }
 
 // What dancing these cards would do, which the dancer has to be able to afford.
