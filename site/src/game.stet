@@ -30,9 +30,8 @@ pub var is_hinted = false
 
 pub live rival = @record.rival
 pub live draft: List<Card> = hints.cards_at(@evening.you.hand, @picked)
-pub live draft_refusal = @evening.refusal(:dance(@draft))
 pub live is_choosing = @phase is :choosing
-pub live can_dance = @is_choosing and @draft_refusal is none
+pub live can_dance = @is_choosing and @evening.refusal(:dance(@draft)) is none
 pub live can_bow = @is_choosing and @evening.refusal(:bow_out) is none
 pub live can_hint = @is_choosing and @evening.current.call() is not none
 

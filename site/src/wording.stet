@@ -1,9 +1,10 @@
 // The sentences that tell the player what's happening, and what they can do.
+import ./rules/advice { Choice, advise }
 import ./rules/dancer { cards_drawn, full_stamina }
 import ./rules/evening { Evening, exchanges_in_an_evening, rest_after_bowing }
 import ./rules/exchange { Exchange }
 import ./rules/hint as hints
-import ./rules/sequence { Card, Step, cost, holds, shape }
+import ./rules/sequence { Card, Step, cost, shape }
 
 pub const hours: List<Text> = [
   "Afternoon", "Sunset", "Dusk", "Moonrise", "Starlight", "Midnight", "Cockcrow",
@@ -20,30 +21,33 @@ pub fn listed(cards: [Card]) -> Text {
 
 // What to do next, for a player who has laid these cards.
 pub fn advice(evening: Evening, draft: [Card]) -> Text {
-  refusal = evening.refusal(:dance(draft))
-  if refusal == :too_tired {
-    return "That costs {cost(draft)} stamina, and you have {evening.you.stamina}."
-  }
-
-  call = evening.current.call() else return "You open. Lay one, two or three cards, in any shape."
-  if evening.you.hand.size <= call.size {
-    return "An answer takes {call.size + 1} cards, and you hold {evening.you.hand.size}. Bow out."
-  }
-
-  match refusal {
-    none => "That answers it, and adds a step. Dance!"
-    some(:slip(at)) =>
+  call: List<Card> = evening.current.call() else []
+  left = evening.you.stamina - cost(draft)
+  match advise(evening, draft) {
+    :open => "You open. Lay one, two or three cards, in any shape."
+    :too_few_cards =>
+      "An answer takes {call.size + 1} cards, and you hold {evening.you.hand.size}. Bow out."
+    :slip(at) =>
       "Card {at + 1} breaks the shape. It has to {demand(shape(call)[at - 1], draft[at - 1])}."
-    else => next_card(call, draft, evening.you.hand)
+    :too_tired => "That costs {cost(draft)} stamina, and you have {evening.you.stamina}."
+    :dance => "That answers it, and adds a step. Dance!"
+    :begin => "Echo the shape with any numbers, then add one more card."
+    :echo(step, choice) => next_card(demand(step, draft[draft.size - 1]), choice, left)
+    :add(:all_affordable) => "Now add a step of your own: any card."
+    :add(:some_affordable) => "Now add a step of your own: any card that costs {left} or less."
+    :add(:none_affordable | :none_fits) =>
+      "You can't afford to add a step, with {left} stamina left. Take one back."
   }
 }
 
-fn next_card(call: [Card], draft: [Card], hand: [Card]) -> Text {
-  last = draft.last() else return "Echo the shape with any numbers, then add one more card."
-  step = shape(call).get(draft.size - 1) else return "Now add a step of your own: any card."
-  needed = "The next card has to {demand(step, last)}"
-  can_go_on = hand.any(card => sequence.step(last, card) == step and holds(hand, draft + [card]))
-  if can_go_on { "{needed}." } else { "{needed}, and none of yours does. Take one back." }
+fn next_card(demanded: Str, choice: Choice, left: Int) -> Text {
+  needed = "The next card has to {demanded}"
+  match choice {
+    :all_affordable => "{needed}."
+    :some_affordable => "{needed}, and cost {left} or less."
+    :none_affordable => "{needed}, and you can't afford that. Take one back."
+    :none_fits => "{needed}, and none of yours does. Take one back."
+  }
 }
 
 fn demand(step: Step, from: Card) -> Text {

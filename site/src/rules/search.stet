@@ -85,12 +85,12 @@ pub fn can_follow(begun: [Card], card: Card, steps: [Step]) -> Bool {
   step(last, card) == wanted
 }
 
-spec fn begins(cards: [Card], begun: [Card]) -> Bool {
+pub spec fn begins(cards: [Card], begun: [Card]) -> Bool {
   begun.size <= cards.size and cards[..begun.size] == begun
 }
 
 // So a beginning that's too dear, or isn't in the hand, can't be finished.
-proof fn a_beginning_asks_less(cards: [Card], begun: [Card], hand: [Card]) {
+pub proof fn a_beginning_asks_less(cards: [Card], begun: [Card], hand: [Card]) {
   require begins(cards, begun)
   claim differences(begun) <= differences(cards)
   claim if holds(hand, cards) { holds(hand, begun) }

@@ -1,6 +1,7 @@
 // The player's side of the table: what to do next, their hand, and their buttons.
 import icons { Icon }
 import ../game
+import ../rules/advice { advise }
 import ../rules/search { can_follow }
 import ../rules/sequence { jump, shape }
 import ../wording
@@ -17,7 +18,7 @@ live prompt = match game.phase {
 }
 
 pub view Tray() {
-  live is_wrong = game.is_choosing and game.draft_refusal is some(:slip(_) | :too_tired)
+  live is_wrong = game.is_choosing and advise(game.evening, game.draft) is :slip(_) | :too_tired
 
   <section class="tray" aria-label="Your side" tabindex="-1">
     <p class="prompt" class.wrong={@is_wrong} role="status">{@prompt}</p>

@@ -1,4 +1,4 @@
-import test_tabs { css, wait }
+import test_tabs { BrowserTab, css, wait }
 import ../helpers { card_at, dance, first_turn, hand, lay, moves_through, prompt, resume, words }
 
 with test_tabs
@@ -89,8 +89,7 @@ test "the hint says when there's no answer, and isn't offered for an opening" {
 }
 
 test "the hint says when even the cheapest answer is too tiring" {
-  moves = moves_through(3, deal: 5)
-  tab = resume(moves[..moves.size - 1], deal: 5)
+  tab = tired_turn()
   tab.click("Hint")
   expect prompt(tab).ends_with("9, 7, 7, 1, 6, 9, 1, for 24 stamina, but you have 16. Bow out.")
   expect tab.is_disabled(css("#dance"))
@@ -115,4 +114,27 @@ test "a short hand draws as many cards as the button said" {
   expect words(tab, "#dance small") == "Spend 0, draw 2"
   dance(tab, [])
   expect tab.count(css(".hand button")) == 6
+}
+
+// The player has 16 stamina and 1 1 6 7 7 9 9, and has to answer 4, 3, 3, 1, 5, 6.
+fn tired_turn() -> BrowserTab {
+  moves = moves_through(3, deal: 5)
+  resume(moves[..moves.size - 1], deal: 5)
+}
+
+test "the player isn't told to add a step that they can't afford" {
+  tab = tired_turn()
+  lay(tab, [9, 7, 7, 1, 6, 9])
+  expect prompt(tab) == "You can't afford to add a step, with 0 stamina left. Take one back."
+}
+
+test "overspending is shown as a mistake at once, before the answer is complete" {
+  // The player has 14 stamina and 4 4 6 7 7 9 9, and has to answer 8, 7, 8, 7, 3.
+  tab = first_turn()
+  dance(tab, [5, 1, 2, 1])
+  lay(tab, [9, 4, 9])
+  expect prompt(tab) == "The next card has to fall below 9, and cost 4 or less."
+  expect words(tab, ".prompt.wrong") == ""
+  lay(tab, [4])
+  expect words(tab, ".prompt.wrong") == "That costs 15 stamina, and you have 14."
 }

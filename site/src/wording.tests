@@ -1,0 +1,36 @@
+import ./rules/evening { Move }
+import ./rules/dancer { Dancer, Stamina }
+
+// The advice for a player with 1 1 2 5 7 7 9 9, who has to answer a fall and then a rise.
+fn told(draft: List<Card>, stamina: Stamina) -> Text {
+  var evening =
+    Evening(Dancer.holding([1, 1, 2, 5, 7, 7, 9, 9], stamina: stamina), Dancer.holding([3, 4, 5]))
+  evening.play(:dance([4, 3, 5]))
+  advice(evening, draft)
+}
+
+// Each change of advice is tried with the stamina on both sides of it.
+test told {
+  [9], 8          => "The next card has to fall below 9."
+  [9], 7          => "The next card has to fall below 9, and cost 7 or less."
+  [9], 2          => "The next card has to fall below 9, and cost 2 or less."
+  [9], 1          => "The next card has to fall below 9, and you can't afford that. Take one back."
+  [1], 20         => "The next card has to fall below 1, and none of yours does. Take one back."
+  [9, 2], 10      => "The next card has to rise above 2, and cost 3 or less."
+  [9, 2], 7       => "The next card has to rise above 2, and you can't afford that. Take one back."
+  [9, 2], 6       => "That costs 7 stamina, and you have 6."
+  [9, 7, 9], 12   => "Now add a step of your own: any card."
+  [9, 7, 9], 11   => "Now add a step of your own: any card that costs 7 or less."
+  [9, 7, 9], 6    => "Now add a step of your own: any card that costs 2 or less."
+  [9, 7, 9], 5    => "You can't afford to add a step, with 1 stamina left. Take one back."
+  [9, 7, 9, 7], 6 => "That answers it, and adds a step. Dance!"
+  [9, 7, 9, 7], 5 => "That costs 6 stamina, and you have 5."
+  [1, 9], 0       => "Card 2 breaks the shape. It has to fall below 1."
+}
+
+test "an opening that's too tiring is pointed out" {
+  var evening = Evening(Dancer.holding([1, 1, 9], stamina: 0), Dancer.holding([5]))
+  for move in [Move.dance([5]), Move.bow_out] { evening.play(move) }
+  expect advice(evening, [1, 9]) == "You open. Lay one, two or three cards, in any shape."
+  expect advice(evening, [1, 9, 1]) == "That costs 16 stamina, and you have 8."
+}
