@@ -6,7 +6,7 @@ import ./dancer { Dancer }
 import ./evening { Evening, Move }
 import ./pile { Pile }
 import ./search { Goal, cheapest }
-import ./sequence { Card, Step, cost, shape }
+import ./sequence { Card, Step, cost, differences, holds, shape }
 
 pub table Rival | title: Str | animal: Str       | level: Str | manner: Str {
   hummingbird   | "Q'inti"   | "the hummingbird" | "Gentle"   | "Adds steps on a whim, and never counts the cost."
@@ -29,6 +29,12 @@ const worth_of_the_solo = 200
 
 // The same evening always gets the same move, so reloading the page doesn't change a rival's mind.
 pub fn Rival.choose(self, evening: Evening) -> Move {
+  // A move that was refused would leave the rival thinking for ever.
+  claim if is_rivals_turn(evening) { evening.refusal(result) is none }
+
+  // This is what the fox's card says.
+  claim if self == :fox { answers_thriftily(evening, result) }
+
   match self {
     :hummingbird => on_a_whim(options(evening), evening)
     // The very cheapest opening is nearly always a pair, which would be dull to answer all evening.
@@ -39,12 +45,31 @@ pub fn Rival.choose(self, evening: Evening) -> Move {
   }
 }
 
+spec fn is_rivals_turn(evening: Evening) -> Bool {
+  evening.winner() is none and evening.current.turn() == :rival
+}
+
+// If any answer would be accepted, then this move is a dance that costs no more.
+spec fn answers_thriftily(evening: Evening, move: Move) -> Bool {
+  evening.current.sequences.is_empty() or every other: List<Card> {
+    if evening.refusal(:dance(other)) is none {
+      move is :dance(cards) and differences(cards) <= differences(other)
+    }
+  }
+}
+
 fn dance_or_bow(found: List<Card>?) -> Move {
   if found is some(cards) { :dance(cards) } else { :bow_out }
 }
 
 // Any of the choices, though a single card only if there's nothing else.
 fn on_a_whim(choices: [List<Card>], evening: Evening) -> Move {
+  claim if choices.is_empty() {
+    result is :bow_out
+  } else {
+    result is :dance(cards) and choices.has(cards)
+  }
+
   var whim = random.new(evening.rival.hand.sum())
   shapely = choices.filter(cards => cards.size > 1)
   dance_or_bow(if shapely.is_empty() { whim.choice(choices) } else { whim.choice(shapely) })
@@ -52,6 +77,9 @@ fn on_a_whim(choices: [List<Card>], evening: Evening) -> Move {
 
 // The cheapest answer, or the cheapest pair to open with, for whichever dancer has the turn.
 pub fn thrifty_move(evening: Evening) -> Move {
+  claim if evening.winner() is none { evening.refusal(result) is none }
+  claim answers_thriftily(evening, result)
+
   mover = evening.dancer(evening.current.turn())
   call = evening.current.call() else {
     pair = cheapest(Goal { steps: [], size: 2 }, mover.hand, mover.stamina)
@@ -65,20 +93,43 @@ pub fn thrifty_move(evening: Evening) -> Move {
 
 // The cheapest way for the rival to dance each shape that's open to them.
 fn options(evening: Evening) -> List<List<Card>> {
+  claim if is_rivals_turn(evening) {
+    every cards in result { evening.refusal(:dance(cards)) is none }
+  }
+
+  claim if evening.current.sequences.is_empty() {
+    any cards in result { differences(cards) == 0 }
+  }
+
   shapes = if evening.current.call() is some(call) { extensions(shape(call)) } else { openings() }
-  shapes.filter_map(steps => {
-    cheapest(Goal { steps, size: steps.size + 1 }, evening.rival.hand, evening.rival.stamina)
-  })
+  shapes.filter_map(steps => cheapest_of_shape(steps, evening.rival))
 }
 
-fn extensions(steps: [Step]) -> List<List<Step>> { Step.all.map(added => steps + [added]) }
+fn cheapest_of_shape(steps: [Step], dancer: Dancer) -> List<Card>? {
+  claim if steps.is_empty() { result is some(cards) and differences(cards) == 0 }
+
+  prove holds(dancer.hand, [dancer.hand[0]]) and differences([dancer.hand[0]]) == 0
+  cheapest(Goal { steps, size: steps.size + 1 }, dancer.hand, dancer.stamina)
+}
+
+fn extensions(steps: [Step]) -> List<List<Step>> {
+  claim every longer in result {
+    longer.size == steps.size + 1 and longer[..steps.size] == steps
+  }
+
+  Step.all.map(added => steps + [added])
+}
 
 fn openings() -> List<List<Step>> {
+  claim result.size > 0 and result[0].is_empty() and every steps in result { steps.size <= 2 }
+
   single: List<List<Step>> = [[]]
   single + extensions([]) + extensions([]).flat_map(steps => extensions(steps))
 }
 
 fn farsighted_move(evening: Evening) -> Move {
+  claim if is_rivals_turn(evening) { evening.refusal(result) is none }
+
   var moves = options(evening).map(cards => Move.dance(cards))
   if evening.refusal(:bow_out) is none { moves.push(:bow_out) }
   imagined = List.filled_by(guesses, guess => imagine(evening, guess))

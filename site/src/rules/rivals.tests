@@ -1,3 +1,5 @@
+import ../model { every_answer, price }
+
 // Plays a whole evening for someone who always takes the hint. A refused move fails the test.
 fn contest(rival: Rival, seed: Int) -> Evening {
   var evening = Evening(Dancer(2 * seed), Dancer(2 * seed + 1))
@@ -57,4 +59,20 @@ test "the fox opens with many shapes" {
 test "a spent rival with no pair opens with a single card" (rival: Rival) {
   evening = Evening(Dancer(0), Dancer.holding([2, 7], stamina: 0))
   expect rival.choose(evening) == :dance([2])
+}
+
+test "the fox answers as cheaply as it can, and bows out only when it has to" (
+  call: [Card; 3],
+  hand: [Card; 6],
+  stamina: dancer.Stamina,
+) {
+  // The player opens the second exchange with the call.
+  var evening = Evening(Dancer.holding(call), Dancer.holding([5]))
+  for move in [Move.dance([5]), Move.bow_out, Move.dance(call)] { evening.play(move) }
+  move = Rival.fox.choose(evening.recast(evening.you, Dancer.holding(hand, stamina: stamina)))
+  affordable = every_answer(call, hand).filter(cards => price(cards) <= stamina)
+  match move {
+    :dance(cards) => expect affordable.has(cards) and price(cards) == affordable.map(price).min()
+    :bow_out => expect affordable.is_empty()
+  }
 }
