@@ -168,3 +168,15 @@ fn standing(evening: Evening) -> Int {
 }
 
 fn strength(dancer: Dancer) -> Int { dancer.stamina + dancer.hand.size }
+
+// Two evenings that look the same from the rival's side get the same move, whatever is in the
+// player's hand and in the piles.
+pub proof fn no_rival_peeks(rival: Rival, one: Evening, other: Evening) {
+  require one.current.turn() == :rival
+  require identical(one.current, other.current) and identical(one.past, other.past)
+  require one.rival.hand == other.rival.hand and one.rival.stamina == other.rival.stamina
+  require one.you.hand.size == other.you.hand.size and one.you.stamina == other.you.stamina
+  claim if rival.choose(one) returns first and rival.choose(other) returns second {
+    first == second
+  }
+}

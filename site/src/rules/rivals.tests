@@ -30,7 +30,12 @@ test "no rival's move depends on cards that are hidden" (rival: Rival, seed: u16
   var evening = Evening(Dancer(seed), Dancer(Int(seed) + 1))
   while evening.past.is_empty() {
     if evening.current.turn() == :rival {
-      expect rival.choose(imagine(evening, other)) == rival.choose(evening)
+      (you, them) = (evening.you, evening.rival)
+      disguised = evening.recast(
+        Dancer.holding(Dancer(other).hand[..you.hand.size], stamina: you.stamina, seed: other),
+        Dancer.holding(them.hand, stamina: them.stamina, seed: other),
+      )
+      expect rival.choose(disguised) == rival.choose(evening)
     }
 
     evening.play(thrifty_move(evening))
