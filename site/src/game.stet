@@ -28,6 +28,15 @@ pub var picked: List<Int> = []
 // Whether `picked` is just as the hint left it, which is empty if it found no answer.
 pub var is_hinted = false
 
+// What would be saved always replays to the evening on the screen.
+tested claim @record.replay() is some(replayed)
+  and (replayed.past, replayed.current) == (@evening.past, @evening.current)
+  and (replayed.you.hand, replayed.rival.hand) == (@evening.you.hand, @evening.rival.hand)
+
+// No card is laid twice, and none is left laid while it's the rival's turn.
+tested claim @picked.all(at => @picked.count(other => other == at) == 1)
+tested claim @picked.is_empty() or @evening.current.turn() == :you
+
 pub live rival = @record.rival
 pub live draft: List<Card> = hints.cards_at(@evening.you.hand, @picked)
 pub live is_choosing = @phase is :choosing

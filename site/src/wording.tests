@@ -1,4 +1,6 @@
+import ./helpers
 import ./rules/evening { Move }
+import ./rules/rivals
 import ./rules/dancer { Dancer, Stamina }
 
 // The advice for a player with 1 1 2 5 7 7 9 9, who has to answer a fall and then a rise.
@@ -33,4 +35,22 @@ test "an opening that's too tiring is pointed out" {
   for move in [Move.dance([5]), Move.bow_out] { evening.play(move) }
   expect advice(evening, [1, 9]) == "You open. Lay one, two or three cards, in any shape."
   expect advice(evening, [1, 9, 1]) == "That costs 16 stamina, and you have 8."
+}
+
+test "the buttons' forecasts come true" (deal: u32) {
+  for record in helpers.careless_turns(deal) {
+    before = record.replay() else panic("it was played by the rules")
+    var bowed = copy before
+    bowed.play(:bow_out)
+    conceded = bowed.applause(:rival) - before.applause(:rival)
+    expect bow_forecast(before)
+      == "Concede {conceded}, regain {bowed.you.stamina - before.you.stamina}"
+
+    :dance(cards) = rivals.thrifty_move(before) else continue
+    var danced = copy before
+    danced.play(:dance(cards))
+    drawn = danced.you.hand.size - (before.you.hand.size - cards.size)
+    expect dance_forecast(before, cards)
+      == "Spend {before.you.stamina - danced.you.stamina}, draw {drawn}"
+  }
 }

@@ -15,3 +15,25 @@ test "a record that breaks the rules isn't replayed" {
   expect Record { rival: :fox, deal: 1, moves: [:bow_out] }.replay() is none
   expect Record { rival: :fox, deal: 1, moves: [:dance([1, 1, 1, 1])] }.replay() is none
 }
+
+test "a save is written as it always has been, and is read as the same evening" {
+  text = `{"rival":"fox","deal":16,"moves":[{"dance":[4,3,5]},{"dance":[5,1,2,1]},"bow_out"]}`
+  record = json.decode<Record>(text)
+  expect json.encode(record) == text
+  evening = record.replay() else panic("it wasn't replayed")
+  expect (evening.applause(:you), evening.you.stamina, evening.rival.stamina) == (7, 18, 20)
+  expect evening.you.hand == [4, 4, 6, 7, 7, 7, 9, 9]
+}
+
+test "a record that goes on after the evening is over isn't replayed" {
+  var evening = dealt(2), record = Record { rival: :fox, deal: 2 }
+  while evening.winner() is none {
+    move = rivals.thrifty_move(evening)
+    evening.play(move)
+    record.moves.push(move)
+  }
+
+  expect record.replay() is not none
+  record.moves.push(rivals.thrifty_move(evening))
+  expect record.replay() is none
+}
