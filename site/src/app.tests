@@ -1,5 +1,7 @@
 import test_tabs { css, open_tab, wait }
-import ./helpers { dance, first_turn, hand, lay, prompt }
+import ./helpers { dance, first_turn, hand, lay, prompt, resume, saved }
+import ./rules/evening { Move }
+import ./rules/rivals { Rival }
 
 with test_tabs
 
@@ -12,6 +14,29 @@ test "the chosen rival opens, and then it's the player's turn" {
   wait(3s)
   expect prompt(tab) == "Echo the shape with any numbers, then add one more card."
   expect tab.count(css(".hand button")) == 8
+}
+
+test "it's the chosen rival who answers, and their move is saved at once" {
+  (rival, reply) = each(
+    (Rival.hummingbird, Move.dance([3, 2, 8, 7, 8])),
+    (Rival.fox, Move.dance([8, 7, 8, 7, 3])),
+    (Rival.condor, Move.bow_out),
+  )
+  tab = resume([:dance([4, 3, 5]), :dance([5, 1, 2, 1])], rival: rival)
+  wait(1s)
+  expect saved(tab).rival == rival and saved(tab).moves[2..] == [reply]
+}
+
+test "each new evening has a new deal, and replaces the saved one at once" {
+  tab = first_turn()
+  tab.click("Rivals")
+  tab.click(css(".as-condor"))
+  tab.click("Start a new one")
+  first = saved(tab)
+  expect first.rival == :condor and first.moves.is_empty()
+  tab.click("Rivals")
+  tab.click(css(".as-condor"))
+  expect saved(tab).deal != first.deal
 }
 
 test "an evening goes on after a reload in the middle of a dance" {

@@ -8,13 +8,13 @@ import ./rules/record { Record, dealt }
 import ./rules/rivals { Rival, thrifty_move }
 import ./rules/sequence { Card }
 
-// Opens an evening against Atuq, after these moves. It's muted, because sound needs a real
-// browser, which is slower.
-pub fn resume(moves: [Move], deal: u32 = 16) -> BrowserTab {
+// Opens an evening after these moves. It's muted, because sound needs a real browser, which is
+// slower.
+pub fn resume(moves: [Move], deal: u32 = 16, rival: Rival = :fox) -> BrowserTab {
   tab = open_tab("/")
-  tab.store(:local, "evening", json.encode(Record { rival: :fox, deal, moves }))
+  tab.store(:local, "evening", json.encode(Record { rival, deal, moves }))
   tab.store(:local, "muted", "true")
-  tab.click("Continue with Atuq")
+  tab.click("Continue with {rival.title}")
   tab
 }
 
@@ -103,4 +103,8 @@ pub fn number_in(tab: BrowserTab, selector: Str) -> Int {
 pub fn cards_in(tab: BrowserTab, selector: Str) -> List<Card> {
   tab.texts(css(selector))
     .map(text => Card.of(text.to_int() else 0) else panic("{text} isn't a card"))
+}
+
+pub fn saved(tab: BrowserTab) -> Record {
+  json.decode<Record>(tab.stored(:local, "evening") else panic("nothing has been saved"))
 }

@@ -1,14 +1,15 @@
 import test_tabs { BrowserTab, css, wait }
-import ../helpers { moves_through, prompt, resume, words }
+import ../helpers { moves_through, prompt, resume, saved, words }
+import ../rules/rivals { Rival }
 
 with test_tabs
 
 // The player wins with 7 6 9 7 4 4, then 5 4 1 1 3 3, and 9 8 9 7 7 6 in the tiebreak.
-fn win() -> BrowserTab {
+fn win(rival: Rival = :fox) -> BrowserTab {
   moves = moves_through(7)
-  tab = resume(moves[..moves.size - 1])
+  tab = resume(moves[..moves.size - 1], rival: rival)
   wait(1s)
-  expect prompt(tab) == "Atuq bows out. You win 18 applause!"
+  expect prompt(tab) == "{rival.title} bows out. You win 18 applause!"
   tab.click("The closing solo")
   tab
 }
@@ -64,4 +65,18 @@ test "a win is remembered, a loss isn't, and neither can be continued" {
   expect words(tab, ".challenge .kicker")
     == if has_won { "Gentle Steady · beaten ★ Fierce" } else { "Gentle Steady Fierce" }
   expect not tab.is_visible("Continue with Atuq")
+}
+
+test "a win marks the rival who was beaten, beside those beaten before" {
+  win(rival: :hummingbird).close()
+  tab = win(rival: :condor)
+  tab.click("Another rival")
+  expect words(tab, ".challenge .kicker") == "Gentle · beaten ★ Steady Fierce · beaten ★"
+}
+
+test "a rematch is with the same rival, and a new deal" {
+  tab = win(rival: :condor)
+  tab.click("Rematch")
+  expect prompt(tab) == "Kuntur is thinking…"
+  expect saved(tab).rival == :condor and saved(tab).deal != 16
 }
