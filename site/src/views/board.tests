@@ -1,5 +1,5 @@
 import test_tabs { css, wait }
-import ../helpers { first_turn, lay, words }
+import ../helpers { first_turn, lay, moves_through, resume, words }
 
 with test_tabs
 
@@ -48,4 +48,20 @@ test "an exchange stays on the board after a bow, until the player goes on" {
   tab.click("Next exchange")
   expect words(tab, ".board h2") == "Sunset · exchange 2 of 6"
   expect words(tab, ".board text") == "Your opening"
+}
+
+test "the arrows point the way that each step goes, and the last place is for the added card" {
+  tab = first_turn()
+  expect tab.attribute(css(".board .label:nth-child(1) path"), "transform")
+    == "translate(0 -8) rotate(35)"
+  expect tab.attribute(css(".board .label:nth-child(2) path"), "transform")
+    == "translate(0 -8) rotate(-35)"
+  expect tab.texts(css(".board .blank")) == ["", "", "", "+"]
+}
+
+test "a rival's bow is shown in the rival's lane" {
+  moves = moves_through(1)
+  tab = resume(moves[..moves.size - 1])
+  wait(1s)
+  expect words(tab, ".board .rival") == "Atuq bows out"
 }

@@ -11,6 +11,16 @@ test "the rules can be read before an evening begins" {
   expect words(tab, "figcaption") == ""
 }
 
+test "the rules give the numbers that the game is played by" {
+  tab = open_tab("/")
+  tab.click("How to play")
+  rules = words(tab, ".help li")
+  expect rules.contains("out of 20 stamina.")
+  expect rules.contains("another for every 5 stamina left, up to a hand of 8.")
+  expect rules.contains("You regain 8 stamina to their 4,")
+  expect rules.contains("after 6 exchanges.")
+}
+
 test "reading the rules leaves a half-laid answer as it was" {
   tab = first_turn()
   lay(tab, [5, 1])

@@ -51,3 +51,9 @@ test "the stamina that the laid cards would cost is marked on the gauge" {
   lay(tab, [9, 2, 5])
   expect tab.count(css(".lit.promised")) == 7 + 3
 }
+
+test "the pips are grouped in fives, each worth a card" {
+  tab = first_turn()
+  expect tab.count(css(".you .ends-group")) == 4
+  expect tab.count(css(".you .ends-group:nth-child(5n)")) == 4
+}

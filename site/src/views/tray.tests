@@ -11,6 +11,7 @@ test "the player is talked through an answer" {
   expect words(tab, ".unfit b") == "7 7 9 9"
   lay(tab, [1])
   expect prompt(tab) == "The next card has to rise above 1."
+  expect words(tab, ".price") == "costs 1 costs 6 costs 6 costs 8 costs 8"
   lay(tab, [2])
   expect prompt(tab) == "Now add a step of your own: any card."
   expect tab.is_disabled(css("#dance"))
@@ -21,12 +22,14 @@ test "the player is talked through an answer" {
   expect prompt(tab) == "You dance."
   expect hand(tab) == "4 4 6 7 7 9 9"
   expect tab.is_disabled(card_at(0)) and tab.is_disabled(css("#bow"))
+  wait(3s)
+  expect prompt(tab) == "Atuq dances."
 }
 
 test "a card that breaks the shape is named, and can be taken back" {
   tab = first_turn()
   lay(tab, [5, 1, 1, 2])
-  expect prompt(tab) == "Card 3 breaks the shape. It has to rise above 1."
+  expect words(tab, ".prompt.wrong") == "Card 3 breaks the shape. It has to rise above 1."
   expect tab.is_disabled(css("#dance"))
   tab.click(card_at(1))
   expect prompt(tab) == "Now add a step of your own: any card."

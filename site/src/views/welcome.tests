@@ -1,0 +1,10 @@
+import test_tabs { open_tab }
+import ../helpers { words }
+
+with test_tabs
+
+test "the promise that's proved of Atuq is on Atuq's card" {
+  tab = open_tab("/")
+  expect words(tab, ".as-fox strong") == "Atuq, the fox"
+  expect words(tab, ".as-fox .manner") == "Never spends more stamina than an answer needs."
+}
