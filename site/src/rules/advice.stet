@@ -2,7 +2,7 @@
 // hint.
 import ./evening { Evening }
 import ./search { a_beginning_asks_less, begins, can_follow }
-import ./sequence { Card, Step, cost, differences, first_slip, holds, jump, shape, step }
+import ./sequence { Card, Step, cost, differences, first_slip, holds, shape, step }
 
 pub type Advice =
   | open

@@ -50,6 +50,9 @@ fn locate(cards: [Card], hand: [Card]) -> List<Int> {
       left.count_of(some(other)) == hand.count_of(other) - cards[..done].count_of(other)
     }
 
+    // The hand has a copy of this card for each time that it's used, so one is still left.
+    prove cards[..done].count_of(card) < cards.count_of(card) <= hand.count_of(card)
+    prove left.count_of(some(card)) > 0
     at = left.find(some(card)) else panic("the hand holds every card of its answer")
     left[at] = none
     found.push(at)
