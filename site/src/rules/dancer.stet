@@ -90,7 +90,6 @@ fn without(hand: [Card], cards: [Card]) -> List<Card> {
 
   var kept: List<Card> = hand
   for done, card in cards {
-    invariant kept.size == hand.size - done
     invariant every other: Card {
       kept.count_of(other) == hand.count_of(other) - cards[..done].count_of(other)
     }

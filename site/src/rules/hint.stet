@@ -52,7 +52,6 @@ fn locate(cards: [Card], hand: [Card]) -> List<Int> {
 
     // The hand has a copy of this card for each time that it's used, so one is still left.
     prove cards[..done].count_of(card) < cards.count_of(card) <= hand.count_of(card)
-    prove left.count_of(some(card)) > 0
     at = left.find(some(card)) else panic("the hand holds every card of its answer")
     left[at] = none
     found.push(at)

@@ -20,7 +20,7 @@ pub fn Pile.draw(edit self) -> Card {
 
   if @cards.is_empty() {
     @cards = pack
-    prove every card: Card { pack.count_of(card) == 3 } by { cases card }
+    prove every card: Card { pack.count_of(card) == 3 }
     @shuffler.shuffle(edit @cards)
   }
 
