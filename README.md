@@ -16,6 +16,7 @@ It's a page of HTML and SVG, written in Stet. Stet's pages are experimental, and
 - **Each step costs stamina:** the exact difference between its two cards. You start with 20, and can't spend more than you have.
 - **Stamina sets the draw.** After dancing, you draw one card and another for every 5 stamina left, up to a hand of 8.
 - **The hint** finds the cheapest valid answer in your hand. It says so if there's none, or if you can't afford it.
+- **The prompt** looks one card ahead as you answer. It says how much the next card may cost if some would cost too much, and tells you to take one back if none can be laid. Only the hint knows whether a whole answer can be finished.
 - **Bowing out** ends an exchange. The other dancer wins one applause for each card laid in it. You regain 8 stamina and they regain 4, up to 20, and you both draw.
 - **An evening** is six exchanges, and a seventh if it's tied. The rival opens the first, and then you alternate. An opening is any one to three cards, and its dancer can't bow out instead.
 - **The solo** strings together the winner's unanswered sequences. If it's yours, you can take over and improvise.
@@ -24,21 +25,41 @@ Cards run from 1 to 9, and each dancer draws from shuffled packs of their own, w
 
 ## What's proved
 
-These hold of the code in site/src/rules, for every call that returns.
+These hold of the code in site/src/rules. Playing a move and finding the hint's cards are proved to end without a panic, given enough stack for the search. The rest are about calls that return.
 
-- An answer is accepted exactly when it's valid, is in the dancer's hand and is affordable, and the evening isn't over. A refused move changes nothing. The rivals' moves go through the same function as yours.
-- A dance takes exactly its differences from its dancer's stamina, leaves their hand the size that the draw rule says, and doesn't touch the other dancer. No card is lost in a dance that wasn't danced.
-- The hint's search gives a valid answer from the hand, and no valid answer in that hand is cheaper. It finds nothing only when there is none.
-- Bowing out gives the other dancer that exchange's applause, takes none from you, and restores 8 and 4 stamina, up to 20.
-- There's a winner exactly when at least six exchanges are over and the applause is unequal, and it's the dancer with more.
+**Moves**
+
+- An answer is accepted exactly when it's valid, is in the dancer's hand and is affordable, and the evening isn't over. A refused move changes nothing.
+- A dance takes exactly its differences from its dancer's stamina, passes the turn, and doesn't touch the other dancer. The danced cards leave the hand, and no others do.
+- Bowing out restores 8 and 4 stamina, up to 20, and both dancers keep every card. The exchange joins the past ones, and the dancer who didn't open it opens the next.
+- After either move, a dancer draws as many cards as the rule says, and they're the next in that dancer's own pile. Each pack has three of every card.
+
+**The evening**
+
+- The rival opens first. An exchange gives one applause for each card laid in it to the dancer who didn't bow out, and none to the other.
+- There's a winner exactly when at least six exchanges are over and the applause is unequal, and it's the dancer with more. The solo is their unanswered sequences, in order.
 - Until then, the dancer whose turn it is always has a move.
+- There's a seventh exchange only after a tie, and it always gives a winner. No evening takes more than 63 moves.
+
+**The hint and the prompt**
+
+- The hint picks separate cards of your hand that make a valid answer, and no valid answer in that hand is cheaper. It picks nothing only when there is none.
+- If the hint finds its answer affordable, that answer is accepted. Otherwise no answer would be, and you can bow out.
+- The prompt's advice is to dance exactly when your answer would be accepted. It offers any card only if you can afford every card that's left, and never urges you on once you've overspent. If it turns you back, no answer that begins with your cards would be accepted.
+
+**The rivals**
+
+- On their turn, any move that a rival chooses is accepted.
+- Atuq answers whenever an answer is affordable, and no answer would have cost less. That says nothing of openings.
+- No rival's move depends on which cards you hold, or on either pile.
 
 ## What's only tested
 
-- Counting an exchange's applause, who opens, the packs, the solo, and saving.
-- The rivals: that they propose only legal moves, that hidden cards don't change their choices, and that each beats a thrifty player more often than the one before.
-- Everything on the page, including laying the hint's cards. Page tests read back the board, the gauges, the sash, the prompts and the result, and check the layout at four sizes.
-- Sound is tested only to play without an error. Nobody has listened to it.
+- Everything on the page. The proofs stop at which advice, verdict or cards are chosen, so the sentences, the figures in them and the buttons' forecasts are only tested. Page tests read back the board, the gauges, the sash, the prompts and the result, and check the layout at four sizes. They compare what Hint lays and says with trying every answer, on about a hundred hands.
+- Saving: that a save replays to the evening on the screen, which is checked after every event of every page test, and that a damaged one is refused. One save and one shuffle are written out in tests, so that a change to either is noticed.
+- That a rival always comes to a choice, without a panic, and that each beats a thrifty player more often than the one before.
+- That the packs are shuffled, and differently for each dancer and each evening.
+- Sound is tested only to play without an error. No test would notice if it were silent, or went on when it should have stopped, and nobody has listened to it.
 
 ## The code
 
