@@ -87,6 +87,17 @@ pub fn dance(tab: BrowserTab, cards: [Card]) {
   wait(10s)
 }
 
+// Does whatever takes the evening on from this screen, if anything does, without waiting.
+pub fn take_turn(tab: BrowserTab) {
+  if tab.count(css(".welcome > .primary")) > 0 { return tab.click(css(".welcome > .primary")) }
+  if tab.count(css(".tray")) == 0 { return }
+  if tab.count(css("#dance")) == 0 { return tab.click(css(".tray .primary")) }
+  if tab.is_enabled("Hint") { tab.click("Hint") }
+  if prompt(tab).starts_with("You open") { tab.click(card_at(0)) }
+  if tab.is_enabled(css("#dance")) { return tab.click(css("#dance")) }
+  if tab.is_enabled(css("#bow")) { tab.click(css("#bow")) }
+}
+
 pub fn card_at(at: Int) -> Text { css(".hand button:nth-child({at + 1})") }
 
 // The texts of all that matches, with spaces between.
