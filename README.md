@@ -21,7 +21,7 @@ It's a page of HTML and SVG, written in Stet. Stet's pages are experimental, and
 - **An evening** is six exchanges, and a seventh if it's tied. The rival opens the first, and then you alternate. An opening is any one to three cards, and its dancer can't bow out instead.
 - **The solo** strings together the winner's unanswered sequences. If it's yours, you can take over and improvise.
 
-Cards run from 1 to 9, and each dancer draws from shuffled packs of their own, with three of each. The browser saves one evening after every move. If two tabs are playing, it keeps the one that moved last.
+Cards run from 1 to 9, and each dancer draws from shuffled packs of their own, with three of each. The browser saves one evening after every move. If you play on in another tab, the one that you left goes back to the first screen, from where you can continue.
 
 ## What's proved
 

@@ -87,16 +87,19 @@ test "a damaged or cheating save isn't offered" {
   expect not tab.is_visible("Continue with Atuq")
 }
 
-test "two tabs that play at once each keep to their own evening" {
+test "two tabs that play at once keep to the evening that was saved first" {
   first = first_turn()
   second = first_turn()
   lay(first, [5, 1, 2, 1])
+  expect not first.is_visible("Play has gone on in another tab.")
   second.click(css("#bow"))
-  first.click(css("#dance"))
-  expect (hand(first), hand(second)) == ("4 4 6 7 7 9 9", "1 1 2 5 7 7 9 9")
+  expect first.is_visible("Play has gone on in another tab.")
+  first.click("Continue with Atuq")
+  expect (hand(first), hand(second)) == ("1 1 2 5 7 7 9 9", "1 1 2 5 7 7 9 9")
+  dance(first, [7])
   second.reload()
   second.click("Continue with Atuq")
-  expect hand(second) == "4 4 6 7 7 9 9"
+  expect hand(second) == hand(first) and saved(second).moves[1..3] == [:bow_out, :dance([7])]
 }
 
 test "the game fits a phone, a tablet and a small laptop without scrolling" {

@@ -61,12 +61,24 @@ fn is_unfinished(kept: Record) -> Bool {
   not kept.moves.is_empty() and kept.replay() is some(replayed) and replayed.winner() is none
 }
 
+// Whether another tab has saved moves that this one would erase if it played on.
+pub live is_overtaken = not @record.moves.is_empty() and not @saved.value.gives_way_to(@record)
+
+task step_back {
+  run while @is_overtaken and @evening.winner() is none
+
+  leave()
+}
+
 pub fn challenge(chosen: Rival) {
   open(Record { rival: chosen, deal: u32(Random.below(1 << 32)) })
   @saved.set(@record)
 }
 
-pub fn resume() { open(@saved.value) }
+pub fn resume() {
+  @saved.read_again()
+  open(@saved.value)
+}
 
 fn open(kept: Record) {
   @evening = kept.replay() else return
@@ -130,7 +142,12 @@ fn play(move: Move) {
   clear()
   @evening.play(move) catch _ { panic("a move is checked before it's played") }
   @record.moves.push(move)
-  @saved.set(@record)
+
+  // A tab that was frozen may not have heard that it's been overtaken.
+  played = @record
+  @saved.change(it => if it.gives_way_to(played) { it = copy played })
+  if @is_overtaken { return leave() }
+
   @phase = if move is :bow_out { :bowed } else { :dancing(0) }
   if @evening.winner() == :you { remember_win(@rival) }
 }

@@ -1,7 +1,8 @@
 // Nothing that's been played is lost, however the player comes and goes.
 import json
+import random
 import test_tabs { BrowserTab, css, open_tab, wait }
-import ./helpers { dance, first_turn, moves_through, resume, saved, take_turn }
+import ./helpers { dance, first_turn, moves_through, resume, saved, take_turn, words }
 import ./rules/record { Record }
 import ./rules/rivals { thrifty_move }
 
@@ -16,35 +17,77 @@ test "a tab that was left behind doesn't undo what's been played in another" {
   expect saved(ahead).moves == [:dance([4, 3, 5]), :dance([5, 1, 2, 1]), :dance([8, 7, 8, 7, 3])]
 }
 
-type Seat = first | second
+test "a tab that missed another's moves doesn't erase them, and goes on from the latest" {
+  tab = first_turn()
+  has_left = each(true, false)
+  if has_left { tab.click("Rivals") }
+  ahead = Record { rival: :fox, deal: 16, moves: moves_through(5) }
+  tab.store(:local, "evening", json.encode(ahead), is_heard: false)
+  if not has_left {
+    tab.press("b")
+    expect tab.is_visible("Play has gone on in another tab.")
+  }
+
+  tab.click("Continue with Atuq")
+  expect saved(tab) == ahead and words(tab, ".now") == "Midnight"
+}
+
+test "an evening goes on, and is saved again, if its save is erased or damaged" {
+  tab = first_turn()
+  tab.store(:local, "evening", each(none, `{"ri`, `{"rival":"fox","deal":1,"moves":["bow_out"]}`))
+  tab.click(css("#bow"))
+  expect saved(tab) == Record { rival: :fox, deal: 16, moves: [:dance([4, 3, 5]), :bow_out] }
+}
+
+test "a new evening can be played, left and continued while nothing can be saved" {
+  tab = first_turn()
+  tab.set_storage_full(true)
+  tab.click("Rivals")
+  tab.click(css(".as-condor"))
+  tab.click("Start a new one")
+  wait(5s)
+  tab.click(css("#bow"))
+  tab.click("Rivals")
+  tab.click("Continue with Kuntur")
+  expect words(tab, ".now") == "Sunset" and saved(tab).rival == :fox
+  tab.set_storage_full(false)
+  take_turn(tab)
+  expect saved(tab).rival == :condor and saved(tab).moves.size == 3
+}
 
 // `move_unheard` is a move in a third tab, which these two miss, as frozen tabs do.
-type Step = play(Seat) | leave(Seat) | reload(Seat) | pause | move_unheard
-type Steps = List<Step> where it.size <= 16
+type Step = play | leave | reload | pause | move_unheard
 
-fn act(tabs: [BrowserTab], step: Step) {
+// Half of the steps are play, so that the evening gets somewhere.
+fn draw_step(edit chance: random.Rng) -> Step {
+  if chance.below(2) == 0 { :play } else { Step.all[chance.below(Step.all.size)] }
+}
+
+fn act(tab: BrowserTab, step: Step) {
   match step {
-    :play(seat) => take_turn(tabs[Int(seat)])
-    :leave(seat) => if tabs[Int(seat)].is_visible("Rivals") { tabs[Int(seat)].click("Rivals") }
-    :reload(seat) => tabs[Int(seat)].reload()
+    :play => take_turn(tab)
+    :leave => if tab.is_visible("Rivals") { tab.click("Rivals") }
+    :reload => tab.reload()
     :pause => wait(3s)
     :move_unheard => {
-      var record = saved(tabs[0])
+      var record = saved(tab)
       evening = record.replay() else panic("a save always replays")
       if evening.winner() is none { record.moves.push(thrifty_move(evening)) }
-      tabs[0].store(:local, "evening", json.encode(record), is_heard: false)
+      tab.store(:local, "evening", json.encode(record), is_heard: false)
     }
   }
 }
 
-test "whatever is done in two tabs, every move that's been saved stays saved" (steps: Steps) {
+test "whatever is done in two tabs, every move that's been saved stays saved" {
   set_time_limit(120s)
   moves = moves_through(6, deal: 2)
   begun = moves[..each(1, moves.size - 1)]
   tabs = [resume(begun, deal: 2), resume(begun, deal: 2)]
-  for step in steps {
+  var chance = random.new(each(0..8))
+  for _ in 0..30 {
+    step = draw_step(edit chance)
     before = saved(tabs[0])
-    act(tabs, step)
+    act(tabs[chance.below(2)], step)
     after = saved(tabs[0])
     expect Record { ..after, moves: after.moves[..min(before.moves.size, after.moves.size)] }
       == before

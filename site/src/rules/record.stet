@@ -19,3 +19,12 @@ pub fn Record.replay(self) -> Evening? {
 
   evening
 }
+
+// Whether `later` could be saved in this record's place, without losing a move that could be
+// played back.
+pub fn Record.gives_way_to(self, later: Record) -> Bool {
+  is_carried_on = (later.rival, later.deal) == (@rival, @deal)
+    and @moves.size <= later.moves.size
+    and later.moves[..@moves.size] == @moves
+  is_carried_on or @moves.is_empty() or @replay() is none
+}

@@ -37,3 +37,13 @@ test "a record that goes on after the evening is over isn't replayed" {
   record.moves.push(rivals.thrifty_move(evening))
   expect record.replay() is none
 }
+
+test "a save gives way only to the same evening with all of its moves" {
+  kept = Record { rival: :fox, deal: 16, moves: [:dance([4, 3, 5]), :bow_out] }
+  expect kept.gives_way_to(kept)
+  expect kept.gives_way_to(Record { ..kept, moves: kept.moves + [:dance([7])] })
+  expect not kept.gives_way_to(Record { ..kept, moves: [:dance([4, 3, 5])] })
+  expect not kept.gives_way_to(Record { ..kept, moves: [:dance([4, 3, 5]), :dance([5, 1, 2, 1])] })
+  expect not kept.gives_way_to(Record { ..kept, deal: 17 })
+  expect not kept.gives_way_to(Record { ..kept, rival: :condor })
+}

@@ -15,6 +15,7 @@ h1 { margin: .2rem 0; font-size: clamp(2.2rem, 6vw, 4rem); line-height: 1.1; tex
 h2 { font-size: 1.4rem; text-shadow: 0 1px 6px #000a; }
 hgroup p { color: var(--wool); font-size: 1.1rem; }
 .welcome .kicker { color: var(--gold); font-size: .78rem; font-weight: 700; letter-spacing: .12em; text-transform: uppercase; }
+.notice { margin: 0; padding: .4rem 1rem; border-radius: 12px; background: var(--panel); }
 .primary { height: 3rem; padding-inline: 2rem; font-size: 1.1rem; font-weight: 700; }
 .rivals { display: grid; grid-template-columns: repeat(3, minmax(0, 16rem)); gap: 1rem; }
 .challenge {

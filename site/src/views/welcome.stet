@@ -32,6 +32,9 @@ pub view Welcome(on.help) {
       <h1>"Answer and Add a Step"</h1>
       <p>"Echo the rises and falls of your rival's cards, then go one card further."</p>
     </hgroup>
+    if game.is_overtaken {
+      <p class="notice" role="status">"Play has gone on in another tab."</p>
+    }
     if game.waiting_rival is some(waiting) {
       <button class="primary" on.click={game.resume()}>"Continue with {waiting.title}"</button>
     }
