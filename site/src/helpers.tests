@@ -21,6 +21,15 @@ pub fn resume(moves: [Move], deal: u32 = 16, rival: Rival = :fox) -> BrowserTab 
 // The player holds 1 1 2 5 7 7 9 9, and has to answer 4, 3, 5: a fall and then a rise.
 pub fn first_turn() -> BrowserTab { resume([:dance([4, 3, 5])]) }
 
+// A tab in which Atuq has won, and is beginning the solo.
+pub fn lose() -> BrowserTab {
+  moves = moves_through(6, deal: 2)
+  tab = resume(moves[..moves.size - 1], deal: 2)
+  tab.click(css("#bow"))
+  tab.click("The closing solo")
+  tab
+}
+
 // The moves of this many exchanges between Atuq and a thrifty player. Deal 16 is tied after six.
 pub fn moves_through(exchanges: Int, deal: u32 = 16) -> List<Move> {
   var played = dealt(deal), moves = List<Move>()

@@ -2,7 +2,7 @@
 import json
 import random
 import test_tabs { BrowserTab, css, open_tab, wait }
-import ./helpers { dance, first_turn, moves_through, resume, saved, take_turn, words }
+import ./helpers { dance, first_turn, lose, moves_through, prompt, resume, saved, take_turn, words }
 import ./rules/record { Record }
 import ./rules/rivals { thrifty_move }
 
@@ -53,6 +53,37 @@ test "a new evening can be played, left and continued while nothing can be saved
   tab.set_storage_full(false)
   take_turn(tab)
   expect saved(tab).rival == :condor and saved(tab).moves.size == 3
+}
+
+test "a rematch asks before it replaces an evening from another tab" {
+  finished = lose()
+  other = resume(moves_through(5))
+  before = saved(other)
+  finished.click("Rematch")
+  expect saved(other) == before
+  finished.click("Keep it")
+  expect saved(other) == before and finished.is_visible("Atuq takes the closing solo")
+  finished.click("Rematch")
+  finished.click("Start a new one")
+  expect saved(other).moves.is_empty() and prompt(finished) == "Atuq is thinking…"
+}
+
+test "a rival's card asks about an evening that this tab hadn't heard of" {
+  tab = open_tab("/")
+  kept = Record { rival: :fox, deal: 16, moves: moves_through(5) }
+  tab.store(:local, "evening", json.encode(kept), is_heard: false)
+  tab.click(css(".as-condor"))
+  expect saved(tab) == kept and tab.is_visible("Give up your evening with Atuq?")
+}
+
+test "giving up one evening doesn't give up another that was begun while the question was open" {
+  tab = first_turn()
+  tab.click("Rivals")
+  tab.click(css(".as-fox"))
+  kept = Record { rival: :condor, deal: 16, moves: moves_through(5) }
+  tab.store(:local, "evening", json.encode(kept))
+  tab.click("Start a new one")
+  expect saved(tab) == kept and tab.is_visible("Give up your evening with Kuntur?")
 }
 
 // `move_unheard` is a move in a third tab, which these two miss, as frozen tabs do.

@@ -1,5 +1,5 @@
 import test_tabs { BrowserTab, css, wait }
-import ../helpers { moves_through, prompt, resume, saved, words }
+import ../helpers { lose, moves_through, prompt, resume, saved, words }
 import ../rules/rivals { Rival }
 
 with test_tabs
@@ -10,14 +10,6 @@ fn win(rival: Rival = :fox) -> BrowserTab {
   tab = resume(moves[..moves.size - 1], rival: rival)
   wait(1s)
   expect prompt(tab) == "{rival.title} bows out. You win 18 applause!"
-  tab.click("The closing solo")
-  tab
-}
-
-fn lose() -> BrowserTab {
-  moves = moves_through(6, deal: 2)
-  tab = resume(moves[..moves.size - 1], deal: 2)
-  tab.click(css("#bow"))
   tab.click("The closing solo")
   tab
 }
