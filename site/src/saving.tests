@@ -87,12 +87,15 @@ test "giving up one evening doesn't give up another that was begun while the que
 }
 
 // `move_unheard` is a move in a third tab, which these two miss, as frozen tabs do.
-type Step = play | leave | reload | pause | move_unheard
+// `try_another` asks for a new evening, but never agrees to give one up.
+type Step = play | leave | reload | pause | move_unheard | try_another
 
 // Half of the steps are play, so that the evening gets somewhere.
 fn draw_step(edit chance: random.Rng) -> Step {
   if chance.below(2) == 0 { :play } else { Step.all[chance.below(Step.all.size)] }
 }
+
+fn is_over(record: Record) -> Bool { record.replay()?.winner() is not none }
 
 fn act(tab: BrowserTab, step: Step) {
   match step {
@@ -106,19 +109,26 @@ fn act(tab: BrowserTab, step: Step) {
       if evening.winner() is none { record.moves.push(thrifty_move(evening)) }
       tab.store(:local, "evening", json.encode(record), is_heard: false)
     }
+    :try_another => {
+      if tab.is_visible("Rivals") and not tab.is_visible("Rematch") { tab.click("Rivals") }
+      tab.click(if tab.is_visible("Rematch") { "Rematch" } else { css(".as-fox") })
+      if tab.is_visible("Keep it") { tab.click("Keep it") }
+    }
   }
 }
 
-test "whatever is done in two tabs, every move that's been saved stays saved" {
+test "whatever is done in two tabs, an unfinished evening keeps every saved move" {
   set_time_limit(120s)
   moves = moves_through(6, deal: 2)
-  begun = moves[..each(1, moves.size - 1)]
-  tabs = [resume(begun, deal: 2), resume(begun, deal: 2)]
+  (played, is_one_over) = each((1, false), (moves.size - 1, false), (1, true))
+  first = if is_one_over { lose() } else { resume(moves[..played], deal: 2) }
+  tabs = [first, resume(moves[..played], deal: 2)]
   var chance = random.new(each(0..8))
   for _ in 0..30 {
     step = draw_step(edit chance)
     before = saved(tabs[0])
     act(tabs[chance.below(2)], step)
+    if step is :try_another and (before.moves.is_empty() or is_over(before)) { continue }
     after = saved(tabs[0])
     expect Record { ..after, moves: after.moves[..min(before.moves.size, after.moves.size)] }
       == before
