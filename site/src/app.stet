@@ -1,4 +1,5 @@
 import icons { Icon }
+import widgets/dialog
 import ./game
 import ./keys
 import ./music
@@ -28,6 +29,7 @@ view Page() {
       </main>
     }
     if @is_help_open { <Help on.close={@is_help_open = false}/> }
+    <dialog.ConfirmDialog/>
   </div>
 }
 

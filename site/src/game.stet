@@ -1,5 +1,6 @@
 // The evening that's being played, and the pace at which it's shown.
 import storage
+import widgets/dialog
 import ./music
 import ./rules/evening as rules { Move }
 import ./rules/exchange { Exchange, longest_opening }
@@ -70,7 +71,20 @@ task step_back {
   leave()
 }
 
-pub fn challenge(chosen: Rival) {
+// Starts a new evening, in place of the saved one. If that's unfinished, it asks first.
+pub action challenge(chosen: Rival) {
+  skip if running
+
+  // Another tab may play on while the question is open, and then the answer no longer holds.
+  var given_up: Record? = none
+  loop {
+    @saved.read_again()
+    if not is_unfinished(@saved.value) or given_up == @saved.value { break }
+    given_up = @saved.value
+    question = "Give up your evening with {@saved.value.rival.title}?"
+    if not await dialog.confirm(question, accept: "Start a new one", decline: "Keep it") { return }
+  }
+
   open(Record { rival: chosen, deal: u32(Random.below(1 << 32)) })
   @saved.set(@record)
 }

@@ -1,5 +1,4 @@
 // The first screen, where a rival is chosen.
-import widgets/dialog
 import ../art/figure { Figure }
 import ../art/poses
 import ../art/scenery { Scenery }
@@ -11,17 +10,6 @@ table favorite_move(rival: Rival) -> Card {
   :hummingbird => 6
   :fox         => 4
   :condor      => 7
-}
-
-action challenge(rival: Rival) {
-  skip if running
-
-  if game.waiting_rival is some(waiting) {
-    question = "Give up your evening with {waiting.title}?"
-    if not await dialog.confirm(question, accept: "Start a new one", decline: "Keep it") { return }
-  }
-
-  game.challenge(rival)
 }
 
 pub view Welcome(on.help) {
@@ -43,12 +31,11 @@ pub view Welcome(on.help) {
       for rival in Rival.all { <Challenge rival={rival}/> }
     </div>
     <button on.click={on.help()}>"How to play"</button>
-    <dialog.ConfirmDialog/>
   </main>
 }
 
 view Challenge(rival: Rival) {
-  <button class="plain challenge rival as-{rival.name}" on.click={challenge(rival)}>
+  <button class="plain challenge rival as-{rival.name}" on.click={game.challenge(rival)}>
     <svg viewBox="-130 -240 260 255" aria-hidden="true">
       <Figure pose={poses.of_card(favorite_move(rival))}/>
     </svg>
