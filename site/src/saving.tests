@@ -86,6 +86,18 @@ test "giving up one evening doesn't give up another that was begun while the que
   expect saved(tab) == kept and tab.is_visible("Give up your evening with Kuntur?")
 }
 
+test "a winner who leaves after the last bow still gets the solo" {
+  moves = moves_through(7)
+  tab = resume(moves[..moves.size - 1])
+  wait(1s)
+  expect prompt(tab) == "Atuq bows out. You win 18 applause!"
+  if each(true, false) { tab.reload() } else { tab.click("Rivals") }
+  tab.click("See the closing solo")
+  expect tab.is_visible("The closing solo is yours") and tab.is_visible("54 applause to 36")
+  wait(3s)
+  expect words(tab, ".node") == "7 6 9 7 4 4 5 4"
+}
+
 // `move_unheard` is a move in a third tab, which these two miss, as frozen tabs do.
 // `try_another` asks for a new evening, but never agrees to give one up.
 type Step = play | leave | reload | pause | move_unheard | try_another
