@@ -98,7 +98,11 @@ pub fn dance(tab: BrowserTab, cards: [Card]) {
 
 // Does whatever takes the evening on from this screen, if anything does, without waiting.
 pub fn take_turn(tab: BrowserTab) {
-  if tab.count(css(".welcome > .primary")) > 0 { return tab.click(css(".welcome > .primary")) }
+  for label in ["Continue with", "closing solo"] {
+    way_back = css(".welcome button", showing: label)
+    if tab.count(way_back) > 0 { return tab.click(way_back) }
+  }
+
   if tab.count(css(".tray")) == 0 { return }
   if tab.count(css("#dance")) == 0 { return tab.click(css(".tray .primary")) }
   if tab.is_enabled("Hint") { tab.click("Hint") }

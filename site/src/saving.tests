@@ -98,6 +98,26 @@ test "a winner who leaves after the last bow still gets the solo" {
   expect words(tab, ".node") == "7 6 9 7 4 4 5 4"
 }
 
+test "an evening that's left after every move still ends in its result and solo" {
+  set_time_limit(120s)
+  deal: u32 = each(2, 16)
+  reloads = each(true, false)
+  tab = resume(moves_through(1, deal: deal)[..1], deal: deal)
+  for _ in 0..63 {
+    if tab.is_visible("Rematch") { break }
+    if prompt(tab).ends_with("is thinking…") { wait(1s) } else { take_turn(tab) }
+    before = saved(tab)
+    if reloads { tab.reload() } else { tab.click("Rivals") }
+    take_turn(tab)
+    expect saved(tab) == before and not tab.is_visible("Choose your rival")
+  }
+
+  ended = saved(tab).replay() else panic("a save always replays")
+  (yours, theirs) = (ended.applause(:you), ended.applause(:rival))
+  expect tab.is_visible("{max(yours, theirs)} applause to {min(yours, theirs)}")
+  expect words(tab, ".node") == "{ended.solo()[0]}"
+}
+
 // `move_unheard` is a move in a third tab, which these two miss, as frozen tabs do.
 // `try_another` asks for a new evening, but never agrees to give one up.
 type Step = play | leave | reload | pause | move_unheard | try_another
