@@ -16,10 +16,10 @@ const thinking_time = 800ms
 // player to go on.
 pub type Phase = welcome | choosing | thinking | dancing(beat: Size) | bowed | finale
 
-live saved = storage.slot("evening", Record { rival: :hummingbird, deal: 0 })
+live saved = storage.slot("evening", records.blank)
 pub live beaten = storage.slot("beaten", List<Rival>())
 
-var record = Record { rival: :hummingbird, deal: 0 }
+var record = records.blank
 pub var evening = records.dealt(0)
 pub var phase = Phase.welcome
 
@@ -62,7 +62,7 @@ fn is_unfinished(kept: Record) -> Bool {
   not kept.moves.is_empty() and kept.replay() is some(replayed) and replayed.winner() is none
 }
 
-// Whether another tab has saved moves that this one would erase if it played on.
+// Whether another tab has saved something that this one would erase if it played on.
 pub live is_overtaken = not @record.moves.is_empty() and not @saved.value.gives_way_to(@record)
 
 task step_back {

@@ -32,6 +32,16 @@ test "a tab that missed another's moves doesn't erase them, and goes on from the
   expect saved(tab) == ahead and words(tab, ".now") == "Midnight"
 }
 
+test "an evening that's been given up isn't brought back by the tab that still shows it" {
+  behind = first_turn()
+  other = open_tab("/")
+  other.click(css(".as-condor"))
+  other.click("Start a new one")
+  behind.press("b")
+  wait(1s)
+  expect saved(other).rival == :condor and prompt(other) == "Kuntur dances."
+}
+
 test "an evening goes on, and is saved again, if its save is erased or damaged" {
   tab = first_turn()
   tab.store(:local, "evening", each(none, `{"ri`, `{"rival":"fox","deal":1,"moves":["bow_out"]}`))

@@ -8,6 +8,9 @@ import ./rivals { Rival }
 pub data Record { rival: Rival, deal: u32, moves: List<Move> = [] }
 pub Record is Json
 
+// Stands in while there's no evening.
+pub const blank = Record { rival: :hummingbird, deal: 0 }
+
 pub fn dealt(deal: u32) -> Evening { Evening(Dancer(2 * Int(deal)), Dancer(2 * Int(deal) + 1)) }
 
 // Returns none if one of the moves is against the rules.
@@ -20,11 +23,11 @@ pub fn Record.replay(self) -> Evening? {
   evening
 }
 
-// Whether `later` could be saved in this record's place, without losing a move that could be
-// played back.
+// Whether `later` could be saved in this record's place, without losing an evening or any of its
+// moves. A record that can't be replayed has nothing to lose.
 pub fn Record.gives_way_to(self, later: Record) -> Bool {
   is_carried_on = (later.rival, later.deal) == (@rival, @deal)
     and @moves.size <= later.moves.size
     and later.moves[..@moves.size] == @moves
-  is_carried_on or @moves.is_empty() or @replay() is none
+  is_carried_on or self == blank or @replay() is none
 }
