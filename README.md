@@ -19,7 +19,7 @@ It's a page of HTML and SVG, written in Stet. Stet's pages are experimental, and
 - **The prompt** looks one card ahead as you answer. It says how much the next card may cost if some would cost too much, and tells you to take one back if none can be laid. Only the hint knows whether a whole answer can be finished.
 - **Bowing out** ends an exchange. The other dancer wins one applause for each card laid in it. You regain 8 stamina and they regain 4, up to 20, and you both draw.
 - **An evening** is six exchanges, and a seventh if it's tied. The rival opens the first, and then you alternate. An opening is any one to three cards, and its dancer can't bow out instead.
-- **The solo** strings together the winner's unanswered sequences. If it's yours, you can take over and improvise.
+- **The solo** strings together the winner's unanswered sequences. If it's yours, you can take over and improvise. It can be seen from the first screen until you start another evening.
 
 Cards run from 1 to 9, and each dancer draws from shuffled packs of their own, with three of each. The browser saves one evening after every move. If you play on in another tab, the one that you left goes back to the first screen, from where you can continue.
 

@@ -58,6 +58,9 @@ pub live beat: Int? = if @phase is :dancing(at) { at } else { none }
 // The rival in a saved evening that's begun and isn't over.
 pub live waiting_rival: Rival? = if is_unfinished(@saved.value) { @saved.value.rival } else { none }
 
+// Whether the saved evening is over. The player may have left it before its solo.
+pub live has_saved_solo = @saved.value.replay()?.winner() is not none
+
 fn is_unfinished(kept: Record) -> Bool {
   not kept.moves.is_empty() and kept.replay() is some(replayed) and replayed.winner() is none
 }

@@ -25,6 +25,8 @@ pub view Welcome(on.help) {
     }
     if game.waiting_rival is some(waiting) {
       <button class="primary" on.click={game.resume()}>"Continue with {waiting.title}"</button>
+    } else if game.has_saved_solo {
+      <button on.click={game.resume()}>"See the closing solo"</button>
     }
     <h2>"Choose your rival"</h2>
     <div class="rivals">
