@@ -21,7 +21,9 @@ It's a page of HTML and SVG, written in Stet. Stet's pages are experimental, and
 - **An evening** is six exchanges, and a seventh if it's tied. The rival opens the first, and then you alternate. An opening is any one to three cards, and its dancer can't bow out instead.
 - **The solo** strings together the winner's unanswered sequences. If it's yours, you can take over and improvise. It can be seen from the first screen until you start another evening.
 
-Cards run from 1 to 9, and each dancer draws from shuffled packs of their own, with three of each. The browser saves one evening after every move. If you play on in another tab, the one that you left goes back to the first screen, from where you can continue.
+Cards run from 1 to 9, and each dancer draws from shuffled packs of their own, with three of each.
+
+The browser saves one evening after every move, and an unfinished one is given up only after a question. If you play on in another tab, the one that you left goes back to the first screen, from where you can continue. A browser that crashes may lose its last minute of moves.
 
 ## What's proved
 
@@ -55,10 +57,10 @@ These hold of the code in site/src/rules. Playing a move and finding the hint's 
 
 ## What's only tested
 
-- Everything on the page. The proofs stop at which advice, verdict or cards are chosen, so the sentences, the figures in them and the buttons' forecasts are only tested. Page tests read back the board, the gauges, the sash, the prompts and the result, and check the layout at four sizes. They compare what Hint lays and says with trying every answer, on about a hundred hands.
-- Saving: that a save replays to the evening on the screen, which is checked after every event of every page test, and that a damaged one is refused. One save and one shuffle are written out in tests, so that a change to either is noticed.
+- Everything on the page. The proofs stop at which advice, verdict or cards are chosen, so the sentences, the figures in them and the buttons' forecasts are only tested. So is calling a step up a rise, and a step down a fall. Page tests read back the board, the gauges, the sash, the prompts and the result, and check the layout at four sizes. They compare what Hint lays and says with trying every answer, on about a hundred hands.
+- Saving. Tests leave whole evenings after every move and come back, and take random steps in two tabs, which must lose no saved move. They also try a damaged save and a full store. After every event of every page test, the tab's own list of moves has to replay to the evening on the screen. One save and one shuffle are written out in tests, so that a change to either is noticed.
 - That a rival always comes to a choice, without a panic, and that each beats a thrifty player more often than the one before.
-- That the packs are shuffled, and differently for each dancer and each evening.
+- That a pile begins with a whole pack. Also that the packs are shuffled, and differently for each dancer and each evening.
 - Sound is tested only to play without an error. No test would notice if it were silent, or went on when it should have stopped, and nobody has listened to it.
 
 ## The code
