@@ -1,5 +1,5 @@
-import test_tabs { wait }
-import ./helpers { first_turn, prompt, words }
+import test_tabs { BrowserTab, css, wait }
+import ./helpers { card_at, first_turn, lay, number_in, prompt, saved, words }
 
 with test_tabs
 
@@ -45,4 +45,40 @@ test "keys do nothing behind the rules, or once the evening has been left" {
   for key in ["5", "b"] { tab.press(key) }
   tab.click(back)
   expect prompt(tab) == "Echo the shape with any numbers, then add one more card."
+}
+
+fn stamina(tab: BrowserTab) -> Int { number_in(tab, ".gauge.you .strength b") }
+
+// Presses Tab, or Shift+Tab, until the target has the focus.
+fn tab_to(tab: BrowserTab, target: Str, key: Str) {
+  for _ in 0..20 {
+    tab.press(key)
+    if tab.is_focused(target) { return }
+  }
+
+  panic("{key} never comes to {target}")
+}
+
+test "Enter dances the cards that were clicked" {
+  tab = first_turn()
+  lay(tab, [2, 1, 5, 7])
+  tab.press("enter")
+  expect saved(tab).moves[1..] == [:dance([2, 1, 5, 7])] and stamina(tab) == 13
+}
+
+test "Enter dances the hint that was clicked" {
+  tab = first_turn()
+  tab.click("Hint")
+  tab.press("enter")
+  expect saved(tab).moves[1..] == [:dance([5, 1, 2, 1])] and stamina(tab) == 14
+}
+
+test "a button or a card that's reached by Tab is pressed by Enter or Space, and nothing is danced" {
+  (target, left) = each(("Clear", ""), (card_at(3), "2 1 7"))
+  tab = first_turn()
+  lay(tab, [2, 1, 5, 7])
+  tab_to(tab, target, "shift+tab")
+  tab.press(each("enter", "space"))
+  expect words(tab, ".board .you .node") == left
+  expect saved(tab).moves.size == 1 and stamina(tab) == 20
 }
