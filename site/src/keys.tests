@@ -1,5 +1,7 @@
+import random
 import test_tabs { BrowserTab, css, wait }
-import ./helpers { card_at, first_turn, lay, number_in, prompt, saved, words }
+import ./helpers { card_at, cards_in, first_turn, lay, number_in, prompt, saved, switch_to, words }
+import ./rules/record { Record }
 
 with test_tabs
 
@@ -81,4 +83,94 @@ test "a button or a card that's reached by Tab is pressed by Enter or Space, and
   tab.press(each("enter", "space"))
   expect words(tab, ".board .you .node") == left
   expect saved(tab).moves.size == 1 and stamina(tab) == 20
+}
+
+test "Enter that's held down to lay a card doesn't go on to dance it" {
+  tab = first_turn()
+  lay(tab, [2, 1, 5])
+  tab_to(tab, card_at(4), "tab")
+  tab.key_down("enter")
+  tab.key_repeat("enter")
+  expect words(tab, ".board .you .node") == "2 1 5 7" and saved(tab).moves.size == 1
+}
+
+test "a button that's reached by Tab keeps the focus when it's pressed, if it lays nothing" {
+  tab = first_turn()
+  tab.click("Hint")
+  tab_to(tab, "Sound", "shift+tab")
+  for state in ["true", "false"] {
+    tab.press("enter")
+    expect tab.attribute("Sound", "aria-pressed") == state
+  }
+
+  expect saved(tab).moves.size == 1
+}
+
+// What a player may do on their turn, short of a move or of leaving the focus somewhere by Tab.
+type Gesture =
+  | click_card
+  | type_card
+  | tab_to_card
+  | backspace
+  | click_hint
+  | type_hint
+  | tab_to_hint
+  | click_prompt
+  | click_sound
+  | read_rules
+
+fn make(tab: BrowserTab, gesture: Gesture, edit chance: random.Rng) {
+  at = chance.below(8)
+  key = if chance.below(2) == 0 { "enter" } else { "space" }
+  match gesture {
+    :click_card => if tab.is_enabled(card_at(at)) { tab.click(card_at(at)) }
+    :type_card => tab.press("{cards_in(tab, ".hand b")[at]}")
+    :tab_to_card => if tab.is_enabled(card_at(at)) { tab.press_in(card_at(at), key) }
+    :backspace => tab.press("backspace")
+    :click_hint => if tab.is_enabled("Hint") { tab.click("Hint") }
+    :type_hint => tab.press("h")
+    :tab_to_hint => if tab.is_enabled("Hint") { tab.press_in("Hint", key) }
+    :click_prompt => tab.click(css(".prompt"))
+    :click_sound => for _ in 0..2 { tab.click("Sound") }
+    :read_rules => {
+      tab.click("How to play")
+      if chance.below(2) == 0 { tab.click("Got it") } else { tab.press("escape") }
+    }
+  }
+}
+
+test "whatever came before, Enter dances exactly the cards that are laid, once" {
+  set_time_limit(120s)
+  tab = first_turn()
+  answering = saved(tab)
+  opening = Record { ..answering, moves: answering.moves + [:bow_out] }
+  var chance = random.new(each(0..2)), tried = Set<Gesture>()
+  for _ in 0..40 {
+    start = if chance.below(2) == 0 { answering } else { opening }
+    switch_to(tab, start)
+    gestures = List.filled_by(4, _ => Gesture.all[chance.below(Gesture.all.size)])
+    for gesture in gestures { make(tab, gesture, edit chance) }
+    if tab.is_disabled(css("#dance")) { continue }
+
+    laid = cards_in(tab, ".board .you .node")
+    for _ in 0..2 { tab.press("enter") }
+    expect saved(tab).moves == start.moves + [:dance(laid)]
+    tried.add(gestures[3])
+  }
+
+  expect tried.size == Gesture.all.size
+}
+
+test "Enter still dances after a click on a card that there's no room for" {
+  set_time_limit(120s)
+  tab = first_turn()
+  lay(tab, [2, 1, 5, 7])
+
+  // The pointer is moved by hand, since `click` refuses a disabled button.
+  (hand, spare) = (tab.bounding_box(css(".hand")), tab.bounding_box(card_at(7)))
+  tab.point_at(css(".hand"), spare.x - hand.x + 20.0, spare.y - hand.y + 20.0)
+  tab.pointer_down()
+  tab.pointer_up()
+  tab.press("enter")
+  expect saved(tab).moves[1..] == [:dance([2, 1, 5, 7])]
 }
