@@ -13,7 +13,7 @@ import ./views/welcome { Welcome }
 var is_help_open = false
 
 view Page() {
-  <div class="page" on.keydown={keys.press(event)}>
+  <div class="page" on.keydown={keys.press(event)} on.mouseup={keys.offer_dance()}>
     if game.phase is :welcome {
       <Welcome on.help={@is_help_open = true}/>
     } else {

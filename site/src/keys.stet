@@ -21,6 +21,9 @@ fn card_command(card: Card) -> Command<Request> {
 var listener = Listener()
 
 pub fn press(event: KeyEvent) {
+  // An Enter that has just laid a card mustn't dance it too, by being held down.
+  if event.key == "Enter" and event.repeat and game.can_dance { event.prevent_default() }
+
   request = @listener.press(event, commands) else return
 
   // A key that's held down mustn't lay a second card, or bow out of the next exchange too.
@@ -32,6 +35,11 @@ pub fn press(event: KeyEvent) {
     :bow_out => game.bow_out()
   }
 
-  // Enter isn't a shortcut, since it has to go on pressing whichever button has the focus.
+  offer_dance()
+}
+
+// Enter isn't a shortcut, since it has to go on pressing a button that's been reached by Tab. So
+// Dance takes the focus after any change to the laid cards, and back from wherever a click left it.
+pub fn offer_dance() {
   if game.can_dance { Window.focus("dance") }
 }

@@ -144,21 +144,26 @@ test "whatever came before, Enter dances exactly the cards that are laid, once" 
   tab = first_turn()
   answering = saved(tab)
   opening = Record { ..answering, moves: answering.moves + [:bow_out] }
-  var chance = random.new(each(0..2)), tried = Set<Gesture>()
-  for _ in 0..40 {
+  last = Gesture.all[each(0..Gesture.all.size)]
+  var chance = random.new(Int(last)), dances = 0
+  for _ in 0..100 {
     start = if chance.below(2) == 0 { answering } else { opening }
     switch_to(tab, start)
-    gestures = List.filled_by(4, _ => Gesture.all[chance.below(Gesture.all.size)])
-    for gesture in gestures { make(tab, gesture, edit chance) }
+    for _ in 0..3 {
+      make(tab, Gesture.all[chance.below(Gesture.all.size)], edit chance)
+    }
+
+    make(tab, last, edit chance)
     if tab.is_disabled(css("#dance")) { continue }
 
     laid = cards_in(tab, ".board .you .node")
     for _ in 0..2 { tab.press("enter") }
     expect saved(tab).moves == start.moves + [:dance(laid)]
-    tried.add(gestures[3])
+    dances += 1
+    if dances == 5 { break }
   }
 
-  expect tried.size == Gesture.all.size
+  expect dances == 5
 }
 
 test "Enter still dances after a click on a card that there's no room for" {

@@ -1,6 +1,7 @@
 // The player's side of the table: what to do next, their hand, and their buttons.
 import icons { Icon }
 import ../game
+import ../keys
 import ../rules/advice { advise }
 import ../rules/search { can_follow }
 import ../rules/sequence { jump, shape }
@@ -20,10 +21,17 @@ live prompt = match game.phase {
 pub view Tray() {
   live is_wrong = game.is_choosing and advise(game.evening, game.draft) is :slip(_) | :too_tired
 
-  <section class="tray" aria-label="Your side" tabindex="-1">
+  // A click on a disabled button is heard only by the focus that it leaves here.
+  <section class="tray" aria-label="Your side" tabindex="-1" on.focus={keys.offer_dance()}>
     <p class="prompt" class.wrong={@is_wrong} role="status">{@prompt}</p>
     <div class="aids">
-      <button disabled={not game.can_hint} on.click={game.hint()}>
+      <button
+        disabled={not game.can_hint}
+        on.click={
+          game.hint()
+          keys.offer_dance()
+        }
+      >
         <Icon name={icons.lightbulb}/>"Hint"
       </button>
       <button disabled={game.picked.is_empty()} on.click={game.clear()}>"Clear"</button>
@@ -49,7 +57,10 @@ view Hand() {
         class.unfit={not is_picked and not fits}
         aria-pressed={is_picked}
         disabled={not is_picked and not game.can_pick}
-        on.click={game.toggle(at)}
+        on.click={
+          game.toggle(at)
+          keys.offer_dance()
+        }
       >
         if game.can_pick and fits and not is_picked and game.draft.last() is some(last) {
           <span class="price">"costs {jump(last, card)}"</span>
