@@ -1,5 +1,9 @@
 import test_tabs { BrowserTab, css, wait }
-import ../helpers { card_at, dance, first_turn, hand, lay, moves_through, prompt, resume, words }
+import ../helpers {
+  card_at, dance, first_turn, hand, lay, moves_through, prompt, resume, switch_to, words,
+}
+import ../rules/evening { Move }
+import ../rules/record { Record }
 
 with test_tabs
 
@@ -24,6 +28,18 @@ test "the player is talked through an answer" {
   expect tab.is_disabled(card_at(0)) and tab.is_disabled(css("#bow"))
   wait(3s)
   expect prompt(tab) == "Atuq dances."
+}
+
+test "before the first card, the prompt offers a bow in the same words with or without an answer" {
+  tab = first_turn()
+  with_answer = prompt(tab)
+  moves: List<Move> = [:dance([2, 3]), :dance([5, 6, 8]), :dance([4, 5, 7, 7])]
+  switch_to(tab, Record { rival: :fox, deal: 18, moves })
+  expect hand(tab) == "1 1 2 3 6 7 8 9" and prompt(tab) == with_answer
+  expect prompt(tab)
+    == "Echo the shape with any numbers and add a card, or bow out if you find no answer."
+  tab.click("Hint")
+  expect prompt(tab) == "Your hand has no answer to this. Bow out, and rest."
 }
 
 test "a card that breaks the shape is named, and can be taken back" {
