@@ -37,6 +37,19 @@ test "an opening that's too tiring is pointed out" {
   expect advice(evening, [1, 9, 1]) == "That costs 16 stamina, and you have 8."
 }
 
+// A hand with too few cards is told so, which gives away nothing that can't be counted.
+test "an answer always begins with the offer of a bow, in words that give nothing away" (
+  deal: u32,
+) {
+  for record in helpers.careless_turns(deal) {
+    evening = record.replay() else panic("it was played by the rules")
+    call = evening.current.call() else panic("these turns are answers")
+    said = advice(evening, [])
+    expect said.lower_ascii().contains("bow out") and evening.refusal(:bow_out) is none
+    if evening.you.hand.size > call.size { expect said == told([], 20) }
+  }
+}
+
 test "the buttons' forecasts come true" (deal: u32) {
   for record in helpers.careless_turns(deal) {
     before = record.replay() else panic("it was played by the rules")
