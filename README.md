@@ -16,7 +16,7 @@ It's a page of HTML and SVG, written in Stet. Stet's pages are experimental, and
 - **Each step costs stamina:** the exact difference between its two cards. You start with 20, and can't spend more than you have.
 - **Stamina sets the draw.** After dancing, you draw one card and another for every 5 stamina left, up to a hand of 8.
 - **The hint** finds the cheapest valid answer in your hand. It says so if there's none, or if you can't afford it.
-- **The prompt** looks one card ahead as you answer. It says how much the next card may cost if some would cost too much, and tells you to take one back if none can be laid. Only the hint knows whether a whole answer can be finished.
+- **The prompt** looks one card ahead as you answer. Before your first card it says that you can bow out, in the same words whether or not there's an answer, unless you hold too few cards for one. Then it says how much the next card may cost if some would cost too much, and tells you to take one back if none can be laid. Only the hint knows whether a whole answer can be finished.
 - **Bowing out** ends an exchange. The other dancer wins one applause for each card laid in it. You regain 8 stamina and they regain 4, up to 20, and you both draw.
 - **An evening** is six exchanges, and a seventh if it's tied. The rival opens the first, and then you alternate. An opening is any one to three cards, and its dancer can't bow out instead.
 - **The solo** strings together the winner's unanswered sequences. If it's yours, you can take over and improvise. It can be seen from the first screen until you start another evening.

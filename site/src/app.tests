@@ -12,7 +12,8 @@ test "the chosen rival opens, and then it's the player's turn" {
   tab.click(css(".challenge", showing: name))
   expect prompt(tab) == "{name} is thinking…"
   wait(3s)
-  expect prompt(tab) == "Echo the shape with any numbers, then add one more card."
+  expect prompt(tab)
+    == "Echo the shape with any numbers and add a card, or bow out if you find no answer."
   expect tab.count(css(".hand button")) == 8
 }
 

@@ -46,7 +46,8 @@ test "keys do nothing behind the rules, or once the evening has been left" {
   tab.click(away)
   for key in ["5", "b"] { tab.press(key) }
   tab.click(back)
-  expect prompt(tab) == "Echo the shape with any numbers, then add one more card."
+  expect prompt(tab)
+    == "Echo the shape with any numbers and add a card, or bow out if you find no answer."
 }
 
 fn stamina(tab: BrowserTab) -> Int { number_in(tab, ".gauge.you .strength b") }

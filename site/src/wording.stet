@@ -31,7 +31,7 @@ pub fn advice(evening: Evening, draft: [Card]) -> Text {
       "Card {at + 1} breaks the shape. It has to {demand(shape(call)[at - 1], draft[at - 1])}."
     :too_tired => "That costs {cost(draft)} stamina, and you have {evening.you.stamina}."
     :dance => "That answers it, and adds a step. Dance!"
-    :begin => "Echo the shape with any numbers, then add one more card."
+    :begin => "Echo the shape with any numbers and add a card, or bow out if you find no answer."
     :echo(step, choice) => next_card(demand(step, draft[draft.size - 1]), choice, left)
     :add(:all_affordable) => "Now add a step of your own: any card."
     :add(:some_affordable) => "Now add a step of your own: any card that costs {left} or less."
