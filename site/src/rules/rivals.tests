@@ -66,18 +66,48 @@ test "a spent rival with no pair opens with a single card" (rival: Rival) {
   expect rival.choose(evening) == :dance([2])
 }
 
+// The rival's reply when the player opens the second exchange with the call.
+fn reply(rival: Rival, call: [Card], hand: [Card], stamina: dancer.Stamina) -> Move {
+  var evening = Evening(Dancer.holding(call), Dancer.holding([5]))
+  for move in [Move.dance([5]), Move.bow_out, Move.dance(call)] { evening.play(move) }
+  rival.choose(evening.recast(evening.you, Dancer.holding(hand, stamina: stamina)))
+}
+
 test "the fox answers as cheaply as it can, and bows out only when it has to" (
   call: [Card; 3],
   hand: [Card; 6],
   stamina: dancer.Stamina,
 ) {
-  // The player opens the second exchange with the call.
-  var evening = Evening(Dancer.holding(call), Dancer.holding([5]))
-  for move in [Move.dance([5]), Move.bow_out, Move.dance(call)] { evening.play(move) }
-  move = Rival.fox.choose(evening.recast(evening.you, Dancer.holding(hand, stamina: stamina)))
+  move = reply(:fox, call, hand, stamina)
   affordable = every_answer(call, hand).filter(cards => price(cards) <= stamina)
   match move {
     :dance(cards) => expect affordable.has(cards) and price(cards) == affordable.map(price).min()
     :bow_out => expect affordable.is_empty()
   }
+}
+
+test "the hummingbird answers whenever she can, with her cheapest cards for the shape" (
+  call: [Card; 3],
+  hand: [Card; 6],
+  stamina: dancer.Stamina,
+) {
+  affordable = every_answer(call, hand).filter(cards => price(cards) <= stamina)
+  match reply(:hummingbird, call, hand, stamina) {
+    :dance(cards) => {
+      alike = affordable.filter(other => shape(other) == shape(cards))
+      expect alike.has(cards) and price(cards) == alike.map(price).min()
+    }
+    :bow_out => expect affordable.is_empty()
+  }
+}
+
+test "the hummingbird adds any kind of step, even where a repeat would be free" {
+  var added = Set<Step>()
+  for spare in 1..=9 {
+    if reply(:hummingbird, [4], [5, 5, 7, 7, spare], 20) is :dance(cards) {
+      added.add(shape(cards)[0])
+    }
+  }
+
+  expect added.size == Step.all.size
 }
