@@ -9,7 +9,7 @@ import ./search { Goal, cheapest }
 import ./sequence { Card, Step, cost, differences, holds, shape }
 
 pub table Rival | title: Str | animal: Str       | level: Str | manner: Str {
-  hummingbird   | "Q'inti"   | "the hummingbird" | "Gentle"   | "Adds steps on a whim, and never counts the cost."
+  hummingbird   | "Q'inti"   | "the hummingbird" | "Gentle"   | "Adds steps on a whim, and answers whenever she can."
   fox           | "Atuq"     | "the fox"         | "Steady"   | "Never spends more stamina than an answer needs."
   condor        | "Kuntur"   | "the condor"      | "Fierce"   | "Thinks ahead, sets traps, and knows when to bow."
 }
