@@ -1,7 +1,7 @@
 // Steps that the page tests share.
 import json
 import random
-import test_tabs { BrowserTab, css, open_tab, wait }
+import test_tabs { BrowserTab, css, open_blank_tab, wait }
 import ./model { every_answer, price }
 import ./rules/evening { Move }
 import ./rules/record { Record, dealt }
@@ -10,8 +10,10 @@ import ./rules/sequence { Card }
 
 // Opens an evening after these moves. It's muted, because sound needs a real browser, which is
 // slower.
-pub fn resume(moves: [Move], deal: u32 = 16, rival: Rival = :fox) -> BrowserTab {
-  tab = open_tab("/")
+pub fn resume(moves: [Move], deal: u32 = 16, rival: Rival = :fox, has_touch: Bool = false) -> BrowserTab {
+  tab = open_blank_tab()
+  if has_touch { tab.add_touch_screen() }
+  tab.visit("/")
   tab.store(:local, "evening", json.encode(Record { rival, deal, moves }))
   tab.store(:local, "muted", "true")
   tab.click("Continue with {rival.title}")

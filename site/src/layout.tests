@@ -1,0 +1,56 @@
+// What a player needs is on the screen all at once, from the smallest sizes in README.md upward.
+import test_tabs { BoundingBox, BrowserTab, css }
+import ./helpers { dance, resume, words }
+
+with test_tabs
+
+type Screen = (Int, Int)
+
+const smallest: List<Screen> = [(360, 640), (844, 390)]
+
+// In pixels. The least that a finger can be relied on to hit is 44, less some rounding.
+const fingertip = 43.9
+const least_board_card = 16.0
+
+// Each match is wholly on the screen and clear of the others, and nothing scrolls.
+fn expect_together(tab: BrowserTab, screen: Screen, selector: Str) {
+  (width, height) = (F64(screen.0), F64(screen.1))
+  boxes = tab.bounding_boxes(css(selector))
+  for at, box in boxes {
+    expect box.x >= 0.0 and box.x + box.width <= width
+    expect box.y >= 0.0 and box.y + box.height <= height
+    expect not boxes[..at].any(other => other.overlaps(box))
+  }
+
+  expect tab.bounding_box(css(".page")).height <= height
+  expect not tab.overflows_horizontally(css("html"))
+}
+
+fn least_side(boxes: [BoundingBox]) -> F64 {
+  boxes.map(box => min(box.width, box.height)).min() else panic("nothing was measured")
+}
+
+fn expect_turn_fits(tab: BrowserTab, screen: Screen) {
+  tab.resize(screen.0, screen.1)
+  expect_together(tab, screen, ".board svg, .gauge, .prompt, .tray button")
+  expect tab.texts(css(".applause b, .strength b")).size == 4
+  expect tab.texts(css(".aids button, .tray .primary")).size == 4
+  expect not tab.overflows_horizontally(css(".gauge, .tray button"))
+  expect least_side(tab.bounding_boxes(css(".tray button"))) >= fingertip
+  expect tab.bounding_boxes(css(".board .node rect")).all(box => box.height >= least_board_card)
+}
+
+test "a turn fits a small phone, upright or sideways" {
+  set_time_limit(120s)
+  screen = smallest[each(0..2)]
+  tab = resume([:dance([4, 3, 5])], has_touch: true)
+  expect_turn_fits(tab, screen)
+  tab.click("Hint")
+  expect_turn_fits(tab, screen)
+  tab.click("Clear")
+  dance(tab, [2, 1, 5, 7])
+  expect_turn_fits(tab, screen)
+  tab.click("Hint")
+  expect words(tab, ".board .node") == "2 1 3 7 7 6 4 7 9 9 4"
+  expect_turn_fits(tab, screen)
+}
