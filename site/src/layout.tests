@@ -1,12 +1,29 @@
 // What a player needs is on the screen all at once, from the smallest sizes in README.md upward.
+import random
 import test_tabs { BoundingBox, BrowserTab, css }
-import ./helpers { dance, resume, words }
+import ./helpers { dance, moves_through, prompt, resume, words }
 
 with test_tabs
 
 type Screen = (Int, Int)
 
 const smallest: List<Screen> = [(360, 640), (844, 390)]
+
+// The tightest size of each layout, which is just past where the style sheets change.
+const tightest: List<Screen> = [
+  (360, 700), (390, 720), (760, 640), (761, 640), (761, 762), (844, 521), (844, 641), (1061, 390),
+  (1061, 521),
+]
+
+// Those sizes, and some that are drawn from above each of the smallest.
+fn screens(seed: Int) -> List<Screen> {
+  var chance = random.new(seed), all = smallest + tightest
+  for (width, height) in smallest + smallest {
+    all.push((width + chance.below(700), height + chance.below(300)))
+  }
+
+  all
+}
 
 // In pixels. The least that a finger can be relied on to hit is 44, less some rounding.
 const fingertip = 43.9
@@ -53,4 +70,33 @@ test "a turn fits a small phone, upright or sideways" {
   tab.click("Hint")
   expect words(tab, ".board .node") == "2 1 3 7 7 6 4 7 9 9 4"
   expect_turn_fits(tab, screen)
+}
+
+// The moments that take the most room.
+type Crowding = first_prompt | longest_answer | tiebreak | bow
+
+fn crowded(crowding: Crowding) -> BrowserTab {
+  deal: u32 = if crowding is :longest_answer { 5 } else { 16 }
+  (exchanges, moves_left) = match crowding {
+    :first_prompt | :bow => (1, 4)
+    :longest_answer => (3, 1)
+    :tiebreak => (7, 2)
+  }
+
+  moves = moves_through(exchanges, deal: deal)
+  tab = resume(moves[..moves.size - moves_left], deal: deal, has_touch: true)
+  match crowding {
+    :first_prompt => expect prompt(tab).starts_with("Echo the shape")
+    :longest_answer | :tiebreak => tab.click("Hint")
+    :bow => tab.click(css("#bow"))
+  }
+
+  tab
+}
+
+test "the most crowded turns fit every screen that's at least as large" {
+  set_time_limit(120s)
+  crowding = Crowding.all[each(0..Crowding.all.size)]
+  tab = crowded(crowding)
+  for screen in screens(Int(crowding)) { expect_turn_fits(tab, screen) }
 }
