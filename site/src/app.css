@@ -5,3 +5,12 @@ header { display: flex; gap: .25rem; align-items: center; padding: .35rem 1rem; 
 header button { background: none; color: var(--wool); }
 header button:hover { background: var(--line); }
 h1 { margin-inline-end: auto; font-size: clamp(1rem, 4vw, 1.25rem); }
+
+/* A phone held sideways has an upright one's stage and tray, side by side. */
+@media (min-width: 720px) and (max-height: 520px) {
+  .duel {
+    --tray-width: max(25rem, 47vw);
+    display: grid;
+    grid-template: 1fr auto / minmax(0, 1fr) var(--tray-width);
+  }
+}

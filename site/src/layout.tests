@@ -11,8 +11,8 @@ const smallest: List<Screen> = [(360, 640), (844, 390)]
 
 // The tightest size of each layout, which is just past where the style sheets change.
 const tightest: List<Screen> = [
-  (360, 700), (390, 720), (760, 640), (761, 640), (761, 762), (844, 521), (844, 641), (1061, 390),
-  (1061, 521),
+  (360, 661), (360, 696), (390, 720), (760, 640), (760, 661), (760, 731), (761, 640), (761, 762),
+  (844, 521), (844, 631), (844, 431), (1061, 390), (1061, 521),
 ]
 
 // Those sizes, and some that are drawn from above each of the smallest.
@@ -27,7 +27,7 @@ fn screens(seed: Int) -> List<Screen> {
 
 // In pixels. The least that a finger can be relied on to hit is 44, less some rounding.
 const fingertip = 43.9
-const least_board_card = 16.0
+const least_board_card = 20.0
 
 // Each match is wholly on the screen and clear of the others, and nothing scrolls.
 fn expect_together(tab: BrowserTab, screen: Screen, selector: Str) {

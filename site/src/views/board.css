@@ -15,8 +15,11 @@ svg { flex: 1 1 0; width: 100%; min-height: 0; }
 .band { fill: #fff3dc12; }
 .remark { fill: var(--thread); font: italic 26px var(--font-heading); text-anchor: middle; dominant-baseline: central; }
 
-@media (max-width: 760px), (orientation: portrait) {
+@media (max-height: 660px) { .board { min-height: 10rem; } }
+
+@media (max-width: 760px), (orientation: portrait), (max-height: 520px) {
   .board { min-height: max(13rem, 31dvh); border: 0; border-radius: 0; background: #221534; }
   header { padding-top: .2rem; }
   h2 { font-size: .88rem; }
 }
+@media (max-width: 760px) and (max-height: 660px), (max-height: 430px) { .board { min-height: 10rem; } }

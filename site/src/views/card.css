@@ -18,8 +18,9 @@
 .caption { display: flex; align-items: baseline; justify-content: space-between; padding: 1px 4px 0; font-size: .72rem; font-weight: 700; }
 b { font-size: 1.6rem; line-height: 1.05; }
 
-@media (max-width: 760px) {
+@media (max-width: 760px), (max-height: 520px), (max-width: 1060px) and (max-height: 630px) {
   .picture { aspect-ratio: 3 / 4; }
   .caption { justify-content: center; }
   .name { display: none; }
 }
+@media (max-height: 695px) { .picture { aspect-ratio: 1 / 1.1; } }

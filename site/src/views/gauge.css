@@ -22,5 +22,5 @@ b { color: var(--wool); }
 .ends-group:not(:last-child) { margin-inline-end: 4px; }
 .backs i { width: .6em; height: .85em; border: 1px solid var(--thread); border-radius: 2px; background: var(--cloth); }
 
-@media (max-width: 1060px) { .gauge { padding-inline: .5rem; font-size: .75rem; } }
-@media (max-width: 760px), (orientation: portrait) { .gauge { gap: .1rem; margin: .3rem .3rem 0; padding-block: .1rem .3rem; } }
+@media (max-width: 1060px), (max-height: 520px) { .gauge { padding-inline: .5rem; font-size: .75rem; } }
+@media (max-width: 760px), (orientation: portrait), (max-height: 520px) { .gauge { gap: .1rem; margin: .3rem .3rem 0; padding-block: .1rem .3rem; } }

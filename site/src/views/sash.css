@@ -1,4 +1,5 @@
 .sash {
+  grid-area: 2 / 1 / auto / -1;
   display: flex;
   gap: 2px;
   margin: 0;
@@ -28,7 +29,7 @@ li {
 svg { height: 1.5rem; min-width: 0; }
 polyline { fill: none; stroke: var(--gold); stroke-width: 3; stroke-linecap: round; stroke-linejoin: round; }
 
-@media (max-width: 760px) {
+@media (max-width: 760px), (max-height: 520px) {
   li { height: 1.25rem; font-size: .66rem; }
   svg { display: none; }
 }

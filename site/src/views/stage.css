@@ -21,15 +21,21 @@
 /* In a short window the board needs the room more than the musicians do. */
 @media (max-height: 720px) { .stage { grid-template-rows: auto 1fr .5rem; } }
 
-@media (max-width: 760px), (orientation: portrait) {
+@media (max-width: 760px), (orientation: portrait), (max-height: 520px) {
   .stage {
     grid-template:
       "your-gauge rival-gauge" auto
-      "your-dancer rival-dancer" minmax(5.5rem, 1fr)
+      "your-dancer rival-dancer" minmax(0, 1fr)
       "board board" auto
       / 1fr 1fr;
     column-gap: 0;
     padding: 0;
   }
   .backdrop { position: absolute; inset: 0; grid-area: 1 / 1 / 3 / 3; }
+}
+
+/* Where the dancers would be too small to make out, the board takes their place. */
+@media (max-width: 760px) and (max-height: 660px), (max-height: 430px) {
+  .stage { grid-template-rows: auto .3rem 1fr; }
+  .dancer { display: none; }
 }

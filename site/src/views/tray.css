@@ -30,13 +30,26 @@
 .primary:disabled { background: var(--line); color: var(--wool); }
 small { color: inherit; font-size: .8rem; font-weight: 400; }
 
-@media (max-width: 1060px) {
+@media (max-width: 1060px), (max-height: 520px) {
   .tray { grid-template: "prompt prompt" "hand hand" "aids main" / minmax(0, 22rem) minmax(0, 22rem); gap: .9rem .5rem; }
   .primary { align-self: stretch; }
 }
-@media (max-width: 760px) {
-  .tray { padding: .3rem .5rem .5rem; row-gap: .7rem; }
+@media (760px < width <= 1060px) and (520px < height <= 630px) {
+  .tray { grid-template-columns: minmax(0, 28rem) minmax(0, 16rem); row-gap: .7rem; padding-block: .3rem .5rem; }
+  .hand { --card-width: 3rem; }
+  #bow { flex-basis: 6rem; }
+  .primary { min-height: 0; }
+}
+@media (max-width: 760px), (max-height: 520px) {
+  .tray { align-content: center; padding: .3rem .5rem .5rem; row-gap: .7rem; }
   .prompt { display: grid; place-items: center; min-height: 2.6em; font-size: 1.05rem; }
-  .hand { --card-width: min(4.4rem, (100vw - 2.4rem) / 8); flex-wrap: nowrap; gap: .2rem; }
+  .hand { --card-width: min(4.4rem, (var(--tray-width, 100vw) - 2.4rem) / 8); flex-wrap: nowrap; gap: .2rem; }
   .price { right: 0; padding: 0 .2rem; font-size: .6rem; white-space: nowrap; }
+}
+@media (430px < width <= 760px) and (520px < height <= 730px) { .hand { --card-width: 3rem; } }
+
+/* Eight cards are each wide enough for a finger only if they touch, so a dark edge parts them. */
+@media (max-width: 389px) {
+  .hand { --card-width: calc((100vw - .5rem) / 8); gap: 0; margin-inline: -.25rem; }
+  .hand button { padding-inline: 2px; border-inline: 1px solid var(--ink); }
 }
