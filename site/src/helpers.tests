@@ -23,6 +23,16 @@ pub fn resume(moves: [Move], deal: u32 = 16, rival: Rival = :fox, has_touch: Boo
 // The player holds 1 1 2 5 7 7 9 9, and has to answer 4, 3, 5: a fall and then a rise.
 pub fn first_turn() -> BrowserTab { resume([:dance([4, 3, 5])]) }
 
+// The player wins with 7 6 9 7 4 4, then 5 4 1 1 3 3, and 9 8 9 7 7 6 in the tiebreak.
+pub fn win(rival: Rival = :fox, has_touch: Bool = false) -> BrowserTab {
+  moves = moves_through(7)
+  tab = resume(moves[..moves.size - 1], rival: rival, has_touch: has_touch)
+  wait(1s)
+  expect prompt(tab) == "{rival.title} bows out. You win 18 applause!"
+  tab.click("The closing solo")
+  tab
+}
+
 // A tab in which Atuq has won, and is beginning the solo.
 pub fn lose() -> BrowserTab {
   moves = moves_through(6, deal: 2)

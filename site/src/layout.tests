@@ -1,7 +1,7 @@
 // What a player needs is on the screen all at once, from the smallest sizes in README.md upward.
 import random
 import test_tabs { BoundingBox, BrowserTab, css }
-import ./helpers { dance, moves_through, prompt, resume, words }
+import ./helpers { dance, moves_through, prompt, resume, win, words }
 
 with test_tabs
 
@@ -28,6 +28,7 @@ fn screens(seed: Int) -> List<Screen> {
 // In pixels. The least that a finger can be relied on to hit is 44, less some rounding.
 const fingertip = 43.9
 const least_board_card = 20.0
+const least_soloist = 120.0
 
 // Each match is wholly on the screen and clear of the others, and nothing scrolls.
 fn expect_together(tab: BrowserTab, screen: Screen, selector: Str) {
@@ -99,4 +100,19 @@ test "the most crowded turns fit every screen that's at least as large" {
   crowding = Crowding.all[each(0..Crowding.all.size)]
   tab = crowded(crowding)
   for screen in screens(Int(crowding)) { expect_turn_fits(tab, screen) }
+}
+
+fn expect_solo_fits(tab: BrowserTab, screen: Screen) {
+  tab.resize(screen.0, screen.1)
+  expect_together(tab, screen, ".verdict > :not(.row), .soloist svg, .prompt, main button")
+  expect tab.texts(css(".verdict button")) == ["Rematch", "Encore", "Another rival"]
+  expect tab.bounding_box(css(".soloist svg")).height >= least_soloist
+}
+
+test "my solo fits a small phone, upright or sideways" {
+  set_time_limit(120s)
+  tab = win(has_touch: true)
+  expect_solo_fits(tab, smallest[each(0..2)])
+  expect words(tab, ".hand b") == "1 2 3 4 5 6 7 8 9"
+  expect least_side(tab.bounding_boxes(css("main button"))) >= fingertip
 }

@@ -1,18 +1,7 @@
-import test_tabs { BrowserTab, css, wait }
-import ../helpers { lose, moves_through, prompt, resume, saved, words }
-import ../rules/rivals { Rival }
+import test_tabs { css, wait }
+import ../helpers { lose, prompt, saved, win, words }
 
 with test_tabs
-
-// The player wins with 7 6 9 7 4 4, then 5 4 1 1 3 3, and 9 8 9 7 7 6 in the tiebreak.
-fn win(rival: Rival = :fox) -> BrowserTab {
-  moves = moves_through(7)
-  tab = resume(moves[..moves.size - 1], rival: rival)
-  wait(1s)
-  expect prompt(tab) == "{rival.title} bows out. You win 18 applause!"
-  tab.click("The closing solo")
-  tab
-}
 
 test "the winner's solo is made of the sequences that went unanswered" {
   tab = win()
