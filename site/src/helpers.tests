@@ -34,9 +34,9 @@ pub fn win(rival: Rival = :fox, has_touch: Bool = false) -> BrowserTab {
 }
 
 // A tab in which Atuq has won, and is beginning the solo.
-pub fn lose() -> BrowserTab {
+pub fn lose(has_touch: Bool = false) -> BrowserTab {
   moves = moves_through(6, deal: 2)
-  tab = resume(moves[..moves.size - 1], deal: 2)
+  tab = resume(moves[..moves.size - 1], deal: 2, has_touch: has_touch)
   tab.click(css("#bow"))
   tab.click("The closing solo")
   tab

@@ -1,7 +1,7 @@
 // What a player needs is on the screen all at once, from the smallest sizes in README.md upward.
 import random
-import test_tabs { BoundingBox, BrowserTab, css }
-import ./helpers { dance, moves_through, prompt, resume, win, words }
+import test_tabs { BoundingBox, BrowserTab, css, wait }
+import ./helpers { dance, lose, moves_through, prompt, resume, win, words }
 
 with test_tabs
 
@@ -107,6 +107,7 @@ fn expect_solo_fits(tab: BrowserTab, screen: Screen) {
   expect_together(tab, screen, ".verdict > :not(.row), .soloist svg, .prompt, main button")
   expect tab.texts(css(".verdict button")) == ["Rematch", "Encore", "Another rival"]
   expect tab.bounding_box(css(".soloist svg")).height >= least_soloist
+  expect least_side(tab.bounding_boxes(css("main button"))) >= fingertip
 }
 
 test "my solo fits a small phone, upright or sideways" {
@@ -114,5 +115,13 @@ test "my solo fits a small phone, upright or sideways" {
   tab = win(has_touch: true)
   expect_solo_fits(tab, smallest[each(0..2)])
   expect words(tab, ".hand b") == "1 2 3 4 5 6 7 8 9"
-  expect least_side(tab.bounding_boxes(css("main button"))) >= fingertip
+}
+
+test "either dancer's solo fits every screen that's at least as large" {
+  set_time_limit(120s)
+  has_won = each(true, false)
+  tab = if has_won { win(has_touch: true) } else { lose(has_touch: true) }
+  wait(4s)
+  expect tab.texts(css(".hand b")).size == if has_won { 9 } else { 0 }
+  for screen in screens(Int(has_won)) { expect_solo_fits(tab, screen) }
 }
