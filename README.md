@@ -4,7 +4,7 @@ A card duel after the scissor dance contests of the Andes. Echo the rises, falls
 
 Click cards to lay them, click one again to take it back, and press **Dance**, or **Bow out**. **Hint** lays your cheapest answer. By keyboard, 1 to 9 lay a card, Backspace takes one back, Enter dances, H hints and B bows out. Enter dances cards that were clicked or hinted too, since Dance takes the focus as soon as they can be danced. If you then Tab to a card or a button, Enter or Space presses that one.
 
-A turn fits without scrolling in any window that's at least 360 by 640, or at least 844 by 390. Anything smaller may scroll. Where there's least room, the two dancers give their place to the board.
+A turn and the closing solo each fit without scrolling in any window that's at least 360 by 640, or at least 844 by 390. Anything smaller may scroll. Where there's least room, the two dancers give their place to the board.
 
 It's a page of HTML and SVG, written in Stet. Stet's pages are experimental, and this one has been tried only in Chromium.
 

@@ -23,6 +23,9 @@
   --primary-foreground: var(--ink);
 }
 
+/* A window of a small phone's size has buttons for a finger, whatever pointer it reports. */
+@media (max-width: 760px) and (max-height: 660px), (max-height: 430px) { main { --control-height: 2.75rem; } }
+
 .you { --cloth: #0f9f9a; --trim: #ff7a45; --thread: #55e0d2; }
 .rival { --cloth: var(--rival-cloth, #d62b6b); --trim: var(--rival-trim, #8fd14f); --thread: var(--rival-thread, #ff92bb); }
 .as-fox { --rival-cloth: #d9541e; --rival-trim: #5aa9ff; --rival-thread: #ffb070; }

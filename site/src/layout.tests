@@ -11,8 +11,8 @@ const smallest: List<Screen> = [(360, 640), (844, 390)]
 
 // The tightest size of each layout, which is just past where the style sheets change.
 const tightest: List<Screen> = [
-  (360, 661), (360, 696), (390, 720), (760, 640), (760, 661), (760, 731), (761, 640), (761, 762),
-  (844, 521), (844, 631), (844, 431), (1061, 390), (1061, 521),
+  (360, 661), (360, 696), (390, 720), (700, 761), (701, 640), (760, 640), (760, 661), (760, 731),
+  (761, 640), (761, 762), (844, 521), (844, 631), (844, 431), (1061, 390), (1061, 521),
 ]
 
 // Those sizes, and some that are drawn from above each of the smallest.
@@ -61,7 +61,7 @@ fn expect_turn_fits(tab: BrowserTab, screen: Screen) {
 test "a turn fits a small phone, upright or sideways" {
   set_time_limit(120s)
   screen = smallest[each(0..2)]
-  tab = resume([:dance([4, 3, 5])], has_touch: true)
+  tab = resume([:dance([4, 3, 5])], has_touch: each(true, false))
   expect_turn_fits(tab, screen)
   tab.click("Hint")
   expect_turn_fits(tab, screen)
@@ -112,7 +112,7 @@ fn expect_solo_fits(tab: BrowserTab, screen: Screen) {
 
 test "my solo fits a small phone, upright or sideways" {
   set_time_limit(120s)
-  tab = win(has_touch: true)
+  tab = win(has_touch: each(true, false))
   expect_solo_fits(tab, smallest[each(0..2)])
   expect words(tab, ".hand b") == "1 2 3 4 5 6 7 8 9"
 }

@@ -8,7 +8,7 @@
   justify-content: center;
   padding: 1rem;
 }
-.soloist { position: relative; min-height: 12rem; }
+.soloist { position: relative; min-height: 7.5rem; }
 .dancing { --snip: snip; }
 .picture { position: absolute; bottom: 0; width: 100%; max-height: 100%; overflow: visible; }
 
@@ -24,6 +24,7 @@
 h2 { font: 700 clamp(1.4rem, 3vw, 2.1rem) var(--font-heading); }
 .verdict p { margin: .2rem 0; color: var(--gold); font-size: 1.1rem; }
 .verdict svg { width: 100%; height: clamp(4.5rem, 10vw, 7.5rem); }
+@media (min-height: 521px) { .you .verdict svg { max-height: calc(100dvh - 29rem); } }
 .row { justify-content: center; }
 
 .prompt { margin: .8rem 1rem; font: clamp(1.05rem, 2vw, 1.25rem)/1.3 var(--font-heading); text-align: center; }
@@ -32,4 +33,25 @@ h2 { font: 700 clamp(1.4rem, 3vw, 2.1rem) var(--font-heading); }
 @media (max-width: 760px) {
   .finale { grid-template: auto 1fr / minmax(0, 1fr); padding: .5rem; }
   .verdict { order: -1; padding: .7rem; }
+}
+
+/* The nine cards take two rows in a narrow window, and five and four of them on a phone. */
+@media (max-width: 700px) { .hand { --card-width: clamp(3rem, min((100vw - 2.3rem) / 5, 11dvh - 1.4rem), 4.4rem); } }
+@media (max-width: 500px) { .hand { max-width: calc(5 * var(--card-width) + 2rem); margin-inline: auto; } }
+
+/* The result closes up to make room for the cards, which only a player who has won is given. */
+@media (max-width: 700px) and (max-height: 760px), (max-height: 520px) {
+  .you { padding: .4rem .5rem; }
+  .you .verdict { padding: .5rem; }
+  .you h2 { font-size: 1.4rem; line-height: 1.15; }
+  .you .verdict p { margin: 0; }
+  .you .verdict svg { height: 3.25rem; }
+  .prompt { margin-block: .4rem; font-size: 1.05rem; }
+  .hand { padding-bottom: .4rem; }
+}
+@media (min-width: 720px) and (max-height: 520px) {
+  .finale { grid-template: 1fr / minmax(0, 24rem) minmax(0, 32rem); padding-block: .4rem; }
+  .verdict { order: 0; }
+  .verdict svg { max-height: 24dvh; }
+  .hand { --card-width: clamp(3rem, 12dvh, 4.4rem); }
 }
