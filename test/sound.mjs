@@ -1,0 +1,122 @@
+#!/usr/bin/env node
+// Listens to the built page in Chromium, since a page test can't hear. It runs in real time.
+import assert from "node:assert/strict";
+import { test } from "node:test";
+import { withTab } from "./support/chromium.mjs";
+
+// The moves of deal 16 with Atuq, which the player wins in the tiebreak, with a solo of 18 cards.
+const evening = `435 5121 87873 769744 bow 67 122 4889 14456 bow 998 bow 55 665 3322 99332 bow
+  876 9866 54112 541133 bow 44 777 bow 989 3121 43655 989776 bow`
+  .split(/\s+/)
+  .map(move => (move === "bow" ? "bow_out" : { dance: [...move].map(Number) }));
+const firstTurn = evening.slice(0, 1);
+
+// Runs in the page before it loads. It saves an evening, and puts a meter in front of the speakers.
+function prepare({ moves, isMuted }) {
+  localStorage.evening = JSON.stringify({ rival: "fox", deal: 16, moves });
+  localStorage.muted = isMuted;
+
+  // `seconds` adds up the time for which anything sounds, and `pitches` has the loud ones in hertz.
+  window.forget = () => (window.heard = { seconds: 0, pitches: [], notesStarted: 0 });
+  forget();
+
+  const start = OscillatorNode.prototype.start;
+  OscillatorNode.prototype.start = function (...times) {
+    heard.notesStarted += 1;
+    start.apply(this, times);
+  };
+
+  window.AudioContext = class extends AudioContext {
+    #meter = new AnalyserNode(this, { fftSize: 4096, smoothingTimeConstant: 0 });
+    #readAt = 0;
+
+    constructor(...options) {
+      super(...options);
+      this.#meter.connect(super.destination);
+      setInterval(() => this.#read(), 20);
+    }
+
+    get destination() { return this.#meter; }
+
+    // It goes by the audio's own clock, which stands still unless sound can come out.
+    #read() {
+      const passed = this.currentTime - this.#readAt;
+      this.#readAt = this.currentTime;
+      const samples = new Float32Array(4096), levels = new Float32Array(2048);
+      this.#meter.getFloatTimeDomainData(samples);
+      this.#meter.getFloatFrequencyData(levels);
+      if (passed === 0 || samples.every(sample => sample === 0)) return;
+      heard.seconds += passed;
+      levels.forEach((decibels, at) => {
+        const isPeak = decibels > -55 && decibels > levels[at - 1] && decibels > levels[at + 1];
+        if (isPeak) heard.pitches.push((at * this.sampleRate) / 4096);
+      });
+    }
+  };
+
+  window.sleep = seconds => new Promise(resolve => setTimeout(resolve, seconds * 1000));
+  window.until = async find => {
+    for (let tries = 0; tries < 3000; tries++) {
+      if (find()) return find();
+      await sleep(0.01);
+    }
+
+    throw new Error(`never came true: ${find}`);
+  };
+  window.all = selector => [...document.querySelectorAll(selector)];
+  window.shows = text => until(() => document.body.textContent.includes(text));
+  window.press = async label => {
+    const isIt = button => (button.ariaLabel ?? button.textContent).startsWith(label);
+    (await until(() => all("button:enabled:not(.move[aria-pressed=true])").find(isIt))).click();
+    await sleep(0);
+  };
+}
+
+function listen(title, setting, steps) {
+  test(title, { timeout: 120_000 }, () => withTab(prepare, setting, steps));
+}
+
+listen("with sound on, each danced card is heard", { moves: firstTurn, isMuted: false }, async inPage => {
+  const heard = await inPage(async () => {
+    for (const label of ["Continue", "5,", "1,", "2,", "1,"]) await press(label);
+
+    // Laying the cards plucks the same notes, so those have to die away first.
+    await sleep(2.5);
+    forget();
+    await press("Dance");
+    await shows("Atuq is thinking");
+    return heard;
+  });
+  for (const [card, hertz] of [[5, 392], [1, 220], [2, 262]]) {
+    assert(heard.pitches.some(pitch => Math.abs(pitch - hertz) < 10), `the ${card} wasn't heard`);
+  }
+});
+
+listen("with sound off, nothing is heard", { moves: firstTurn, isMuted: true }, async inPage => {
+  const heard = await inPage(async () => {
+    for (const label of ["Continue", "5,", "1,", "2,", "1,", "Dance"]) await press(label);
+    await shows("Atuq dances");
+    await shows("Echo the shape");
+    return heard;
+  });
+  assert.deepEqual([heard.notesStarted, heard.seconds], [0, 0]);
+});
+
+listen("the solo stops when it's left", { moves: evening, isMuted: false }, async inPage => {
+  const { danced, notesStarted, seconds } = await inPage(async () => {
+    await press("See the closing solo");
+    await until(() => all(".node").length === 2);
+    const danced = all(".node").map(node => node.textContent);
+    await press("Another rival");
+    heard.notesStarted = 0;
+
+    // The second card is heard, and is allowed to ring out.
+    await until(() => heard.seconds > 0);
+    await sleep(2.5);
+    heard.seconds = 0;
+    await sleep(7.5);
+    return { danced, ...heard };
+  });
+  assert.deepEqual(danced, ["7", "6"]);
+  assert.deepEqual([notesStarted, seconds], [0, 0]);
+});
