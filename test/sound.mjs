@@ -102,6 +102,25 @@ listen("with sound off, nothing is heard", { moves: firstTurn, isMuted: true }, 
   assert.deepEqual([heard.notesStarted, heard.seconds], [0, 0]);
 });
 
+listen("turning sound off stops a ringing note", { moves: firstTurn, isMuted: false }, async inPage => {
+  const secondsAfter = await inPage(async () => {
+    for (const label of ["Continue", "5,"]) await press(label);
+    await until(() => heard.seconds > 0);
+    await press("Sound");
+    forget();
+    await sleep(2);
+    const secondsAfter = heard.seconds;
+
+    // It comes back when it's turned on again.
+    for (const label of ["Sound", "1,"]) await press(label);
+    await until(() => heard.seconds > secondsAfter);
+    return secondsAfter;
+  });
+
+  // A note rings for 1.2 seconds. The meter reads the last tenth, and the audio runs a little ahead.
+  assert(secondsAfter < 0.3, `it rang on for ${secondsAfter} seconds`);
+});
+
 listen("the solo stops when it's left", { moves: evening, isMuted: false }, async inPage => {
   const { danced, notesStarted, seconds } = await inPage(async () => {
     await press("See the closing solo");
