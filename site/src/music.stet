@@ -15,6 +15,9 @@ pub live is_on = not @muted.value
 // A browser allows sound only after a click or a key press, so this is made for the first note.
 var audio: AudioContext? = none
 
+// With sound off, the page keeps nothing that could make a sound.
+tested claim @is_on or @audio is none
+
 pub fn toggle() { @muted.set(@is_on) }
 
 pub fn pluck(card: Card) {

@@ -1,4 +1,4 @@
-import test_tabs
+import test_tabs { wait }
 import ./helpers { dance, first_turn, words }
 
 with test_tabs
@@ -9,6 +9,19 @@ test "a real browser takes a dance's notes without complaint" {
   dance(tab, [5, 1, 2, 1])
   expect words(tab, ".board .node") == "8 7 8 7 3"
   expect tab.browser_messages().is_empty()
+}
+
+test "sound that's turned off in the middle of a dance is let go of, whichever tab does it" {
+  tab = first_turn()
+  tab.click("Sound")
+  for key in ["h", "enter"] { tab.press(key) }
+  wait(500ms)
+  if each(true, false) { tab.click("Sound") } else { tab.store(:local, "muted", "true") }
+
+  // The claim in music.stet is checked at every beat.
+  wait(10s)
+  expect tab.attribute("Sound", "aria-pressed") == "false"
+  expect words(tab, ".board .node") == "8 7 8 7 3"
 }
 
 test "sound stays off after a reload" {
