@@ -63,7 +63,7 @@ These hold of the code in site/src/rules. Playing a move and finding the hint's 
 - Saving. Tests leave whole evenings after every move and come back, and take random steps in two tabs, which must lose no saved move. They also try a damaged save and a full store. After every event of every page test, the tab's own list of moves has to replay to the evening on the screen. One save and one shuffle are written out in tests, so that a change to either is noticed.
 - That a rival always comes to a choice, without a panic, and that each beats a thrifty player more often than the one before. Also what Q'inti's card says: she adds any kind of step, and answers whenever she can afford to.
 - That a pile begins with a whole pack. Also that the packs are shuffled, and differently for each dancer and each evening.
-- Sound. test/sound.mjs plays the built page in Chromium, and measures what goes to the speakers. With sound on, each card of a dance is heard at its pitch. With sound off, no note is started through a dance and its reply. No more of the solo is played in the ten seconds after you leave it. Nobody has listened to how it sounds.
+- Sound. test/sound.mjs plays the built page in Chromium, and measures what goes to the speakers. With sound on, each card of a dance is heard at its pitch. With sound off, no note is started through a dance and its reply, and turning it off stops a note that's ringing. No more of the solo is played in the ten seconds after you leave it. Nobody has listened to how it sounds.
 
 ## The code
 

@@ -20,6 +20,14 @@ tested claim @is_on or @audio is none
 
 pub fn toggle() { @muted.set(@is_on) }
 
+// Notes that are still ringing stop too, even if it's another tab that turns sound off.
+task hush {
+  run while not @is_on
+
+  context = @audio.take() else return
+  await context.close()
+}
+
 pub fn pluck(card: Card) {
   tone(pitches[card - 1], volume: 0.1, seconds: 1.2)
   tone(pitches[card - 1] * 2.0, volume: 0.025, seconds: 0.5)
