@@ -125,3 +125,13 @@ test "either dancer's solo fits every screen that's at least as large" {
   expect tab.texts(css(".hand b")).size == if has_won { 9 } else { 0 }
   for screen in screens(Int(has_won)) { expect_solo_fits(tab, screen) }
 }
+
+test "a card's price stays on one line, however small the card" {
+  set_time_limit(120s)
+  tab = resume([:dance([4, 3, 5])], has_touch: true)
+  tab.press("9")
+  for (width, height) in smallest + tightest {
+    tab.resize(width, height)
+    expect tab.bounding_boxes(css(".price")).all(tag => tag.width > 2.0 * tag.height)
+  }
+}

@@ -44,6 +44,8 @@ small { color: inherit; font-size: .8rem; font-weight: 400; }
   .tray { align-content: center; padding: .3rem .5rem .5rem; row-gap: .7rem; }
   .prompt { display: grid; place-items: center; min-height: 2.6em; font-size: 1.05rem; }
   .hand { --card-width: min(4.4rem, (var(--tray-width, 100vw) - 2.4rem) / 8); flex-wrap: nowrap; gap: .2rem; }
+}
+@media (max-width: 760px), (max-height: 520px), (max-width: 1060px) and (max-height: 630px) {
   .price { right: 0; padding: 0 .2rem; font-size: .6rem; white-space: nowrap; }
 }
 @media (430px < width <= 760px) and (520px < height <= 730px) { .hand { --card-width: 3rem; } }
