@@ -59,7 +59,9 @@ These hold of the code in site/src/rules. Playing a move and finding the hint's 
 
 ## What's only tested
 
-- Everything on the page. The proofs stop at which advice, verdict or cards are chosen, so the sentences, the figures in them and the buttons' forecasts are only tested. So is calling a step up a rise, and a step down a fall. Page tests read back the board, the gauges, the sash, the prompts and the result, and check the layout at four sizes. They compare what Hint lays and says with trying every answer, on about a hundred hands.
+- Everything on the page. The proofs stop at which advice, verdict or cards are chosen, so the sentences, the figures in them and the buttons' forecasts are only tested. So is calling a step up a rise, and a step down a fall. Page tests read back the board, the gauges, the sash, the prompts and the result. They compare what Hint lays and says with trying every answer, on about a hundred hands.
+- Enter. After drawn clicks and key presses it has to dance exactly the cards that are laid, once.
+- The layout. Crowded turns and both solos are measured at the two smallest sizes and at about twenty larger ones. Nothing that you need may be off the screen, and on a touch screen the cards and the buttons beside them are 44 pixels each way. That's with one set of fonts, and no real phone has been tried.
 - Saving. Tests leave whole evenings after every move and come back, and take random steps in two tabs, which must lose no saved move. They also try a damaged save and a full store. After every event of every page test, the tab's own list of moves has to replay to the evening on the screen. One save and one shuffle are written out in tests, so that a change to either is noticed.
 - That a rival always comes to a choice, without a panic, and that each beats a thrifty player more often than the one before. Also what Q'inti's card says: she adds any kind of step, and answers whenever she can afford to.
 - That a pile begins with a whole pack. Also that the packs are shuffled, and differently for each dancer and each evening.
