@@ -10,7 +10,12 @@ import ./rules/sequence { Card }
 
 // Opens an evening after these moves. It's muted, because sound needs a real browser, which is
 // slower.
-pub fn resume(moves: [Move], deal: u32 = 16, rival: Rival = :fox, has_touch: Bool = false) -> BrowserTab {
+pub fn resume(
+  moves: [Move],
+  deal: u32 = 16,
+  rival: Rival = :fox,
+  has_touch: Bool = false,
+) -> BrowserTab {
   tab = open_blank_tab()
   if has_touch { tab.add_touch_screen() }
   tab.visit("/")

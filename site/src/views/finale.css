@@ -41,7 +41,7 @@ h2 { font: 700 clamp(1.4rem, 3vw, 2.1rem) var(--font-heading); }
 
 /* The result closes up to make room for the cards, which only a player who has won is given. */
 @media (max-width: 700px) and (max-height: 760px), (max-height: 520px) {
-  .you { padding: .4rem .5rem; }
+  .finale.you { padding: .4rem .5rem; }
   .you .verdict { padding: .5rem; }
   .you h2 { font-size: 1.4rem; line-height: 1.15; }
   .you .verdict p { margin: 0; }

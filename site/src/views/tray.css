@@ -34,12 +34,16 @@ small { color: inherit; font-size: .8rem; font-weight: 400; }
   .tray { grid-template: "prompt prompt" "hand hand" "aids main" / minmax(0, 22rem) minmax(0, 22rem); gap: .9rem .5rem; }
   .primary { align-self: stretch; }
 }
+
+/* A short laptop window has one row of buttons, and smaller cards. */
 @media (760px < width <= 1060px) and (520px < height <= 630px) {
   .tray { grid-template-columns: minmax(0, 28rem) minmax(0, 16rem); row-gap: .7rem; padding-block: .3rem .5rem; }
   .hand { --card-width: 3rem; }
   #bow { flex-basis: 6rem; }
   .primary { min-height: 0; }
 }
+
+/* A phone, either way up. */
 @media (max-width: 760px), (max-height: 520px) {
   .tray { align-content: center; padding: .3rem .5rem .5rem; row-gap: .7rem; }
   .prompt { display: grid; place-items: center; min-height: 2.6em; font-size: 1.05rem; }
@@ -48,6 +52,8 @@ small { color: inherit; font-size: .8rem; font-weight: 400; }
 @media (max-width: 760px), (max-height: 520px), (max-width: 1060px) and (max-height: 630px) {
   .price { right: 0; padding: 0 .2rem; font-size: .6rem; white-space: nowrap; }
 }
+
+/* Cards that grew with the width would leave a short window no room for the dancers. */
 @media (430px < width <= 760px) and (520px < height <= 730px) { .hand { --card-width: 3rem; } }
 
 /* Eight cards are each wide enough for a finger only if they touch, so a dark edge parts them. */
