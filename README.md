@@ -1,6 +1,6 @@
 # Answer and Add a Step
 
-A card duel after the scissor dance contests of the Andes. Echo the rises, falls and repeats of your rival's cards with any numbers of your own, and then add one more. There are three rivals, and whoever has the most applause at the end of the evening dances a closing solo.
+A card duel after the scissor dance contests of the Andes. Echo the rises, falls and repeats of your rival's cards with any numbers of your own, and then add one more. Play one of three rivals, or a friend on the same screen. Whoever has the most applause at the end of the evening dances a closing solo.
 
 Click cards to lay them, click one again to take it back, and press **Dance**, or **Bow out**. **Hint** lays your cheapest answer. By keyboard, 1 to 9 lay a card, Backspace takes one back, Enter dances, H hints and B bows out. Enter dances cards that were clicked or hinted too, since Dance takes the focus as soon as they can be danced. If you then Tab to a card or a button, Enter or Space presses that one.
 
@@ -26,6 +26,16 @@ It's a page of HTML and SVG, written in Stet. Stet's pages are experimental, and
 Cards run from 1 to 9, and each dancer draws from shuffled packs of their own, with three of each.
 
 The browser saves one evening after every move, and an unfinished one is given up only after a question. If you play on in another tab, the one that you left goes back to the first screen, from where you can continue. A browser that crashes may lose its last minute of moves.
+
+## Playing a friend
+
+**Play a friend** asks for two names. Spaces around a name are dropped, and a blank one becomes "Dancer 1" or "Dancer 2". A name may have up to 10 characters, counted as a reader sees them, and the two have to differ in more than case.
+
+- **The rules are the same.** The first dancer takes the rival's place and cards, on the right, and opens. The second takes yours, on the left. Nobody moves for either.
+- **Every turn begins covered,** until its dancer presses **Show Sol's hand**. Until then nothing can be laid, hinted, danced or conceded. A held key, or the second half of a double click or a double tap, doesn't uncover it. The hand goes as soon as its dancer dances or bows out, and so does the sound of the cards that they laid. Each card does sound as it's laid, so turn sound off if your friend has a good ear.
+- **Each has three hints** for the evening, including any tiebreak. The first press in a turn spends one, whatever it finds, and further presses in that turn are free. The prompt's advice is always free, and so are hints against a rival.
+- **It's the one saved evening,** from the moment that it begins. However you leave and come back, even by switching to another tab or app, the turn is covered again with nothing laid. A hint is saved before it's given, and counts as playing on in that tab. If the browser has the evening but can't save the hint, it's neither given nor spent, since a reload would win it back.
+- **Either winner** can take over the solo, and earns no star. **Rematch** swaps your places, with a new deal and three hints each.
 
 ## What's proved
 
