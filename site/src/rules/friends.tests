@@ -1,0 +1,31 @@
+fn names(first: Str, second: Str) -> Text {
+  friends = Friends.named(first, second)
+  "{friends.on(:rival).name}|{friends.on(:you).name}"
+}
+
+test "spaces around a name are dropped, and a blank one is filled in" {
+  expect names(" Sol ", "") == "Sol|Dancer 2"
+  expect names("\u{a0}\t", "\u{3000}Ana Luz ") == "Dancer 1|Ana Luz"
+  expect names("", " ") == "Dancer 1|Dancer 2"
+}
+
+test "a name has at most ten characters, as a reader counts them" {
+  expect names("  Abcdefghij  ", "Luna") == "Abcdefghij|Luna"
+  expect names("Abcdefghijk", "Luna") fails BadNames.too_long(:rival)
+  expect names("Sol", "Abcdefghijk") fails BadNames.too_long(:you)
+  character = each("ñ", "n\u{303}", "🇵🇪")
+  expect names(character.repeat(10), "Luna") == "{character.repeat(10)}|Luna"
+  expect names(character.repeat(11), "Luna") fails BadNames.too_long(:rival)
+}
+
+test "two names have to differ in more than case" {
+  (first, second) = each(
+    ("Sol", "Sol"),
+    ("Sol", " sol"),
+    ("dancer 2", ""),
+    ("", "DANCER 1"),
+    ("ÑUSTA", "n\u{303}usta"),
+  )
+  expect names(first, second) fails BadNames.alike
+  expect names("Ñusta", "Nusta") == "Ñusta|Nusta"
+}
