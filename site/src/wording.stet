@@ -19,17 +19,17 @@ pub fn listed(cards: [Card]) -> Text {
   if cards.is_empty() { "no cards" } else { cards.map(card => "{card}").join(", ") }
 }
 
-// What to do next, for a player who has laid these cards.
+// What to do next, for the dancer whose turn it is, who has laid these cards.
 pub fn advice(evening: Evening, draft: [Card]) -> Text {
   call: List<Card> = evening.current.call() else []
-  left = evening.you.stamina - cost(draft)
+  left = evening.mover().stamina - cost(draft)
   match advise(evening, draft) {
     :open => "You open. Lay one, two or three cards, in any shape."
     :too_few_cards =>
-      "An answer takes {call.size + 1} cards, and you hold {evening.you.hand.size}. Bow out."
+      "An answer takes {call.size + 1} cards, and you hold {evening.mover().hand.size}. Bow out."
     :slip(at) =>
       "Card {at + 1} breaks the shape. It has to {demand(shape(call)[at - 1], draft[at - 1])}."
-    :too_tired => "That costs {cost(draft)} stamina, and you have {evening.you.stamina}."
+    :too_tired => "That costs {cost(draft)} stamina, and you have {evening.mover().stamina}."
     :dance => "That answers it, and adds a step. Dance!"
     :begin => "Echo the shape with any numbers and add a card, or bow out if you find no answer."
     :echo(step, choice) => next_card(demand(step, draft[draft.size - 1]), choice, left)
@@ -70,12 +70,12 @@ pub fn hint(found: [Card], stamina: Int) -> Text {
 
 // What dancing these cards would do, which the dancer has to be able to afford.
 pub fn dance_forecast(evening: Evening, draft: [Card]) -> Text {
-  drawn = cards_drawn(evening.you.stamina - cost(draft), evening.you.hand.size - draft.size)
+  drawn = cards_drawn(evening.mover().stamina - cost(draft), evening.mover().hand.size - draft.size)
   "Spend {cost(draft)}, draw {drawn}"
 }
 
 pub fn bow_forecast(evening: Evening) -> Text {
-  regained = min(rest_after_bowing, full_stamina - evening.you.stamina)
+  regained = min(rest_after_bowing, full_stamina - evening.mover().stamina)
   "Concede {evening.current.applause()}, regain {regained}"
 }
 

@@ -67,3 +67,16 @@ test "the buttons' forecasts come true" (deal: u32) {
       == "Spend {before.you.stamina - danced.you.stamina}, draw {drawn}"
   }
 }
+
+test "the dancer in the rival's place is told what the player would be, with the same cards" {
+  (tired, fresh) = (Dancer.holding([1, 2, 5, 9], stamina: 7), Dancer.holding([3, 4, 5, 6, 6, 6]))
+  var mine = Evening(tired, fresh), theirs = Evening(fresh, tired)
+  mine.play(:dance([4, 3]))
+  for move in [Move.dance([1]), Move.dance([4, 3])] { theirs.play(move) }
+  theirs = theirs.recast(mine.rival, mine.you)
+  expect theirs.current.turn() == :rival
+  draft: List<Card> = each([9], [9, 2], [9, 1], [5, 2, 1])
+  expect advice(theirs, draft) == advice(mine, draft)
+  expect dance_forecast(theirs, [5, 2, 1]) == "Spend 4, draw 1"
+  expect bow_forecast(theirs) == "Concede 3, regain 8"
+}

@@ -68,6 +68,9 @@ pub fn Evening.dancer(self, side: Side) -> read Dancer {
   if side == :you { @you } else { @rival }
 }
 
+// The dancer whose turn it is.
+pub fn Evening.mover(self) -> read Dancer { @dancer(@current.turn()) }
+
 pub fn Evening.applause(self, side: Side) -> Int {
   claim result == earned(@past, side)
   claim 0 <= result <= 7 * 64

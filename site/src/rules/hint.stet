@@ -70,12 +70,13 @@ pub fn verdict(laid: [Card], stamina: Int) -> Verdict {
   if cost(laid) > stamina { :too_tiring } else { :affordable }
 }
 
-// A player who takes the hint's word is never refused, and never bows out when they could answer.
+// A dancer who takes the hint's word is never refused, and never bows out when they could answer.
 pub proof fn the_hint_can_be_trusted(evening: Evening, call: List<Card>, other: List<Card>) {
-  require evening.current.turn() == :you and evening.current.call() == some(call)
+  require evening.current.call() == some(call)
 
-  spec laid = cards_at(evening.you.hand, places(call, evening.you.hand))
-  claim if verdict(laid, evening.you.stamina) == :affordable {
+  spec mover = evening.dancer(evening.current.turn())
+  spec laid = cards_at(mover.hand, places(call, mover.hand))
+  claim if verdict(laid, mover.stamina) == :affordable {
     evening.refusal(:dance(laid)) is none
   } else {
     evening.refusal(:dance(other)) is not none and evening.refusal(:bow_out) is none
