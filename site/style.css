@@ -30,6 +30,7 @@
 .rival { --cloth: var(--rival-cloth, #d62b6b); --trim: var(--rival-trim, #8fd14f); --thread: var(--rival-thread, #ff92bb); }
 .as-fox { --rival-cloth: #d9541e; --rival-trim: #5aa9ff; --rival-thread: #ffb070; }
 .as-condor { --rival-cloth: #7445d1; --rival-trim: #ff5468; --rival-thread: #c9adff; }
+.as-friends { --rival-cloth: #b5309f; --rival-trim: #ffd04a; --rival-thread: #f7a1e8; }
 
 button:not(.primary, .ghost, .plain) { background: #3a2856; }
 button:not(.primary, .ghost, .plain):enabled:hover { background: #4c366f; }

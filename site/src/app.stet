@@ -18,7 +18,7 @@ view Page() {
       <Welcome on.help={@is_help_open = true}/>
     } else {
       <TopBar/>
-      <main class="as-{game.rival.name}" class.duel={game.phase is not :finale}>
+      <main class="as-{game.rival?.name else "friends"}" class.duel={game.phase is not :finale}>
         if game.phase is :finale and game.evening.winner() is some(winner) {
           <Finale winner={winner}/>
         } else {

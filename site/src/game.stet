@@ -3,18 +3,19 @@ import storage
 import widgets/dialog
 import ./music
 import ./rules/evening as rules { Move }
-import ./rules/exchange { Exchange, longest_opening }
+import ./rules/exchange { Exchange, Side, longest_opening }
 import ./rules/hint as hints
 import ./rules/record as records { Record }
 import ./rules/rivals { Rival }
 import ./rules/sequence { Card }
+import ./wording
 
 pub const beat_length = 420ms
 const thinking_time = 800ms
 
 // A move takes effect at once. `dancing` then shows it a card at a time, and `bowed` waits for the
-// player to go on.
-pub type Phase = welcome | choosing | thinking | dancing(beat: Size) | bowed | finale
+// player to go on. Between friends, each turn is `covered` until its dancer asks to see their hand.
+pub type Phase = welcome | covered | choosing | thinking | dancing(beat: Size) | bowed | finale
 
 live saved = storage.slot("evening", records.blank)
 pub live beaten = storage.slot("beaten", List<Rival>())
@@ -34,12 +35,21 @@ tested claim @record.replay() is some(replayed)
   and (replayed.past, replayed.current) == (@evening.past, @evening.current)
   and (replayed.you.hand, replayed.rival.hand) == (@evening.you.hand, @evening.rival.hand)
 
-// No card is laid twice, and none is left laid while it's the rival's turn.
+// No card is laid twice, and none is left laid once the turn is over or covered.
 tested claim @picked.all(at => @picked.count(other => other == at) == 1)
-tested claim @picked.is_empty() or @evening.current.turn() == :you
+tested claim @picked.is_empty() or @phase is :choosing
 
 pub live rival = @record.rival
-pub live draft: List<Card> = hints.cards_at(@evening.you.hand, @picked)
+pub live friends = @record.friends
+
+// Whose cards the tray holds.
+pub live player: Side = if @friends is none { :you } else { @evening.current.turn() }
+live held = @evening.dancer(@player).hand
+
+// The views get a hand only from here, so they can't draw a friend's that's covered.
+pub live hand: List<Card>? = if @friends is none or @is_choosing { @held } else { none }
+
+pub live draft: List<Card> = hints.cards_at(@held, @picked)
 pub live is_choosing = @phase is :choosing
 pub live can_dance = @is_choosing and @evening.refusal(:dance(@draft)) is none
 pub live can_bow = @is_choosing and @evening.refusal(:bow_out) is none
@@ -55,18 +65,29 @@ pub live shown: Exchange = @evening.past.get(@exchange_index) else @evening.curr
 // Which card of the latest sequence is being danced.
 pub live beat: Int? = if @phase is :dancing(at) { at } else { none }
 
-// The rival in a saved evening that's begun and isn't over.
-pub live waiting_rival: Rival? = if is_unfinished(@saved.value) { @saved.value.rival } else { none }
+// The saved evening, if it's begun and isn't over.
+pub live waiting: Record? = if is_unfinished(@saved.value) { @saved.value } else { none }
 
 // Whether the saved evening is over. The player may have left it before its solo.
 pub live has_saved_solo = @saved.value.replay()?.winner() is not none
 
+// Whether somebody at this screen moves for this side.
+pub fn is_played(side: Side) -> Bool { side == :you or @friends is not none }
+
+// What this side's dancer is called, or none if it's "you", which it never is between friends.
+pub fn name_of(side: Side) -> Text? {
+  if @friends is some(friends) { return friends.on(side).name }
+  if side == :rival and @rival is some(rival) { rival.title } else { none }
+}
+
+pub fn label_of(side: Side) -> Text { name_of(side) else "You" }
+
 fn is_unfinished(kept: Record) -> Bool {
-  not kept.moves.is_empty() and kept.replay() is some(replayed) and replayed.winner() is none
+  kept.is_begun() and kept.replay() is some(replayed) and replayed.winner() is none
 }
 
 // Whether another tab has saved something that this one would erase if it played on.
-pub live is_overtaken = not @record.moves.is_empty() and not @saved.value.gives_way_to(@record)
+pub live is_overtaken = @record.is_begun() and not @saved.value.gives_way_to(@record)
 
 task step_back {
   run while @is_overtaken and @evening.winner() is none
@@ -84,7 +105,7 @@ pub action challenge(chosen: Rival) {
     @saved.read_again()
     if not is_unfinished(@saved.value) or given_up == @saved.value { break }
     given_up = @saved.value
-    question = "Give up your evening with {@saved.value.rival.title}?"
+    question = wording.giving_up(@saved.value)
     if not await dialog.confirm(question, accept: "Start a new one", decline: "Keep it") { return }
   }
 
@@ -104,14 +125,25 @@ fn open(kept: Record) {
   go_on()
 }
 
-pub fn leave() { @phase = :welcome }
+pub fn leave() {
+  clear()
+  @phase = :welcome
+}
 
 pub fn go_on() {
   @phase = match @evening.current.turn() {
     _ if @evening.winner() is not none => :finale
+    _ if @friends is not none => :covered
     :you => :choosing
     :rival => :thinking
   }
+}
+
+pub fn show_hand() {
+  // A tab that was frozen may not have heard that this turn has been played.
+  @saved.read_again()
+  if @is_overtaken { return leave() }
+  if @phase is :covered { @phase = :choosing }
 }
 
 // Lays the card at this position in the hand, or takes it back if it's already laid.
@@ -121,15 +153,15 @@ pub fn toggle(at: Int) {
     @picked.retain(other => other != at)
   } else if @can_pick {
     @picked.push(at)
-    music.pluck(@evening.you.hand[at])
+    music.pluck(@held[at])
   }
 }
 
 // Lays a card with this number, if there's one left in the hand and room for it.
 pub fn lay(card: Card) {
   if not @can_pick { return }
-  for at in 0..@evening.you.hand.size {
-    if @evening.you.hand[at] == card and not @picked.has(at) { return toggle(at) }
+  for at in 0..@held.size {
+    if @held[at] == card and not @picked.has(at) { return toggle(at) }
   }
 }
 
@@ -142,7 +174,7 @@ pub fn clear() {
 pub fn hint() {
   if not @can_hint { return }
   call = @evening.current.call() else return
-  @picked = hints.places(call, @evening.you.hand)
+  @picked = hints.places(call, @held)
   @is_hinted = true
   for card in @draft { music.pluck(card) }
 }
@@ -166,7 +198,7 @@ fn play(move: Move) {
   if @is_overtaken { return leave() }
 
   @phase = if move is :bow_out { :bowed } else { :dancing(0) }
-  if @evening.winner() == :you { remember_win(@rival) }
+  if @evening.winner() == :you and @rival is some(rival) { remember_win(rival) }
 }
 
 fn remember_win(loser: Rival) {
@@ -180,7 +212,8 @@ task keep_time {
   match @phase {
     :thinking => {
       await sleep(thinking_time)
-      play(@rival.choose(@evening))
+      thinker = @rival else panic("nobody moves for a friend")
+      play(thinker.choose(@evening))
     }
     :dancing(beat) => {
       cards = @shown.call() else panic("a dance has just been played")

@@ -4,6 +4,7 @@ import random
 import test_tabs { BrowserTab, css, open_blank_tab, wait }
 import ./model { every_answer, price }
 import ./rules/evening { Move }
+import ./rules/friends { Friends }
 import ./rules/record { Record, dealt }
 import ./rules/rivals { Rival, thrifty_move }
 import ./rules/sequence { Card }
@@ -16,13 +17,54 @@ pub fn resume(
   rival: Rival = :fox,
   has_touch: Bool = false,
 ) -> BrowserTab {
+  tab = open_with(Record { rival, deal, moves }, has_touch)
+  tab.click("Continue with {rival.title}")
+  tab
+}
+
+// The same for two friends, whose moves are written as in "435 5121 bow".
+pub fn resume_friends(
+  moves: Str = "",
+  deal: u32 = 16,
+  first: Str = "Sol",
+  second: Str = "Luna",
+  has_touch: Bool = false,
+) -> BrowserTab {
+  friends = Friends.named(first, second)
+  tab = open_with(Record { friends, deal, moves: moves_of(moves) }, has_touch)
+  tab.click("Continue with {first} and {second}")
+  tab
+}
+
+fn open_with(record: Record, has_touch: Bool) -> BrowserTab {
   tab = open_blank_tab()
   if has_touch { tab.add_touch_screen() }
   tab.visit("/")
-  tab.store(:local, "evening", json.encode(Record { rival, deal, moves }))
+  tab.store(:local, "evening", json.encode(record))
   tab.store(:local, "muted", "true")
-  tab.click("Continue with {rival.title}")
   tab
+}
+
+pub fn moves_of(written: Str) -> List<Move> {
+  written.split(' ').list().filter(word => not word.is_empty()).map(word => match word {
+    "bow" => Move.bow_out
+    else => Move.dance(List.filled_by(word.size, at => Card(Int(word[at] - '0'))))
+  })
+}
+
+// Uncovers this friend's hand, and returns its cards.
+pub fn show(tab: BrowserTab, name: Str) -> Text {
+  tab.click("Show {name}'s hand")
+  hand(tab)
+}
+
+// Whether no card of a hand is in the page, even a hidden one, and nothing can be played.
+pub fn is_handless(tab: BrowserTab) -> Bool {
+  tab.count(css("body:has(.hand, button.move, .promised.lit, .aids :enabled, #dance:enabled)")) == 0
+}
+
+pub fn is_covered_for(tab: BrowserTab, name: Str) -> Bool {
+  is_handless(tab) and words(tab, "#show") == "Show {name}'s hand"
 }
 
 // The player holds 1 1 2 5 7 7 9 9, and has to answer 4, 3, 5: a fall and then a rise.

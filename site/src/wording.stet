@@ -2,8 +2,8 @@
 import ./rules/advice { Choice, advise }
 import ./rules/dancer { cards_drawn, full_stamina }
 import ./rules/evening { Evening, exchanges_in_an_evening, rest_after_bowing }
-import ./rules/exchange { Exchange }
 import ./rules/hint as hints
+import ./rules/record { Record }
 import ./rules/sequence { Card, Step, cost, shape }
 
 pub const hours: List<Text> = [
@@ -79,9 +79,21 @@ pub fn bow_forecast(evening: Evening) -> Text {
   "Concede {evening.current.applause()}, regain {regained}"
 }
 
-pub fn outcome(exchange: Exchange, rival: Str) -> Text {
-  match exchange.winner() {
-    :you => "{rival} bows out. You win {exchange.applause()} applause!"
-    :rival => "You bow out. {rival} wins {exchange.applause()} applause."
-  }
+// A dancer who has no name is "you".
+pub fn bowing(name: Text?) -> Text { name.map(it => "{it} bows out") else "You bow out" }
+
+pub fn outcome(applause: Int, winner: Text?, loser: Text?) -> Text {
+  won = winner.map(it => "{it} wins {applause} applause.") else "You win {applause} applause!"
+  "{bowing(loser)}. {won}"
+}
+
+// Who an evening is with.
+pub fn company(record: Record) -> Text {
+  if record.friends is some(friends) { return "{friends.first.name} and {friends.second.name}" }
+  record.rival?.title else panic("an evening without friends has a rival")
+}
+
+pub fn giving_up(record: Record) -> Text {
+  which = if record.friends is none { "your evening with" } else { "the evening between" }
+  "Give up {which} {company(record)}?"
 }

@@ -3,15 +3,26 @@
 import json { Json }
 import ./dancer { Dancer }
 import ./evening { Evening, Move }
+import ./friends { Friends }
 import ./rivals { Rival }
 
-pub data Record { rival: Rival, deal: u32, moves: List<Move> = [] }
+// An evening is either with a rival or between friends.
+pub data Record {
+  rival: Rival? = none,
+  friends: Friends? = none,
+  deal: u32,
+  moves: List<Move> = [],
+} where (rival is none) != (friends is none)
+
 pub Record is Json
 
 // Stands in while there's no evening.
 pub const blank = Record { rival: :hummingbird, deal: 0 }
 
 pub fn dealt(deal: u32) -> Evening { Evening(Dancer(2 * Int(deal)), Dancer(2 * Int(deal) + 1)) }
+
+// A rival opens at once, but friends have given their names and may be thinking over a hand.
+pub fn Record.is_begun(self) -> Bool { @friends is not none or not @moves.is_empty() }
 
 // Returns none if one of the moves is against the rules.
 pub fn Record.replay(self) -> Evening? {
@@ -26,7 +37,7 @@ pub fn Record.replay(self) -> Evening? {
 // Whether `later` could be saved in this record's place, without losing an evening or any of its
 // moves. A record that can't be replayed has nothing to lose.
 pub fn Record.gives_way_to(self, later: Record) -> Bool {
-  is_carried_on = (later.rival, later.deal) == (@rival, @deal)
+  is_carried_on = (later.rival, later.friends, later.deal) == (@rival, @friends, @deal)
     and @moves.size <= later.moves.size
     and later.moves[..@moves.size] == @moves
   is_carried_on or self == blank or @replay() is none

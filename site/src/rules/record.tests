@@ -25,6 +25,14 @@ test "a save is written as it always has been, and is read as the same evening" 
   expect evening.you.hand == [4, 4, 6, 7, 7, 7, 9, 9]
 }
 
+test "a save has either a rival or two friends, whose names have to be valid" {
+  friends = `"friends":{"first":{"name":"Sol"},"second":{"name":"Luna"}}`
+  expect json.try_decode<Record>("\{{friends},\"deal\":16}") is not none
+  expect json.try_decode<Record>("\{{friends.replace("Sol", "")},\"deal\":16}") is none
+  expect json.try_decode<Record>("\{{friends},\"rival\":\"fox\",\"deal\":16}") is none
+  expect json.try_decode<Record>(`{"deal":16}`) is none
+}
+
 test "a record that goes on after the evening is over isn't replayed" {
   var evening = dealt(2), record = Record { rival: :fox, deal: 2 }
   while evening.winner() is none {
@@ -46,4 +54,9 @@ test "a save gives way only to the same evening with all of its moves" {
   expect not kept.gives_way_to(Record { ..kept, moves: [:dance([4, 3, 5]), :dance([5, 1, 2, 1])] })
   expect not kept.gives_way_to(Record { ..kept, deal: 17 })
   expect not kept.gives_way_to(Record { ..kept, rival: :condor })
+
+  shared = Record { friends: Friends.named("Sol", "Luna"), deal: 16, moves: kept.moves }
+  expect shared.gives_way_to(shared)
+  expect not kept.gives_way_to(shared) and not shared.gives_way_to(kept)
+  expect not shared.gives_way_to(Record { ..shared, friends: Friends.named("Luna", "Sol") })
 }

@@ -13,16 +13,18 @@ live settled = game.shown.sequences.size - Int(game.beat is not none)
 live call: List<Card> = game.shown.sequences.get(@settled - 1) else []
 live replier = game.shown.dancer_of(@settled)
 
-// The rival's cards are turned up one at a time, as they're danced.
+// A rival's cards are turned up one at a time, as they're danced.
 live reply: List<Card> = match game.beat {
   none => game.draft
-  some(_) if @replier == :you => game.shown.sequences[@settled]
+  some(_) if game.is_played(@replier) => game.shown.sequences[@settled]
   some(beat) => game.shown.sequences[@settled][..beat + 1]
 }
 
 fn cards_of(side: Side) -> List<Card> {
   if side == @replier { @reply } else { @call }
 }
+
+fn described(side: Side) -> Text { "{game.label_of(side)}: {listed(cards_of(side))}." }
 
 pub view Board() {
   live width = (if @call.is_empty() { max(@reply.size, 1) } else { @call.size + 1 }) * column_width
@@ -38,7 +40,7 @@ pub view Board() {
     <svg
       viewBox="0 -6 {@width} {2 * lane_height + gap + 12}"
       role="img"
-      aria-label="{game.rival.title}: {listed(cards_of(:rival))}. You: {listed(cards_of(:you))}."
+      aria-label="{described(:rival)} {described(:you)}"
     >
       <rect class="band" x="-1000" y={lane_height + 3} width="3000" height={gap - 6}/>
       <g class="rival"><Lane side={:rival} width={@width}/></g>
@@ -53,17 +55,15 @@ pub view Board() {
 }
 
 view Lane(side: Side, width: Int) {
-  live name = game.rival.title
+  live name = game.name_of(side)
 
   if side != @replier {
     <Contour cards={@call}/>
   } else if game.phase is :bowed {
-    <Remark width={width}>
-      if side == :you { "You bow out" } else { "{@name} bows out" }
-    </Remark>
+    <Remark width={width}>{wording.bowing(@name)}</Remark>
   } else if @call.is_empty() and @reply.is_empty() {
     <Remark width={width}>
-      if side == :you { "Your opening" } else { "{@name} opens" }
+      if @name is some(name) { "{name} opens" } else { "Your opening" }
     </Remark>
   } else {
     <Contour cards={@reply} call={@call} beat={game.beat}/>

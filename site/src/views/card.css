@@ -18,6 +18,20 @@
 .caption { display: flex; align-items: baseline; justify-content: space-between; padding: 1px 4px 0; font-size: .72rem; font-weight: 700; }
 b { font-size: 1.6rem; line-height: 1.05; }
 
+.cloth {
+  --weave: color-mix(in oklab, var(--cloth, #463066), var(--ink) 30%);
+  display: grid;
+  grid-template-areas: "all";
+  place-items: center;
+  border-radius: 9px;
+  background:
+    linear-gradient(#0000 8%, var(--trim, var(--line)) 0 12%, #0000 0 88%, var(--trim, var(--line)) 0 92%, #0000 0),
+    repeating-linear-gradient(45deg, #0003 0 6px, #0000 0 18px),
+    repeating-linear-gradient(-45deg, #0003 0 6px, #0000 0 18px),
+    var(--weave);
+}
+.cloth .move { grid-area: all; visibility: hidden; }
+
 @media (max-width: 760px), (max-height: 520px), (max-width: 1060px) and (max-height: 630px) {
   .picture { aspect-ratio: 3 / 4; }
   .caption { justify-content: center; }

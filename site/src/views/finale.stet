@@ -30,10 +30,12 @@ pub view Finale(winner: Side) {
   if winner == :you {
     <p class="prompt">"The square is yours. Dance any move you like: it costs nothing now."</p>
     <div class="hand" role="group" aria-label="Every move">
-      for card in 1..=9 { <MoveCard card={card} on.click={solo.improvise(card)}/> }
+      for card in 1..=9 {
+        <MoveCard card={card} side={winner} on.click={solo.improvise(card)}/>
+      }
     </div>
   } else {
-    <p class="prompt">"{game.rival.title} dances each sequence that you left unanswered."</p>
+    <p class="prompt">"{game.label_of(winner)} dances each sequence that you left unanswered."</p>
   }
 }
 
@@ -42,10 +44,10 @@ view Verdict(winner: Side) {
 
   <section class="verdict" aria-label="The result" tabindex="-1" autofocus>
     <h2>
-      if winner == :you {
-        "The closing solo is yours"
+      if game.name_of(winner) is some(name) {
+        "{name} takes the closing solo"
       } else {
-        "{game.rival.title} takes the closing solo"
+        "The closing solo is yours"
       }
     </h2>
     <p>"{game.evening.applause(winner)} applause to {game.evening.applause(winner.other())}"</p>
@@ -61,7 +63,9 @@ view Verdict(winner: Side) {
       />
     </svg>
     <div class="row">
-      <button class="primary" on.click={game.challenge(game.rival)}>"Rematch"</button>
+      <button class="primary" on.click={if game.rival is some(rival) { game.challenge(rival) }}>
+        "Rematch"
+      </button>
       <button on.click={solo.encore()}>"Encore"</button>
       <button on.click={game.leave()}>"Another rival"</button>
     </div>

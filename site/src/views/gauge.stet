@@ -5,9 +5,9 @@ import ../rules/sequence { cost }
 
 // A dancer's applause, stamina and cards. Each full group of pips is one more card to draw.
 pub view Gauge(side: Side) {
-  live name = if side == :you { "You" } else { game.rival.title }
+  live name = game.label_of(side)
   live stamina = game.evening.dancer(side).stamina
-  live promised = if side == :you { cost(game.draft) } else { 0 }
+  live promised = if side == game.player { cost(game.draft) } else { 0 }
   live held = game.evening.dancer(side).hand.size
 
   <section class="gauge {side.name}" aria-label={@name}>

@@ -19,7 +19,7 @@ pub view Sash() {
 }
 
 view Woven(ended: Exchange) {
-  live name = if ended.winner() == :you { "You" } else { game.rival.title }
+  live name = game.label_of(ended.winner())
 
   <li class="woven {ended.winner().name}">
     <svg viewBox="-4 -3 78 24" aria-hidden="true">

@@ -10,6 +10,8 @@
 .prompt { grid-area: prompt; margin: 0; font: 1.25rem/1.3 var(--font-heading); text-align: center; }
 .wrong { color: var(--wrong); }
 .hand { grid-area: hand; display: flex; flex-wrap: wrap; gap: .9rem .45rem; justify-content: center; }
+.cover { grid-area: hand; }
+#show { grid-area: all; min-height: 2.75rem; max-width: 100%; padding-block: 0; box-shadow: 0 2px 8px #0009; font-size: 1.05rem; }
 .hand .unfit { opacity: .4; }
 .price {
   position: absolute;
@@ -38,7 +40,7 @@ small { color: inherit; font-size: .8rem; font-weight: 400; }
 /* A short laptop window has one row of buttons, and smaller cards. */
 @media (760px < width <= 1060px) and (520px < height <= 630px) {
   .tray { grid-template-columns: minmax(0, 28rem) minmax(0, 16rem); row-gap: .7rem; padding-block: .3rem .5rem; }
-  .hand { --card-width: 3rem; }
+  .hand, .cover { --card-width: 3rem; }
   #bow { flex-basis: 6rem; }
   .primary { min-height: 0; }
 }
@@ -47,17 +49,17 @@ small { color: inherit; font-size: .8rem; font-weight: 400; }
 @media (max-width: 760px), (max-height: 520px) {
   .tray { align-content: center; padding: .3rem .5rem .5rem; row-gap: .7rem; }
   .prompt { display: grid; place-items: center; min-height: 2.6em; font-size: 1.05rem; }
-  .hand { --card-width: min(4.4rem, (var(--tray-width, 100vw) - 2.4rem) / 8); flex-wrap: nowrap; gap: .2rem; }
+  .hand, .cover { --card-width: min(4.4rem, (var(--tray-width, 100vw) - 2.4rem) / 8); flex-wrap: nowrap; gap: .2rem; }
 }
 @media (max-width: 760px), (max-height: 520px), (max-width: 1060px) and (max-height: 630px) {
   .price { right: 0; padding: 0 .2rem; font-size: .6rem; white-space: nowrap; }
 }
 
 /* Cards that grew with the width would leave a short window no room for the dancers. */
-@media (430px < width <= 760px) and (520px < height <= 730px) { .hand { --card-width: 3rem; } }
+@media (430px < width <= 760px) and (520px < height <= 730px) { .hand, .cover { --card-width: 3rem; } }
 
 /* Eight cards are each wide enough for a finger only if they touch, so a dark edge parts them. */
 @media (max-width: 389px) {
-  .hand { --card-width: calc((100vw - .5rem) / 8); gap: 0; margin-inline: -.25rem; }
+  .hand, .cover { --card-width: calc((100vw - .5rem) / 8); gap: 0; margin-inline: -.25rem; }
   .hand button { padding-inline: 2px; border-inline: 1px solid var(--ink); }
 }

@@ -4,25 +4,31 @@ import ../game
 import ../keys
 import ../rules/advice { advise }
 import ../rules/search { can_follow }
-import ../rules/sequence { jump, shape }
+import ../rules/sequence { Card, jump, shape }
 import ../wording
-import ./card { MoveCard }
+import ./card { Cloth, MoveCard }
+
+// The dancer who has the turn in the exchange on show, and the one who danced last in it.
+live next = game.shown.turn()
+live latest = @next.other()
 
 live prompt = match game.phase {
-  :choosing if game.is_hinted => wording.hint(game.draft, game.evening.you.stamina)
+  :covered => "It's {game.label_of(@next)}'s turn. {game.label_of(@latest)}, look away."
+  :choosing if game.is_hinted => wording.hint(game.draft, game.evening.mover().stamina)
   :choosing => wording.advice(game.evening, game.draft)
-  :thinking => "{game.rival.title} is thinking…"
-  :dancing(_) if game.shown.turn() == :rival => "You dance."
-  :dancing(_) => "{game.rival.title} dances."
-  :bowed => wording.outcome(game.shown, game.rival.title)
+  :thinking => "{game.label_of(@next)} is thinking…"
+  :dancing(_) => game.name_of(@latest).map(name => "{name} dances.") else "You dance."
+  :bowed => wording.outcome(game.shown.applause(), game.name_of(@latest), game.name_of(@next))
   :welcome | :finale => ""
 }
+
+live whose = game.name_of(game.player).map(name => "{name}'s") else "Your"
 
 pub view Tray() {
   live is_wrong = game.is_choosing and advise(game.evening, game.draft) is :slip(_) | :too_tired
 
   // A click on a disabled button is heard only by the focus that it leaves here.
-  <section class="tray" aria-label="Your side" tabindex="-1" on.focus={keys.offer_dance()}>
+  <section class="tray" aria-label="{@whose} side" tabindex="-1" on.focus={keys.offer_dance()}>
     <p class="prompt" class.wrong={@is_wrong} role="status">{@prompt}</p>
     <div class="aids">
       <button
@@ -40,20 +46,31 @@ pub view Tray() {
         if game.can_bow { <small>{wording.bow_forecast(game.evening)}</small> }
       </button>
     </div>
-    <Hand/>
+    if game.hand is some(cards) { <Hand cards={cards}/> } else { <Cover/> }
     <MainButton/>
   </section>
 }
 
-view Hand() {
+view Cover() {
+  <Cloth class="cover {if game.phase is :covered { game.player.name } else { "idle" }}">
+    if game.phase is :covered {
+      <button id="show" class="primary" autofocus on.click={game.show_hand()}>
+        "Show {@whose} hand"
+      </button>
+    }
+  </Cloth>
+}
+
+view Hand(cards: [Card]) {
   live steps = shape(game.evening.current.call() else [])
 
-  <div class="hand" role="group" aria-label="Your hand">
-    for at, card in game.evening.you.hand key at {
+  <div class="hand" role="group" aria-label="{@whose} hand">
+    for at, card in cards key at {
       is_picked = game.picked.has(at)
       fits = can_follow(game.draft, card, @steps)
       <MoveCard
         card={card}
+        side={game.player}
         class.unfit={not is_picked and not fits}
         aria-pressed={is_picked}
         disabled={not is_picked and not game.can_pick}

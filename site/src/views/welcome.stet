@@ -5,6 +5,7 @@ import ../art/scenery { Scenery }
 import ../game
 import ../rules/rivals { Rival }
 import ../rules/sequence { Card }
+import ../wording
 
 table favorite_move(rival: Rival) -> Card {
   :hummingbird => 6
@@ -23,8 +24,10 @@ pub view Welcome(on.help) {
     if game.is_overtaken {
       <p class="notice" role="status">"Play has gone on in another tab."</p>
     }
-    if game.waiting_rival is some(waiting) {
-      <button class="primary" on.click={game.resume()}>"Continue with {waiting.title}"</button>
+    if game.waiting is some(waiting) {
+      <button class="primary" on.click={game.resume()}>
+        "Continue with {wording.company(waiting)}"
+      </button>
     } else if game.has_saved_solo {
       <button on.click={game.resume()}>"See the closing solo"</button>
     }

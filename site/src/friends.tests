@@ -1,0 +1,93 @@
+// Two friends pass one screen between them. Sol is first, and the deal is 16.
+import test_tabs { css, open_tab, wait }
+import ./helpers {
+  dance, hand, is_covered_for, is_handless, lay, moves_of, prompt, resume_friends, saved, show,
+  words,
+}
+
+with test_tabs
+
+test "the evening begins covered, and nothing can be played until the hand is shown" {
+  tab = resume_friends()
+  expect prompt(tab) == "It's Sol's turn. Luna, look away." and tab.is_focused("Show Sol's hand")
+  for key in ["4", "h", "b"] { tab.press(key) }
+  expect is_covered_for(tab, "Sol") and words(tab, ".board text") == "Sol opens"
+  expect show(tab, "Sol") == "1 1 3 3 4 5 7 8" and not is_handless(tab)
+  expect tab.name_of(css(".hand")) == "Sol's hand" and tab.count(css(".hand .rival")) == 8
+}
+
+test "the hand goes as its dancer dances, and nobody moves for the other" {
+  tab = resume_friends()
+  _ = show(tab, "Sol")
+  lay(tab, [4, 3, 5])
+  expect words(tab, ".board .rival .node") == "4 3 5"
+  expect tab.count(css(".rival .lit.promised")) == 3 and tab.count(css(".you .promised")) == 0
+  expect words(tab, "#dance small") == "Spend 3, draw 3"
+  tab.click(css("#dance"))
+  expect prompt(tab) == "Sol dances." and words(tab, ".gauge.rival .strength b") == "17"
+  for _ in 0..50 {
+    expect is_handless(tab) and words(tab, ".board .node") == "4 3 5"
+    wait(200ms)
+  }
+
+  for key in ["5", "h", "b"] { tab.press(key) }
+  expect is_covered_for(tab, "Luna") and tab.is_focused("Show Luna's hand")
+  expect saved(tab).moves == moves_of("435") and words(tab, ".board .label") == "fall rise any"
+  expect tab.name_of(css(".board svg")) == "Sol: 4, 3, 5. Luna: no cards."
+  expect show(tab, "Luna") == "1 1 2 5 7 7 9 9" and tab.count(css(".hand .you")) == 8
+}
+
+test "the news, the gauges and the sash use the friends' names" {
+  tab = resume_friends("435 5121 87873 769744")
+  expect show(tab, "Sol") == "1 1 2 2 4 7"
+  lay(tab, [2, 1])
+  tab.click(css("#bow"))
+  expect is_handless(tab) and prompt(tab) == "Sol bows out. Luna wins 18 applause."
+  expect words(tab, ".board .rival") == "Sol bows out" and words(tab, ".woven.you") == "Luna +18"
+  expect words(tab, ".gauge.rival strong, .gauge.rival b") == "Sol 0 18"
+  expect words(tab, ".gauge.you strong, .gauge.you b") == "Luna 18 9"
+  tab.click("Next exchange")
+  expect is_covered_for(tab, "Luna") and show(tab, "Luna") == "2 6 7 8 9"
+}
+
+test "a turn is covered even when the same dancer moved last" {
+  tab = resume_friends("435 5121 87873 769744 bow 67 122 4889 14456 bow")
+  _ = show(tab, "Sol")
+  dance(tab, [9, 9, 8])
+  _ = show(tab, "Luna")
+  tab.press("b")
+  expect prompt(tab) == "Luna bows out. Sol wins 3 applause."
+  tab.press("enter")
+  expect is_covered_for(tab, "Luna") and show(tab, "Luna") == "1 2 3 5 5 6 8 9"
+}
+
+test "a turn that's left is covered again, with nothing laid, even the first" {
+  (moves, name) = each(("", "Sol"), ("435", "Luna"))
+  tab = resume_friends(moves)
+  cards = show(tab, name)
+  lay(tab, [5, 1])
+  if each(true, false) { tab.reload() } else { tab.click("Rivals") }
+  tab.click("Continue with Sol and Luna")
+  expect is_covered_for(tab, name) and show(tab, name) == cards
+  expect tab.count(css(".hand [aria-pressed=true]")) == 0
+}
+
+test "a hand goes from this tab when its dancer moves in another" {
+  behind = resume_friends()
+  _ = show(behind, "Sol")
+  ahead = open_tab("/")
+  ahead.click("Continue with Sol and Luna")
+  _ = show(ahead, "Sol")
+  dance(ahead, [4, 3, 5])
+  expect hand(behind) == "" and behind.is_visible("Play has gone on in another tab.")
+}
+
+test "an evening between friends is given up only after a question, even before its first move" {
+  tab = resume_friends()
+  before = saved(tab)
+  tab.click("Rivals")
+  tab.click(css(".as-fox"))
+  expect tab.is_visible("Give up the evening between Sol and Luna?")
+  tab.click("Keep it")
+  expect saved(tab) == before
+}
