@@ -4,6 +4,7 @@ import widgets/dialog
 import ./music
 import ./rules/evening as rules { Move }
 import ./rules/exchange { Exchange, Side, longest_opening }
+import ./rules/friends as pairs { Friends }
 import ./rules/hint as hints
 import ./rules/record as records { Record }
 import ./rules/rivals { Rival }
@@ -95,8 +96,14 @@ task step_back {
   leave()
 }
 
+pub fn challenge(chosen: Rival) { begin(Record { rival: chosen, deal: fresh_deal() }) }
+
+pub fn duel(pair: Friends) { begin(Record { friends: pair, deal: fresh_deal() }) }
+
+fn fresh_deal() -> u32 { u32(Random.below(1 << 32)) }
+
 // Starts a new evening, in place of the saved one. If that's unfinished, it asks first.
-pub action challenge(chosen: Rival) {
+action begin(fresh: Record) {
   skip if running
 
   // Another tab may play on while the question is open, and then the answer no longer holds.
@@ -109,7 +116,7 @@ pub action challenge(chosen: Rival) {
     if not await dialog.confirm(question, accept: "Start a new one", decline: "Keep it") { return }
   }
 
-  open(Record { rival: chosen, deal: u32(Random.below(1 << 32)) })
+  open(fresh)
   @saved.set(@record)
 }
 

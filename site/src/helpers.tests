@@ -52,6 +52,14 @@ pub fn moves_of(written: Str) -> List<Move> {
   })
 }
 
+// Fills in the names from the first screen, and asks to start.
+pub fn give_names(tab: BrowserTab, first: Str, second: Str) {
+  if not tab.is_visible("Start") { tab.click(css(".challenge", showing: "Play a friend")) }
+  tab.type("First dancer", first)
+  tab.type("Second dancer", second)
+  tab.click("Start")
+}
+
 // Uncovers this friend's hand, and returns its cards.
 pub fn show(tab: BrowserTab, name: Str) -> Text {
   tab.click("Show {name}'s hand")

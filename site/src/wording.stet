@@ -2,6 +2,7 @@
 import ./rules/advice { Choice, advise }
 import ./rules/dancer { cards_drawn, full_stamina }
 import ./rules/evening { Evening, exchanges_in_an_evening, rest_after_bowing }
+import ./rules/friends { BadNames, longest_name }
 import ./rules/hint as hints
 import ./rules/record { Record }
 import ./rules/sequence { Card, Step, cost, shape }
@@ -96,4 +97,12 @@ pub fn company(record: Record) -> Text {
 pub fn giving_up(record: Record) -> Text {
   which = if record.friends is none { "your evening with" } else { "the evening between" }
   "Give up {which} {company(record)}?"
+}
+
+pub fn bad_names(reason: BadNames) -> Text {
+  match reason {
+    :too_long(:rival) => "The first name has more than {longest_name} characters."
+    :too_long(:you) => "The second name has more than {longest_name} characters."
+    :alike => "Both dancers would have the same name. Capitals don't make a difference."
+  }
 }

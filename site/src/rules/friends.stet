@@ -17,10 +17,16 @@ pub Friends is Json
 
 pub type BadNames = too_long(side: Side) | alike
 
+// What a dancer is called who gives no name.
+pub table stand_in(side: Side) -> Str {
+  :rival => "Dancer 1"
+  :you   => "Dancer 2"
+}
+
 // Takes the names as they were typed.
 pub fn Friends.named(first: Str, second: Str) -> Friends {
-  one = tidy(first, "Dancer 1") else fail BadNames.too_long(:rival)
-  other = tidy(second, "Dancer 2") else fail BadNames.too_long(:you)
+  one = tidy(first, stand_in(:rival)) else fail BadNames.too_long(:rival)
+  other = tidy(second, stand_in(:you)) else fail BadNames.too_long(:you)
   if unicode.name_key(one) == unicode.name_key(other) { fail BadNames.alike }
   Friends { first: Friend { name: one }, second: Friend { name: other } }
 }

@@ -45,7 +45,7 @@ test "a win is remembered, a loss isn't, and neither can be continued" {
   has_won = each(true, false)
   tab = if has_won { win() } else { lose() }
   tab.reload()
-  expect words(tab, ".challenge .kicker")
+  expect words(tab, ".challenge:not(.as-friends) .kicker")
     == if has_won { "Gentle Steady · beaten ★ Fierce" } else { "Gentle Steady Fierce" }
   expect not tab.is_visible("Continue with Atuq")
 }
@@ -54,7 +54,8 @@ test "a win marks the rival who was beaten, beside those beaten before" {
   win(rival: :hummingbird).close()
   tab = win(rival: :condor)
   tab.click("Another rival")
-  expect words(tab, ".challenge .kicker") == "Gentle · beaten ★ Steady Fierce · beaten ★"
+  expect words(tab, ".challenge:not(.as-friends) .kicker")
+    == "Gentle · beaten ★ Steady Fierce · beaten ★"
 }
 
 test "a rematch is with the same rival, and a new deal" {

@@ -16,8 +16,8 @@ h2 { font-size: 1.4rem; text-shadow: 0 1px 6px #000a; }
 hgroup p { color: var(--wool); font-size: 1.1rem; }
 .welcome .kicker { color: var(--gold); font-size: .78rem; font-weight: 700; letter-spacing: .12em; text-transform: uppercase; }
 .notice { margin: 0; padding: .4rem 1rem; border-radius: 12px; background: var(--panel); }
-.primary { height: 3rem; padding-inline: 2rem; font-size: 1.1rem; font-weight: 700; }
-.rivals { display: grid; grid-template-columns: repeat(3, minmax(0, 16rem)); gap: 1rem; }
+.primary { height: auto; min-height: 3rem; max-width: 100%; padding: .4rem 2rem; white-space: normal; overflow-wrap: anywhere; font-size: 1.1rem; font-weight: 700; }
+.rivals { display: grid; grid-template-columns: repeat(4, minmax(0, 16rem)); gap: 1rem; }
 .challenge {
   display: grid;
   gap: .15rem;

@@ -1,4 +1,4 @@
-// The first screen, where a rival is chosen.
+// The first screen, where a rival or a friend is chosen.
 import ../art/figure { Figure }
 import ../art/poses
 import ../art/scenery { Scenery }
@@ -6,6 +6,7 @@ import ../game
 import ../rules/rivals { Rival }
 import ../rules/sequence { Card }
 import ../wording
+import ./names { Names }
 
 table favorite_move(rival: Rival) -> Card {
   :hummingbird => 6
@@ -14,6 +15,8 @@ table favorite_move(rival: Rival) -> Card {
 }
 
 pub view Welcome(on.help) {
+  var is_naming = false
+
   <main class="welcome">
     <Scenery hour={2} is_cheering={false}/>
     <hgroup>
@@ -34,9 +37,11 @@ pub view Welcome(on.help) {
     <h2>"Choose your rival"</h2>
     <div class="rivals">
       for rival in Rival.all { <Challenge rival={rival}/> }
+      <Invitation on.click={@is_naming = true}/>
     </div>
     <button on.click={on.help()}>"How to play"</button>
   </main>
+  if @is_naming { <Names on.close={@is_naming = false}/> }
 }
 
 view Challenge(rival: Rival) {
@@ -50,5 +55,17 @@ view Challenge(rival: Rival) {
     </span>
     <strong>"{rival.title}, {rival.animal}"</strong>
     <span class="manner">{rival.manner}</span>
+  </button>
+}
+
+view Invitation(...button) {
+  <button class="plain challenge rival as-friends" ...>
+    <svg viewBox="-165 -240 330 255" aria-hidden="true">
+      <g class="you" transform="translate(-78 0)"><Figure pose={poses.of_card(6)}/></g>
+      <g transform="translate(78 0) scale(-1 1)"><Figure pose={poses.of_card(5)}/></g>
+    </svg>
+    <span class="kicker">"Two dancers"</span>
+    <strong>"Play a friend"</strong>
+    <span class="manner">"Pass one screen between you, and keep your cards hidden."</span>
   </button>
 }
