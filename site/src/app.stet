@@ -12,8 +12,15 @@ import ./views/welcome { Welcome }
 
 var is_help_open = false
 
+fn close_help() {
+  @is_help_open = false
+
+  // A turn may have begun behind the rules, where its button couldn't take the focus.
+  if game.phase is :covered { keys.offer_enter() }
+}
+
 view Page() {
-  <div class="page" on.keydown={keys.press(event)} on.mouseup={keys.offer_dance()}>
+  <div class="page" on.keydown={keys.press(event)} on.mouseup={keys.offer_enter()}>
     if game.phase is :welcome {
       <Welcome on.help={@is_help_open = true}/>
     } else {
@@ -28,7 +35,7 @@ view Page() {
         }
       </main>
     }
-    if @is_help_open { <Help on.close={@is_help_open = false}/> }
+    if @is_help_open { <Help on.close={close_help()}/> }
     <dialog.ConfirmDialog/>
   </div>
 }

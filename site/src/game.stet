@@ -153,6 +153,15 @@ pub fn show_hand() {
   if @phase is :covered { @phase = :choosing }
 }
 
+// A page that's put out of sight is kept as it is, and either friend may be the one to come back.
+task cover_when_left {
+  run while @friends is not none and @is_choosing
+
+  while Window.is_visible() { await Window.wait_for(["visibilitychange"]) }
+  clear()
+  @phase = :covered
+}
+
 // Lays the card at this position in the hand, or takes it back if it's already laid.
 pub fn toggle(at: Int) {
   @is_hinted = false

@@ -24,6 +24,11 @@ pub fn press(event: KeyEvent) {
   // An Enter that has just laid a card mustn't dance it too, by being held down.
   if event.key == "Enter" and event.repeat and game.can_dance { event.prevent_default() }
 
+  // A Space that's still down from an earlier press would uncover a friend's hand as it's let go.
+  if event.key == " " and event.repeat and game.phase is :covered {
+    event.prevent_default()
+  }
+
   request = @listener.press(event, commands) else return
 
   // A key that's held down mustn't lay a second card, or bow out of the next exchange too.
@@ -35,11 +40,13 @@ pub fn press(event: KeyEvent) {
     :bow_out => game.bow_out()
   }
 
-  offer_dance()
+  offer_enter()
 }
 
 // Enter isn't a shortcut, since it has to go on pressing a button that's been reached by Tab. So
 // Dance takes the focus after any change to the laid cards, and back from wherever a click left it.
-pub fn offer_dance() {
+// The button that uncovers a hand takes it back in the same way.
+pub fn offer_enter() {
   if game.can_dance { Window.focus("dance") }
+  if game.phase is :covered { Window.focus("show") }
 }

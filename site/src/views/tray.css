@@ -11,7 +11,7 @@
 .wrong { color: var(--wrong); }
 .hand { grid-area: hand; display: flex; flex-wrap: wrap; gap: .9rem .45rem; justify-content: center; }
 .cover { grid-area: hand; }
-#show { grid-area: all; min-height: 2.75rem; max-width: 100%; padding-block: 0; box-shadow: 0 2px 8px #0009; font-size: 1.05rem; }
+#show { grid-area: all; align-self: center; min-height: 2.75rem; max-width: 100%; padding-block: 0; box-shadow: 0 2px 8px #0009; font-size: 1.05rem; }
 .hand .unfit { opacity: .4; }
 .price {
   position: absolute;

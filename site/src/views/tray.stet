@@ -28,14 +28,14 @@ pub view Tray() {
   live is_wrong = game.is_choosing and advise(game.evening, game.draft) is :slip(_) | :too_tired
 
   // A click on a disabled button is heard only by the focus that it leaves here.
-  <section class="tray" aria-label="{@whose} side" tabindex="-1" on.focus={keys.offer_dance()}>
+  <section class="tray" aria-label="{@whose} side" tabindex="-1" on.focus={keys.offer_enter()}>
     <p class="prompt" class.wrong={@is_wrong} role="status">{@prompt}</p>
     <div class="aids">
       <button
         disabled={not game.can_hint}
         on.click={
           game.hint()
-          keys.offer_dance()
+          keys.offer_enter()
         }
       >
         <Icon name={icons.lightbulb}/>"Hint"
@@ -54,7 +54,8 @@ pub view Tray() {
 view Cover() {
   <Cloth class="cover {if game.phase is :covered { game.player.name } else { "idle" }}">
     if game.phase is :covered {
-      <button id="show" class="primary" autofocus on.click={game.show_hand()}>
+      // Stet drops the rest of a double click that drew this button, but a dance's end draws it too.
+      <button id="show" class="primary" autofocus on.click={if event.click_count <= 1 { game.show_hand() }}>
         "Show {@whose} hand"
       </button>
     }
@@ -76,7 +77,7 @@ view Hand(cards: [Card]) {
         disabled={not is_picked and not game.can_pick}
         on.click={
           game.toggle(at)
-          keys.offer_dance()
+          keys.offer_enter()
         }
       >
         if game.can_pick and fits and not is_picked and game.draft.last() is some(last) {
