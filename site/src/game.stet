@@ -1,4 +1,5 @@
 // The evening that's being played, and the pace at which it's shown.
+import json
 import storage
 import widgets/dialog
 import ./music
@@ -18,7 +19,9 @@ const thinking_time = 800ms
 // player to go on. Between friends, each turn is `covered` until its dancer asks to see their hand.
 pub type Phase = welcome | covered | choosing | thinking | dancing(beat: Size) | bowed | finale
 
-live saved = storage.slot("evening", records.blank)
+const save_key = "evening"
+
+live saved = storage.slot(save_key, records.blank)
 pub live beaten = storage.slot("beaten", List<Rival>())
 
 var record = records.blank
@@ -28,8 +31,9 @@ pub var phase = Phase.welcome
 // The positions in the player's hand of the cards that they've laid so far, in order.
 pub var picked: List<Int> = []
 
-// Whether `picked` is just as the hint left it, which is empty if it found no answer.
-pub var is_hinted = false
+// While a hint is `given`, `picked` is just as it left it, which is empty if it found no answer.
+pub type Hinting = unasked | given | withheld
+pub var hinting = Hinting.unasked
 
 // What would be saved always replays to the evening on the screen.
 tested claim @record.replay() is some(replayed)
@@ -54,7 +58,14 @@ pub live draft: List<Card> = hints.cards_at(@held, @picked)
 pub live is_choosing = @phase is :choosing
 pub live can_dance = @is_choosing and @evening.refusal(:dance(@draft)) is none
 pub live can_bow = @is_choosing and @evening.refusal(:bow_out) is none
-pub live can_hint = @is_choosing and @evening.current.call() is not none
+pub live can_hint = @is_choosing
+  and @evening.current.call() is not none
+  and (@friends?.on(@player).can_have_hint(@record.moves.size) else true)
+
+// A friend is given a hint only on a turn that it's been spent on.
+tested claim if @hinting is :given and @friends is some(friends) {
+  friends.on(@player).hinted_turns.has(@record.moves.size)
+}
 
 live longest_draft = @evening.current.call().map(call => call.size + 1) else longest_opening
 pub live can_pick = @is_choosing and @picked.size < @longest_draft
@@ -164,7 +175,7 @@ task cover_when_left {
 
 // Lays the card at this position in the hand, or takes it back if it's already laid.
 pub fn toggle(at: Int) {
-  @is_hinted = false
+  @hinting = :unasked
   if @picked.has(at) {
     @picked.retain(other => other != at)
   } else if @can_pick {
@@ -183,17 +194,39 @@ pub fn lay(card: Card) {
 
 pub fn clear() {
   @picked = []
-  @is_hinted = false
+  @hinting = :unasked
 }
 
 // Lays the cheapest answer in place of whatever was laid.
 pub fn hint() {
   if not @can_hint { return }
   call = @evening.current.call() else return
+  if @friends is some(friends) and not pay_for_hint(friends) { return }
   @picked = hints.places(call, @held)
-  @is_hinted = true
+  @hinting = :given
   for card in @draft { music.pluck(card) }
 }
+
+// Saves a friend's hint as spent, and returns whether it can be given.
+fn pay_for_hint(take pair: Friends) -> Bool {
+  before = @record
+  if not pair.take_hint(@player, before.moves.size) { return false }
+  @record.friends = pair
+  if not save() { return false }
+
+  // If the save failed, and left this evening in the browser, a reload would win the hint back.
+  if stored() is some(kept) and kept.is_carried_on_by(before) and kept.friends != @friends {
+    @record = before
+    @saved.set(before)
+    @hinting = :withheld
+    return false
+  }
+
+  true
+}
+
+// What a reload would find. The slot differs if it's holding a save that failed.
+fn stored() -> Record? { json.try_decode<Record>(try Storage.get(:local, save_key)) }
 
 pub fn dance() {
   if @can_dance { play(:dance(@draft)) }
@@ -207,14 +240,19 @@ fn play(move: Move) {
   clear()
   @evening.play(move) catch _ { panic("a move is checked before it's played") }
   @record.moves.push(move)
-
-  // A tab that was frozen may not have heard that it's been overtaken.
-  played = @record
-  @saved.change(it => if it.gives_way_to(played) { it = copy played })
-  if @is_overtaken { return leave() }
+  if not save() { return }
 
   @phase = if move is :bow_out { :bowed } else { :dancing(0) }
   if @evening.winner() == :you and @rival is some(rival) { remember_win(rival) }
+}
+
+// A tab that was frozen may not have heard that it's been overtaken. Then this leaves the evening,
+// and returns false.
+fn save() -> Bool {
+  played = @record
+  @saved.change(it => if it.gives_way_to(played) { it = copy played })
+  if @is_overtaken { leave() }
+  not @is_overtaken
 }
 
 fn remember_win(loser: Rival) {

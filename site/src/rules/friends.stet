@@ -4,11 +4,15 @@ import unicode
 import ./exchange { Side }
 
 pub const longest_name = 10
+pub const hints_each = 3
 
 // An accented letter or an emoji is one character, however it was typed.
 pub type Name = Text where 1 <= unicode.grapheme_count(it) <= longest_name
 
-pub type Friend { pub readonly name: Name }
+// A turn is numbered by how many moves came before it.
+pub type Friend { pub readonly name: Name, pub readonly hinted_turns: List<Size> = [] }
+  claim @hinted_turns.size <= 3
+
 pub Friend is Json
 
 // The first takes a rival's place, and so opens the evening. The second takes the player's.
@@ -37,5 +41,45 @@ fn tidy(typed: Str, if_blank: Str) -> Name? {
 }
 
 pub fn Friends.on(self, side: Side) -> read Friend {
+  claim identical(result, match side {
+    :rival => @first
+    :you => @second
+  })
+
   if side == :rival { @first } else { @second }
+}
+
+pub fn Friend.hints_left(self) -> Int { hints_each - @hinted_turns.size }
+
+pub fn Friend.can_have_hint(self, turn: Size) -> Bool {
+  @hinted_turns.has(turn) or @hints_left() > 0
+}
+
+// Spends a hint on this turn, unless one has been already. Returns whether the hint may be given.
+pub fn Friends.take_hint(edit self, side: Side, turn: Size) -> Bool {
+  spec before = (old self).on(side).hinted_turns
+  claim result == (before.has(turn) or before.size < 3)
+  claim if result and not before.has(turn) {
+    @on(side).hinted_turns == before + [turn] and @on(side).name == (old self).on(side).name
+  } else {
+    self == old self
+  }
+
+  claim @on(side.other()) == (old self).on(side.other())
+
+  // A hint is never given on a turn that isn't on the list, and the list has room for only three.
+  claim if result { @on(side).hinted_turns.has(turn) }
+
+  edit friend = if side == :rival { @first } else { @second }
+  if not friend.can_have_hint(turn) { return false }
+  if not friend.hinted_turns.has(turn) { friend.hinted_turns.push(turn) }
+  true
+}
+
+// Whether `later` has the same two in the same places, with every hint that they've spent here.
+pub fn Friends.is_carried_on_by(self, later: Friends) -> Bool {
+  Side.all.all(side => {
+    (now, then) = (@on(side), later.on(side))
+    now.name == then.name and now.hinted_turns.all(turn => then.hinted_turns.has(turn))
+  })
 }

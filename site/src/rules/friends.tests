@@ -29,3 +29,17 @@ test "two names have to differ in more than case" {
   expect names(first, second) fails BadNames.alike
   expect names("Ñusta", "Nusta") == "Ñusta|Nusta"
 }
+
+test "each friend is given hints on just the first three turns that they ask on" (
+  asked: List<(Side, u8)>,
+) {
+  var friends = Friends.named("Sol", "Luna"), given = Set<(Side, Int)>()
+  for (side, number) in asked {
+    turn = Int(number % 5)
+    is_due = given.has((side, turn)) or given.count(it => it.0 == side) < 3
+    expect friends.on(side).can_have_hint(turn) == is_due
+    expect friends.take_hint(side, turn) == is_due
+    if is_due { given.add((side, turn)) }
+    expect friends.on(side).hints_left() == 3 - given.count(it => it.0 == side)
+  }
+}

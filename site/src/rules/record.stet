@@ -1,8 +1,9 @@
-// What's saved of an evening. It's only the deal and the moves, and is read back by playing them
-// again, so a damaged or edited record can't put an evening outside the rules.
+// What's saved of an evening. It's who dances, the deal and the moves, and is read back by playing
+// them again, so a damaged or edited record can't put an evening outside the rules.
 import json { Json }
 import ./dancer { Dancer }
 import ./evening { Evening, Move }
+import ./exchange { Side }
 import ./friends { Friends }
 import ./rivals { Rival }
 
@@ -34,11 +35,28 @@ pub fn Record.replay(self) -> Evening? {
   evening
 }
 
-// Whether `later` could be saved in this record's place, without losing an evening or any of its
-// moves. A record that can't be replayed has nothing to lose.
-pub fn Record.gives_way_to(self, later: Record) -> Bool {
-  is_carried_on = (later.rival, later.friends, later.deal) == (@rival, @friends, @deal)
+// Whether `later` is the same evening, with all of this one's moves and spent hints.
+pub fn Record.is_carried_on_by(self, later: Record) -> Bool {
+  has_same_friends = match (@friends, later.friends) {
+    (some(now), some(then)) => now.is_carried_on_by(then)
+    (now, then) => now is none and then is none
+  }
+
+  has_same_friends
+    and (later.rival, later.deal) == (@rival, @deal)
     and @moves.size <= later.moves.size
     and later.moves[..@moves.size] == @moves
-  is_carried_on or self == blank or @replay() is none
+}
+
+// Whether `later` could be saved in this record's place, without losing an evening, a move or a
+// spent hint. A record that can't be replayed has nothing to lose.
+pub fn Record.gives_way_to(self, later: Record) -> Bool {
+  // No friend gets a hint back because an older tab saved over the evening.
+  claim if result and @friends is some(now) and @replay() is not none {
+    later.friends is some(then) and every side: Side {
+      every turn in now.on(side).hinted_turns { then.on(side).hinted_turns.has(turn) }
+    }
+  }
+
+  @is_carried_on_by(later) or self == blank or @replay() is none
 }

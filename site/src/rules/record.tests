@@ -25,6 +25,14 @@ test "a save is written as it always has been, and is read as the same evening" 
   expect evening.you.hand == [4, 4, 6, 7, 7, 7, 9, 9]
 }
 
+test "a save between friends is written like this, and has at most three hints for each" {
+  first = `"first":{"name":"Sol","hinted_turns":[]}`
+  second = `"second":{"name":"Luna","hinted_turns":[1,3,7]}`
+  text = "\{\"friends\":\{{first},{second}},\"deal\":16,\"moves\":[]}"
+  expect json.encode(json.decode<Record>(text)) == text
+  expect json.try_decode<Record>(text.replace("1,3,7", "1,3,7,9")) is none
+}
+
 test "a save has either a rival or two friends, whose names have to be valid" {
   friends = `"friends":{"first":{"name":"Sol"},"second":{"name":"Luna"}}`
   expect json.try_decode<Record>("\{{friends},\"deal\":16}") is not none

@@ -26,6 +26,8 @@
 
 .aids { grid-area: aids; display: flex; flex-wrap: wrap; gap: .5rem; }
 .aids button { flex: 1; }
+#hint small { display: block; }
+#hint:has(small) { padding-block: 0; line-height: 1; }
 #bow, .primary { flex-direction: column; gap: 0; height: auto; }
 #bow { flex-basis: 100%; min-height: 3.3rem; }
 .primary { grid-area: main; min-height: 4.6rem; font-size: 1.15rem; font-weight: 700; }

@@ -14,7 +14,9 @@ live latest = @next.other()
 
 live prompt = match game.phase {
   :covered => "It's {game.label_of(@next)}'s turn. {game.label_of(@latest)}, look away."
-  :choosing if game.is_hinted => wording.hint(game.draft, game.evening.mover().stamina)
+  :choosing if game.hinting is :withheld =>
+    "This browser can't save a hint just now, so none was spent."
+  :choosing if game.hinting is :given => wording.hint(game.draft, game.evening.mover().stamina)
   :choosing => wording.advice(game.evening, game.draft)
   :thinking => "{game.label_of(@next)} is thinking…"
   :dancing(_) => game.name_of(@latest).map(name => "{name} dances.") else "You dance."
@@ -32,13 +34,20 @@ pub view Tray() {
     <p class="prompt" class.wrong={@is_wrong} role="status">{@prompt}</p>
     <div class="aids">
       <button
+        id="hint"
         disabled={not game.can_hint}
         on.click={
           game.hint()
           keys.offer_enter()
         }
       >
-        <Icon name={icons.lightbulb}/>"Hint"
+        <Icon name={icons.lightbulb}/>
+        <span>
+          "Hint "
+          if game.phase is :covered | :choosing and game.friends is some(friends) {
+            <small>"{friends.on(game.player).hints_left()} left"</small>
+          }
+        </span>
       </button>
       <button disabled={game.picked.is_empty()} on.click={game.clear()}>"Clear"</button>
       <button id="bow" disabled={not game.can_bow} on.click={game.bow_out()}>
@@ -54,8 +63,14 @@ pub view Tray() {
 view Cover() {
   <Cloth class="cover {if game.phase is :covered { game.player.name } else { "idle" }}">
     if game.phase is :covered {
-      // Stet drops the rest of a double click that drew this button, but a dance's end draws it too.
-      <button id="show" class="primary" autofocus on.click={if event.click_count <= 1 { game.show_hand() }}>
+      // Stet drops the rest of a double click that drew this button, but a dance's end draws it
+      // too.
+      <button
+        id="show"
+        class="primary"
+        autofocus
+        on.click={if event.click_count <= 1 { game.show_hand() }}
+      >
         "Show {@whose} hand"
       </button>
     }

@@ -1,0 +1,164 @@
+// Each friend has three hints for the evening. Sol is first, and the deal is 16.
+import json
+import test_tabs { BrowserTab, css, open_tab }
+import ./helpers {
+  dance, give_names, hand, is_covered_for, is_handless, lay, moves_of, prompt, resume_friends,
+  saved, show, words,
+}
+import ./rules/record { Record }
+import ./rules/sequence { Card }
+
+with test_tabs
+
+// What the Hint button says, and the cards that are laid.
+fn hinted(tab: BrowserTab) -> (Text, Text) {
+  side = if tab.count(css(".hand .you")) > 0 { "you" } else { "rival" }
+  (words(tab, "#hint small"), words(tab, ".board .{side} .node"))
+}
+
+fn come_back(tab: BrowserTab, name: Str) {
+  tab.reload()
+  tab.click("Continue with Sol and Luna")
+  expect is_covered_for(tab, name)
+  _ = show(tab, name)
+}
+
+fn take_turn(tab: BrowserTab, name: Str, cards: [Card]) {
+  _ = show(tab, name)
+  dance(tab, cards)
+}
+
+test "Luna spends her three hints, one a turn, and Sol's are counted apart" {
+  set_time_limit(120s)
+  tab = resume_friends("435")
+  _ = show(tab, "Luna")
+  expect hinted(tab) == ("3 left", "")
+  tab.click(css("#hint"))
+  expect hinted(tab) == ("2 left", "5 1 2 1")
+  tab.click("Clear")
+  tab.click(css("#hint"))
+  expect hinted(tab) == ("2 left", "5 1 2 1")
+  come_back(tab, "Luna")
+  expect hinted(tab) == ("2 left", "")
+  tab.press("h")
+  expect hinted(tab) == ("2 left", "5 1 2 1")
+  dance(tab, [])
+  expect words(tab, ".gauge.you .strength b") == "14"
+  expect show(tab, "Sol") == "1 1 2 3 7 7 8 8" and hinted(tab) == ("3 left", "")
+
+  dance(tab, [8, 7, 8, 7, 3])
+  _ = show(tab, "Luna")
+  tab.press("h")
+  expect hinted(tab) == ("1 left", "7 6 9 7 4 4")
+  dance(tab, [])
+  expect show(tab, "Sol") == "1 1 2 2 4 7"
+  tab.click(css("#hint"))
+  expect prompt(tab) == "Your hand has no answer to this. Bow out, and rest."
+  expect hinted(tab) == ("2 left", "")
+  tab.press("b")
+  tab.click("Next exchange")
+
+  // There's no hint for an opening, so asking for one costs nothing.
+  _ = show(tab, "Luna")
+  tab.press("h")
+  expect hinted(tab) == ("1 left", "")
+  dance(tab, [6, 7])
+  take_turn(tab, "Sol", [1, 2, 2])
+  _ = show(tab, "Luna")
+  for _ in 0..2 {
+    tab.click(css("#hint"))
+    expect hinted(tab) == ("0 left", "4 8 8 9")
+    tab.click("Clear")
+  }
+
+  come_back(tab, "Luna")
+  tab.press("h")
+  expect hinted(tab) == ("0 left", "4 8 8 9")
+  dance(tab, [])
+  take_turn(tab, "Sol", [1, 4, 4, 5, 6])
+
+  _ = show(tab, "Luna")
+  expect_no_hint(tab)
+  come_back(tab, "Luna")
+  expect_no_hint(tab)
+  other = open_tab("/")
+  come_back(other, "Luna")
+  expect_no_hint(other)
+  other.press("b")
+  expect is_handless(other) and prompt(other) == "Luna bows out. Sol wins 14 applause."
+}
+
+fn expect_no_hint(tab: BrowserTab) {
+  before = tab.screen()
+  tab.press("h")
+  expect tab.screen() == before and tab.is_disabled(css("#hint")) and hinted(tab) == ("0 left", "")
+}
+
+test "a hint that's too dear is spent, and the prompt's advice isn't" {
+  moves = helpers.moves_through(3, deal: 5)
+  tab = resume_friends(deal: 5)
+  tab.store(:local, "evening", json.encode(Record { ..saved(tab), moves: moves[..moves.size - 1] }))
+  come_back(tab, "Luna")
+  lay(tab, [9])
+  expect prompt(tab).starts_with("The next card has to fall") and hinted(tab).0 == "3 left"
+  tab.press("h")
+  expect prompt(tab).ends_with("but you have 16. Bow out.") and hinted(tab).0 == "2 left"
+}
+
+test "a hint in one tab sends the other back, and is still spent there" {
+  behind = resume_friends("435")
+  _ = show(behind, "Luna")
+  ahead = open_tab("/")
+  come_back(ahead, "Luna")
+  ahead.press("h")
+  expect hand(behind) == "" and behind.is_visible("Play has gone on in another tab.")
+  behind.click("Continue with Sol and Luna")
+  _ = show(behind, "Luna")
+  expect hinted(behind) == ("2 left", "")
+}
+
+test "a tab that missed a spent hint doesn't erase it by a move, or give one on a turn that's over" {
+  tab = resume_friends("435")
+  _ = show(tab, "Luna")
+  var ahead = saved(tab)
+  if edit ahead.friends is some(friends) { _ = friends.take_hint(:you, 1) }
+  key = each("b", "h")
+  if key == "h" { ahead.moves = moves_of("435 5121") }
+  tab.store(:local, "evening", json.encode(ahead), is_heard: false)
+  tab.press(key)
+  expect saved(tab) == ahead and tab.is_visible("Play has gone on in another tab.")
+}
+
+test "a hint that a reload would win back is neither given nor spent" {
+  tab = resume_friends("435")
+  _ = show(tab, "Luna")
+  tab.set_storage_full(true)
+  tab.press("h")
+  expect prompt(tab) == "This browser can't save a hint just now, so none was spent."
+  expect hinted(tab) == ("3 left", "")
+  tab.set_storage_full(false)
+  tab.press("h")
+
+  // Once it's saved, it can be seen again whatever happens to the store.
+  tab.set_storage_full(true)
+  tab.click("Clear")
+  tab.press("h")
+  expect hinted(tab) == ("2 left", "5 1 2 1")
+}
+
+test "friends have hints in an evening that the browser has never been able to save" {
+  set_time_limit(120s)
+  tab = open_tab("/")
+  tab.store(:local, "muted", "true")
+  tab.set_storage_full(true)
+  give_names(tab, "Sol", "Luna")
+  _ = show(tab, "Sol")
+  tab.click(helpers.card_at(0))
+  dance(tab, [])
+  _ = show(tab, "Luna")
+  tab.press("h")
+  expect prompt(tab).starts_with("Your cheapest answer is") and hinted(tab).0 == "2 left"
+  tab.click("Rivals")
+  tab.click("Continue with Sol and Luna")
+  expect words(tab, "#hint small") == "2 left"
+}
