@@ -1,9 +1,11 @@
 // Two friends pass one screen between them. Sol is first, and the deal is 16.
 import test_tabs { css, open_tab, wait }
+import ./game
 import ./helpers {
-  dance, hand, is_covered_for, is_handless, lay, moves_of, prompt, resume_friends, saved, show,
-  words,
+  concede, dance, first_wins, second_wins, hand, is_covered_for, is_handless, lay, moves_of, prompt,
+  resume_friends, saved, show, words,
 }
+import ./rules/friends { Friends }
 
 with test_tabs
 
@@ -90,4 +92,60 @@ test "an evening between friends is given up only after a question, even before 
   expect tab.is_visible("Give up the evening between Sol and Luna?")
   tab.click("Keep it")
   expect saved(tab) == before
+}
+
+test "a whole evening is played by keys, and the first friend dances the solo" {
+  set_time_limit(120s)
+  tab = resume_friends(deal: 2)
+  for move in moves_of("{first_wins} bow") {
+    expect is_handless(tab)
+    tab.press("enter")
+    match move {
+      :dance(cards) => for card in cards { tab.press("{card}") }
+      :bow_out => tab.press("b")
+    }
+
+    tab.press("enter")
+    if move is :dance(_) { wait(3s) }
+  }
+
+  expect tab.is_visible("Sol takes the closing solo") and tab.is_visible("47 applause to 18")
+  expect words(tab, ".hand .rival b") == "1 2 3 4 5 6 7 8 9"
+  var danced = List<Text>()
+  wait(100ms)
+  for _ in 0..20 {
+    danced.push(words(tab, ".on-beat"))
+    wait(game.beat_length)
+  }
+
+  expect danced.join(" ") == "8 8 9 7 9 1 1 4 4 4 7 6 5 5 5 9 9 8 8 7"
+}
+
+test "whichever friend wins can take over the solo, and no rival gains a star" {
+  (moves, deal, name, begun) =
+    each((first_wins, u32(2), "Sol", 8), (second_wins, u32(16), "Luna", 7))
+  tab = resume_friends(moves, deal: deal)
+  concede(tab)
+  expect tab.is_visible("{name} takes the closing solo")
+  expect prompt(tab) == "{name}, dance any move you like: it costs nothing now."
+  tab.click("1, Splits")
+  tab.press("9")
+  wait(10s)
+  expect words(tab, ".node") == "{begun} 1 9"
+  tab.reload()
+  expect words(tab, ".challenge .kicker") == "Gentle Steady Fierce Two dancers"
+  tab.click("See the closing solo")
+  expect tab.is_visible("{name} takes the closing solo")
+}
+
+test "a rematch swaps the friends' places, with a new deal and three hints each" {
+  tab = resume_friends(first_wins, deal: 2)
+  _ = show(tab, "Luna")
+  for key in ["h", "b", "enter"] { tab.press(key) }
+  expect saved(tab).friends?.second.hints_left() == 2
+  tab.click("Rematch")
+  expect is_covered_for(tab, "Luna") and tab.is_focused("Show Luna's hand")
+  expect words(tab, ".board .rival") == "Luna opens" and words(tab, "#hint small") == "3 left"
+  expect saved(tab).friends == Friends.named("Luna", "Sol")
+  expect saved(tab).deal != 2 and saved(tab).moves.is_empty()
 }

@@ -111,6 +111,11 @@ pub fn challenge(chosen: Rival) { begin(Record { rival: chosen, deal: fresh_deal
 
 pub fn duel(pair: Friends) { begin(Record { friends: pair, deal: fresh_deal() }) }
 
+pub fn rematch() {
+  if @rival is some(rival) { challenge(rival) }
+  if @friends is some(friends) { duel(friends.swapped()) }
+}
+
 fn fresh_deal() -> u32 { u32(Random.below(1 << 32)) }
 
 // Starts a new evening, in place of the saved one. If that's unfinished, it asks first.

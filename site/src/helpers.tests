@@ -97,6 +97,21 @@ pub fn lose(has_touch: Bool = false) -> BrowserTab {
   tab
 }
 
+// In deal 2 the first friend wins these by 47 to 18, once the second has bowed out.
+pub const first_wins = "987 6532 76322 876116 bow 99 556 7785 88979 bow 11 bow 33 444 bow "
+  + "321 5422 76555 bow 44 221 8877 99887"
+
+// In deal 16 the second wins these by 54 to 36 in the tiebreak, once the first has bowed out.
+pub const second_wins = "435 5121 87873 769744 bow 67 122 4889 14456 bow 998 bow 55 665 3322 "
+  + "99332 bow 876 9866 54112 541133 bow 44 777 bow 989 3121 43655 989776"
+
+// Has the friend whose turn it is bow out of the last exchange, and goes on to the solo.
+pub fn concede(tab: BrowserTab) {
+  tab.click(css("#show"))
+  tab.press("b")
+  tab.click("The closing solo")
+}
+
 // The moves of this many exchanges between Atuq and a thrifty player. Deal 16 is tied after six.
 pub fn moves_through(exchanges: Int, deal: u32 = 16) -> List<Move> {
   var played = dealt(deal), moves = List<Move>()

@@ -14,9 +14,9 @@ pub fn encore() {
   perform(game.evening.solo())
 }
 
-// A player who has won can take over at any time, and dance whatever they like.
+// A player or a friend who has won can take over at any time, and dance whatever they like.
 pub fn improvise(card: Card) {
-  if game.evening.winner() == :you { perform([card]) }
+  if game.evening.winner() is some(winner) and game.is_played(winner) { perform([card]) }
 }
 
 action perform(cards: List<Card>) {

@@ -49,6 +49,11 @@ pub fn Friends.on(self, side: Side) -> read Friend {
   if side == :rival { @first } else { @second }
 }
 
+// The same two in each other's places, with no hints spent.
+pub fn Friends.swapped(self) -> Friends {
+  Friends { first: Friend { name: @second.name }, second: Friend { name: @first.name } }
+}
+
 pub fn Friend.hints_left(self) -> Int { hints_each - @hinted_turns.size }
 
 pub fn Friend.can_have_hint(self, turn: Size) -> Bool {

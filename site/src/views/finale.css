@@ -24,7 +24,7 @@
 h2 { font: 700 clamp(1.4rem, 3vw, 2.1rem) var(--font-heading); }
 .verdict p { margin: .2rem 0; color: var(--gold); font-size: 1.1rem; }
 .verdict svg { width: 100%; height: clamp(4.5rem, 10vw, 7.5rem); }
-@media (min-height: 521px) { .you .verdict svg { max-height: calc(100dvh - 29rem); } }
+@media (min-height: 521px) { .with-cards .verdict svg { max-height: calc(100dvh - 29rem); } }
 .row { justify-content: center; }
 
 .prompt { margin: .8rem 1rem; font: clamp(1.05rem, 2vw, 1.25rem)/1.3 var(--font-heading); text-align: center; }
@@ -39,13 +39,13 @@ h2 { font: 700 clamp(1.4rem, 3vw, 2.1rem) var(--font-heading); }
 @media (max-width: 700px) { .hand { --card-width: clamp(3rem, min((100vw - 2.3rem) / 5, 11dvh - 1.4rem), 4.4rem); } }
 @media (max-width: 500px) { .hand { max-width: calc(5 * var(--card-width) + 2rem); margin-inline: auto; } }
 
-/* The result closes up to make room for the cards, which only a player who has won is given. */
+/* The result closes up to make room for the cards, which a rival who has won isn't given. */
 @media (max-width: 700px) and (max-height: 760px), (max-height: 520px) {
-  .finale.you { padding: .4rem .5rem; }
-  .you .verdict { padding: .5rem; }
-  .you h2 { font-size: 1.4rem; line-height: 1.15; }
-  .you .verdict p { margin: 0; }
-  .you .verdict svg { height: 3.25rem; }
+  .finale.with-cards { padding: .4rem .5rem; }
+  .with-cards .verdict { padding: .5rem; }
+  .with-cards h2 { font-size: 1.4rem; line-height: 1.15; }
+  .with-cards .verdict p { margin: 0; }
+  .with-cards .verdict svg { height: 3.25rem; }
   .prompt { margin-block: .4rem; font-size: 1.05rem; }
   .hand { padding-bottom: .4rem; }
 }

@@ -18,7 +18,7 @@ live pose = if solo.is_dancing and solo.trail.last() is some(card) {
 }
 
 pub view Finale(winner: Side) {
-  <div class="finale {winner.name}">
+  <div class="finale {winner.name}" class.with-cards={game.is_played(winner)}>
     <Scenery hour={game.exchange_index} is_cheering={true}/>
     <Fireworks/>
     <div class="soloist" class.dancing={solo.is_dancing}>
@@ -27,8 +27,14 @@ pub view Finale(winner: Side) {
     <Verdict winner={winner}/>
   </div>
   <Sash/>
-  if winner == :you {
-    <p class="prompt">"The square is yours. Dance any move you like: it costs nothing now."</p>
+  if game.is_played(winner) {
+    <p class="prompt">
+      if game.name_of(winner) is some(name) {
+        "{name}, dance any move you like: it costs nothing now."
+      } else {
+        "The square is yours. Dance any move you like: it costs nothing now."
+      }
+    </p>
     <div class="hand" role="group" aria-label="Every move">
       for card in 1..=9 {
         <MoveCard card={card} side={winner} on.click={solo.improvise(card)}/>
@@ -63,9 +69,7 @@ view Verdict(winner: Side) {
       />
     </svg>
     <div class="row">
-      <button class="primary" on.click={if game.rival is some(rival) { game.challenge(rival) }}>
-        "Rematch"
-      </button>
+      <button class="primary" on.click={game.rematch()}>"Rematch"</button>
       <button on.click={solo.encore()}>"Encore"</button>
       <button on.click={game.leave()}>"Another rival"</button>
     </div>
