@@ -109,7 +109,7 @@ test "a whole evening is played by keys, and the first friend dances the solo" {
     if move is :dance(_) { wait(3s) }
   }
 
-  expect tab.is_visible("Sol takes the closing solo") and tab.is_visible("47 applause to 18")
+  expect tab.is_visible("Sol wins the solo") and tab.is_visible("47 applause to 18")
   expect words(tab, ".hand .rival b") == "1 2 3 4 5 6 7 8 9"
   var danced = List<Text>()
   wait(100ms)
@@ -126,7 +126,7 @@ test "whichever friend wins can take over the solo, and no rival gains a star" {
     each((first_wins, u32(2), "Sol", 8), (second_wins, u32(16), "Luna", 7))
   tab = resume_friends(moves, deal: deal)
   concede(tab)
-  expect tab.is_visible("{name} takes the closing solo")
+  expect tab.is_visible("{name} wins the solo")
   expect prompt(tab) == "{name}, dance any move you like: it costs nothing now."
   tab.click("1, Splits")
   tab.press("9")
@@ -135,7 +135,7 @@ test "whichever friend wins can take over the solo, and no rival gains a star" {
   tab.reload()
   expect words(tab, ".challenge .kicker") == "Gentle Steady Fierce Two dancers"
   tab.click("See the closing solo")
-  expect tab.is_visible("{name} takes the closing solo")
+  expect tab.is_visible("{name} wins the solo")
 }
 
 test "a rematch swaps the friends' places, with a new deal and three hints each" {

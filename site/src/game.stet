@@ -58,6 +58,7 @@ pub live draft: List<Card> = hints.cards_at(@held, @picked)
 pub live is_choosing = @phase is :choosing
 pub live can_dance = @is_choosing and @evening.refusal(:dance(@draft)) is none
 pub live can_bow = @is_choosing and @evening.refusal(:bow_out) is none
+
 pub live can_hint = @is_choosing
   and @evening.current.call() is not none
   and (@friends?.on(@player).can_have_hint(@record.moves.size) else true)

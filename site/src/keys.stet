@@ -25,9 +25,7 @@ pub fn press(event: KeyEvent) {
   if event.key == "Enter" and event.repeat and game.can_dance { event.prevent_default() }
 
   // A Space that's still down from an earlier press would uncover a friend's hand as it's let go.
-  if event.key == " " and event.repeat and game.phase is :covered {
-    event.prevent_default()
-  }
+  if event.key == " " and event.repeat and game.phase is :covered { event.prevent_default() }
 
   request = @listener.press(event, commands) else return
 

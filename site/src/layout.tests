@@ -1,7 +1,10 @@
 // What a player needs is on the screen all at once, from the smallest sizes in README.md upward.
 import random
 import test_tabs { BoundingBox, BrowserTab, css, wait }
-import ./helpers { dance, lose, moves_through, prompt, resume, win, words }
+import ./helpers {
+  concede, dance, first_wins, resume_friends, second_wins, lose, moves_through, prompt, resume, win,
+  words,
+}
 
 with test_tabs
 
@@ -52,7 +55,7 @@ fn expect_turn_fits(tab: BrowserTab, screen: Screen) {
   tab.resize(screen.0, screen.1)
   expect_together(tab, screen, ".board svg, .gauge, .prompt, .tray button")
   expect tab.texts(css(".applause b, .strength b")).size == 4
-  expect tab.texts(css(".aids button, .tray .primary")).size == 4
+  expect tab.texts(css(".aids button, .tray > .primary")).size == 4
   expect not tab.overflows_horizontally(css(".gauge, .tray button"))
   expect least_side(tab.bounding_boxes(css(".tray button"))) >= fingertip
   expect tab.bounding_boxes(css(".board .node rect")).all(box => box.height >= least_board_card)
@@ -133,5 +136,46 @@ test "a card's price stays on one line, however small the card" {
   for (width, height) in smallest + tightest {
     tab.resize(width, height)
     expect tab.bounding_boxes(css(".price")).all(tag => tag.width > 2.0 * tag.height)
+  }
+}
+
+// The widest names there are in Latin letters.
+fn wide_friends(moves: Str, deal: u32 = 16) -> BrowserTab {
+  resume_friends(moves, deal: deal, first: "WWWWWWWWWW", second: "MMMMMMMMMM", has_touch: true)
+}
+
+// No name runs over a figure or out of its place, and some of each is left to read.
+fn expect_names_fit(tab: BrowserTab, screen: Screen) {
+  expect_together(tab, screen, ".gauge strong, .applause, .woven span, main button, .prompt")
+  expect not tab.overflows_horizontally(css(".woven, .prompt, .verdict, main button"))
+  expect tab.bounding_boxes(css(".gauge strong, .woven .name")).all(box => box.width >= 20.0)
+}
+
+test "a covered turn, a shown one and the news of a bow fit with the longest names" {
+  set_time_limit(120s)
+  steps = each(0..3)
+  tab = wide_friends(second_wins)
+  if steps > 0 { tab.click(css("#show")) }
+  if steps > 1 { tab.click(css("#bow")) }
+  for screen in screens(steps) {
+    expect_turn_fits(tab, screen)
+    expect_names_fit(tab, screen)
+    if steps > 1 {
+      (board, remark) = (tab.bounding_box(css(".board")), tab.bounding_box(css(".remark")))
+      expect remark.x >= board.x and remark.x + remark.width <= board.x + board.width
+    }
+  }
+}
+
+test "either friend's solo fits with the longest names" {
+  set_time_limit(120s)
+  is_first = each(true, false)
+  tab = if is_first { wide_friends(first_wins, deal: 2) } else { wide_friends(second_wins) }
+  concede(tab)
+  wait(4s)
+  expect words(tab, ".hand b") == "1 2 3 4 5 6 7 8 9"
+  for screen in screens(Int(is_first)) {
+    expect_solo_fits(tab, screen)
+    expect_names_fit(tab, screen)
   }
 }

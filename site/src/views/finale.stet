@@ -49,11 +49,11 @@ view Verdict(winner: Side) {
   live width = max(solo.trail.size, 1) * column_width
 
   <section class="verdict" aria-label="The result" tabindex="-1" autofocus>
-    <h2>
-      if game.name_of(winner) is some(name) {
-        "{name} takes the closing solo"
-      } else {
-        "The closing solo is yours"
+    <h2 class.friend={game.friends is not none}>
+      match game.name_of(winner) {
+        none => "The closing solo is yours"
+        some(name) if game.friends is none => "{name} takes the closing solo"
+        some(name) => "{name} wins the solo"
       }
     </h2>
     <p>"{game.evening.applause(winner)} applause to {game.evening.applause(winner.other())}"</p>

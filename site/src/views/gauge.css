@@ -1,5 +1,6 @@
 .gauge {
   display: grid;
+  grid-template-columns: minmax(0, 1fr);
   gap: .2rem;
   padding: .4rem .75rem .5rem;
   border-top: 3px solid var(--thread);
@@ -11,8 +12,9 @@
 .you { grid-area: your-gauge; }
 .rival { grid-area: rival-gauge; }
 p { display: flex; align-items: baseline; justify-content: space-between; margin: 0; line-height: 1.25; white-space: nowrap; }
-strong { color: var(--thread); font: 700 1.45em var(--font-heading); }
+strong { overflow: hidden; text-overflow: ellipsis; color: var(--thread); font: 700 1.45em var(--font-heading); }
 b { color: var(--wool); }
+.applause { padding-inline-start: .3rem; }
 .applause b { color: var(--gold); font-size: 1.7em; }
 
 .pips, .backs { display: flex; gap: 2px; }

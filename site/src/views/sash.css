@@ -27,6 +27,12 @@ li {
   font-weight: 700;
 }
 svg { height: 1.5rem; min-width: 0; }
+.won { white-space: pre; }
+
+/* A friend's name can be long, so the shape gives way to it, and it gives way to the applause. */
+.friend svg { flex-shrink: 1000; }
+.friend .name { margin-inline-start: 2px; overflow: hidden; text-overflow: ellipsis; }
+.friend .won { margin-inline-end: 2px; }
 polyline { fill: none; stroke: var(--gold); stroke-width: 3; stroke-linecap: round; stroke-linejoin: round; }
 
 @media (max-width: 760px), (max-height: 520px) {

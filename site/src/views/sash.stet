@@ -21,11 +21,12 @@ pub view Sash() {
 view Woven(ended: Exchange) {
   live name = game.label_of(ended.winner())
 
-  <li class="woven {ended.winner().name}">
+  <li class="woven {ended.winner().name}" class.friend={game.friends is not none}>
     <svg viewBox="-4 -3 78 24" aria-hidden="true">
       <polyline points={zigzag(ended.call() else [])}/>
     </svg>
-    <span>"{@name} +{ended.applause()}"</span>
+    <span class="name">{@name}</span>
+    <span class="won">" +{ended.applause()}"</span>
   </li>
 }
 

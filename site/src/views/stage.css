@@ -27,7 +27,7 @@
       "your-gauge rival-gauge" auto
       "your-dancer rival-dancer" minmax(0, 1fr)
       "board board" auto
-      / 1fr 1fr;
+      / minmax(0, 1fr) minmax(0, 1fr);
     column-gap: 0;
     padding: 0;
   }
