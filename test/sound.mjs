@@ -12,8 +12,8 @@ const evening = `435 5121 87873 769744 bow 67 122 4889 14456 bow 998 bow 55 665 
 const firstTurn = evening.slice(0, 1);
 
 // Runs in the page before it loads. It saves an evening, and puts a meter in front of the speakers.
-function prepare({ moves, isMuted }) {
-  localStorage.evening = JSON.stringify({ rival: "fox", deal: 16, moves });
+function prepare({ moves, isMuted, friends }) {
+  localStorage.evening = JSON.stringify({ ...(friends ? { friends } : { rival: "fox" }), deal: 16, moves });
   localStorage.muted = isMuted;
 
   // `seconds` adds up the time for which anything sounds, and `pitches` has the loud ones in hertz.
@@ -138,4 +138,26 @@ listen("the solo stops when it's left", { moves: evening, isMuted: false }, asyn
   });
   assert.deepEqual(danced, ["7", "6"]);
   assert.deepEqual([notesStarted, seconds], [0, 0]);
+});
+
+const friends = { first: { name: "Sol" }, second: { name: "Luna" } };
+
+listen("a friend's cards aren't heard once they've bowed out", { moves: firstTurn, isMuted: false, friends }, async inPage => {
+  const { seconds, notesStarted } = await inPage(async () => {
+    for (const label of ["Continue", "Show Luna's hand", "Hint"]) await press(label);
+    await until(() => heard.seconds > 0);
+    await press("Bow out");
+    forget();
+    await press("Next exchange");
+    for (const key of "1257h") document.activeElement.dispatchEvent(new KeyboardEvent("keydown", { key, bubbles: true }));
+    await sleep(2);
+    const whileCovered = { ...heard };
+
+    // The next turn's cards are heard as usual.
+    for (const label of ["Show Luna's hand", "7,"]) await press(label);
+    await until(() => heard.seconds > whileCovered.seconds);
+    return whileCovered;
+  });
+  assert.equal(notesStarted, 0);
+  assert(seconds < 0.3, `they rang on for ${seconds} seconds`);
 });

@@ -150,7 +150,7 @@ fn open(kept: Record) {
 }
 
 pub fn leave() {
-  clear()
+  put_hand_away()
   @phase = :welcome
 }
 
@@ -175,7 +175,7 @@ task cover_when_left {
   run while @friends is not none and @is_choosing
 
   while Window.is_visible() { await Window.wait_for(["visibilitychange"]) }
-  clear()
+  put_hand_away()
   @phase = :covered
 }
 
@@ -201,6 +201,12 @@ pub fn lay(card: Card) {
 pub fn clear() {
   @picked = []
   @hinting = :unasked
+}
+
+// A note that rang on would tell a friend which card had been laid.
+fn put_hand_away() {
+  clear()
+  if @friends is not none { music.damp() }
 }
 
 // Lays the cheapest answer in place of whatever was laid.
@@ -243,7 +249,7 @@ pub fn bow_out() {
 }
 
 fn play(move: Move) {
-  clear()
+  put_hand_away()
   @evening.play(move) catch _ { panic("a move is checked before it's played") }
   @record.moves.push(move)
   if not save() { return }

@@ -15,8 +15,11 @@ pub live is_on = not @muted.value
 // A browser allows sound only after a click or a key press, so this is made for the first note.
 var audio: AudioContext? = none
 
+// The notes that are ringing all pass through this, so that they can be stopped together.
+var ringing: GainNode? = none
+
 // With sound off, the page keeps nothing that could make a sound.
-tested claim @is_on or @audio is none
+tested claim @is_on or (@audio is none and @ringing is none)
 
 pub fn toggle() { @muted.set(@is_on) }
 
@@ -24,8 +27,13 @@ pub fn toggle() { @muted.set(@is_on) }
 task hush {
   run while not @is_on
 
+  damp()
   context = @audio.take() else return
   await context.close()
+}
+
+pub fn damp() {
+  if @ringing.take() is some(output) { output.disconnect() }
 }
 
 pub fn pluck(card: Card) {
@@ -44,6 +52,9 @@ fn tone(pitch: F64, volume: F64, seconds: F64, delay: F64 = 0.0) {
   if not @is_on { return }
   if @audio is none and window.supports("AudioContext") { @audio = AudioContext() }
   context = @audio else return
+  output = @ringing else GainNode(context)
+  output.connect(context.destination)
+  @ringing = output
 
   start = context.current_time + delay
   source = OscillatorNode(context, frequency: pitch, type: :triangle)
@@ -51,7 +62,7 @@ fn tone(pitch: F64, volume: F64, seconds: F64, delay: F64 = 0.0) {
   envelope.gain.set_value_at_time(volume, start)
   envelope.gain.exponential_ramp_to_value_at_time(0.0005, start + seconds)
   source.connect(envelope)
-  envelope.connect(context.destination)
+  envelope.connect(output)
   source.start(start)
   source.stop(start + seconds)
 }
