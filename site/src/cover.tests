@@ -1,10 +1,12 @@
 // A friend's hand is uncovered only on purpose.
 import json
 import test_tabs { BrowserTab, css, wait }
+import ./game
 import ./helpers {
-  first_turn, hand, is_covered_for, lay, moves_of, resume_friends, saved, show, words,
+  first_turn, hand, is_covered_for, is_handless, lay, moves_of, resume_friends, saved, show, words,
 }
 import ./rules/record { Record }
+import ./rules/friends { Friends }
 
 with test_tabs
 
@@ -114,4 +116,49 @@ test "a tab that missed a move doesn't show the hand that it was made from" {
   ahead = Record { ..saved(tab), moves: moves_of("435") }
   tab.store(:local, "evening", json.encode(ahead), is_heard: false)
   expect show(tab, "Sol") == "" and tab.is_visible("Play has gone on in another tab.")
+}
+
+// All that's on the screen from each move until the next hand is shown, and those hands.
+fn watch(moves: Str, deal: u32) -> (List<Text>, List<Text>) {
+  tab = resume_friends(deal: deal)
+  var screens = List<Text>(), hands = List<Text>()
+  for move in moves_of(moves) {
+    screens.push(tab.screen())
+    tab.press("enter")
+    hands.push(hand(tab))
+    if move is :dance(cards) {
+      lay(tab, cards)
+      tab.click(css("#dance"))
+    } else {
+      for key in ["h", "b"] { tab.press(key) }
+    }
+
+    for _ in 0..5 {
+      expect is_handless(tab)
+      screens.push(tab.screen())
+      wait(game.beat_length)
+    }
+
+    if move is :bow_out { tab.click("Next exchange") }
+  }
+
+  tab.close()
+  (screens, hands)
+}
+
+test "with other cards in both hands, the same moves look the same to whoever is watching" {
+  set_time_limit(120s)
+  moves = "435 5121 bow 7 bow"
+  friends = Friends.named("Sol", "Luna")
+  (screens, hands) = watch(moves, 16)
+  var compared = 0
+  for deal in u32(17)..5000 {
+    if Record { friends, deal, moves: moves_of(moves) }.replay() is none { continue }
+    (other_screens, other_hands) = watch(moves, deal)
+    expect other_screens == screens and other_hands[0] != hands[0] and other_hands[1] != hands[1]
+    compared += 1
+    if compared == 3 { break }
+  }
+
+  expect compared == 3
 }

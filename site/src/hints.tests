@@ -1,11 +1,14 @@
 // Each friend has three hints for the evening. Sol is first, and the deal is 16.
 import json
-import test_tabs { BrowserTab, css, open_tab }
+import random
+import test_tabs { BrowserTab, css, open_tab, wait }
 import ./helpers {
   dance, give_names, hand, is_covered_for, is_handless, lay, moves_of, prompt, resume_friends,
   saved, show, words,
 }
+import ./rules/exchange { Side }
 import ./rules/record { Record }
+import ./rules/rivals { thrifty_move }
 import ./rules/sequence { Card }
 
 with test_tabs
@@ -161,4 +164,67 @@ test "friends have hints in an evening that the browser has never been able to s
   tab.click("Rivals")
   tab.click("Continue with Sol and Luna")
   expect words(tab, "#hint small") == "2 left"
+}
+
+// `fall_behind` is a move in a third tab, which these two miss, as frozen tabs do.
+type Step = ask | move | reload | leave | fall_behind
+
+// Takes a step in the tab, once it has a hand on show. Returns whether a hint was given.
+fn act(tab: BrowserTab, step: Step) -> Bool {
+  for way_on in ["Next exchange", "Continue with Sol and Luna", css("#show")] {
+    if tab.is_visible(way_on) { tab.click(way_on) }
+  }
+
+  if hand(tab) == "" { return false }
+  var record = saved(tab)
+  move = thrifty_move(record.replay() else panic("a save always replays"))
+  match step {
+    :ask => {
+      tab.press("h")
+      is_given = prompt(tab).starts_with("Your cheapest") or prompt(tab).starts_with("Your hand")
+      if is_given { tab.reload() }
+      return is_given
+    }
+    :move => {
+      :dance(cards) = move else {
+        tab.press("b")
+        return false
+      }
+
+      for card in cards { tab.press("{card}") }
+      tab.press("enter")
+      wait(4s)
+    }
+    :reload => tab.reload()
+    :leave => tab.click("Rivals")
+    :fall_behind => {
+      record.moves.push(move)
+      tab.store(:local, "evening", json.encode(record), is_heard: false)
+    }
+  }
+
+  false
+}
+
+test "whatever is done in two tabs, each friend gets hints on three turns, and no move is lost" {
+  set_time_limit(480s)
+  tabs = [resume_friends(), resume_friends()]
+  var chance = random.new(each(0..3)), hinted_turns = Set<(Side, Int)>(), refusals = 0
+  for _ in 0..200 {
+    before = saved(tabs[0])
+    evening = before.replay() else panic("a save always replays")
+    if evening.past.size == 3 { break }
+    step = if chance.below(2) == 0 { Step.ask } else { Step.all[chance.below(Step.all.size)] }
+    tab = tabs[chance.below(2)]
+    if act(tab, step) {
+      hinted_turns.add((evening.current.turn(), before.moves.size))
+    } else if step is :ask and evening.current.call() is not none and hand(tab) != "" {
+      refusals += 1
+    }
+
+    expect saved(tabs[0]).moves[..before.moves.size] == before.moves
+  }
+
+  for side in Side.all { expect hinted_turns.count(turn => turn.0 == side) == 3 }
+  expect refusals > 0
 }
