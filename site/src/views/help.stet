@@ -4,6 +4,7 @@ import ../art/contour { Contour, ShapeLabels }
 import ../keys
 import ../rules/dancer { full_stamina, hand_limit, stamina_per_card }
 import ../rules/evening { exchanges_in_an_evening, rest_after_bowing, rest_after_winning }
+import ../rules/friends { hints_each }
 import ../rules/sequence { Card, cost, is_answer, shape }
 import ../wording { listed }
 
@@ -25,6 +26,12 @@ pub view Help(on.close) {
         </div>
       </div>
     </div>
+    <p class="friends">
+      <b>"Play a friend "</b>
+      "on one screen, by the same rules. Every turn begins covered: pass the screen, and look away "
+      "while they show their hand. You each have {hints_each} hints for the evening, and asking again "
+      "in the same turn is free. A rematch swaps who opens."
+    </p>
     <footer>
       <small>
         "In Peru's danza de tijeras, dancers ring a pair of iron blades and take turns outdoing each "

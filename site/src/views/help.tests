@@ -28,3 +28,10 @@ test "reading the rules leaves a half-laid answer as it was" {
   tab.click("Got it")
   expect words(tab, ".board .you .node") == "5 1"
 }
+
+test "the rules explain playing a friend" {
+  tab = open_tab("/")
+  tab.click("How to play")
+  expect words(tab, ".help .friends").contains("Every turn begins covered")
+  expect words(tab, ".help .friends").contains("You each have 3 hints for the evening,")
+}
