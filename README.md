@@ -4,7 +4,7 @@ A card duel after the scissor dance contests of the Andes. Echo the rises, falls
 
 Click cards to lay them, click one again to take it back, and press **Dance**, or **Bow out**. **Hint** lays your cheapest answer. By keyboard, 1 to 9 lay a card, Backspace takes one back, Enter dances, H hints and B bows out. Enter dances cards that were clicked or hinted too, since Dance takes the focus as soon as they can be danced. If you then Tab to a card or a button, Enter or Space presses that one.
 
-A turn and the closing solo each fit without scrolling in any window that's at least 360 by 640, or at least 844 by 390. Anything smaller may scroll. Where there's least room, the two dancers give their place to the board.
+A turn and the closing solo each fit without scrolling in any window that's at least 360 by 640, or at least 844 by 390. The gauges and the sash shorten a friend's name if they have to. Anything smaller may scroll. Where there's least room, the two dancers give their place to the board.
 
 It's a page of HTML and SVG, written in Stet. Stet's pages are experimental, and this one has been tried only in Chromium.
 
@@ -25,7 +25,7 @@ It's a page of HTML and SVG, written in Stet. Stet's pages are experimental, and
 
 Cards run from 1 to 9, and each dancer draws from shuffled packs of their own, with three of each.
 
-The browser saves one evening after every move, and an unfinished one is given up only after a question. If you play on in another tab, the one that you left goes back to the first screen, from where you can continue. A browser that crashes may lose its last minute of moves.
+The browser saves one evening after every move, and an unfinished one is given up only after a question. If you play on in another tab, the one that you left goes back to the first screen, from where you can continue. A browser that crashes may lose its last minute of moves and spent hints.
 
 ## Playing a friend
 
@@ -61,6 +61,12 @@ These hold of the code in site/src/rules. Playing a move and finding the hint's 
 - If the hint finds its answer affordable, that answer is accepted. Otherwise no answer would be, and you can bow out.
 - The prompt's advice is to dance exactly when your answer would be accepted. It offers any card only if you can afford every card that's left, and never urges you on once you've overspent. If it turns you back, no answer that begins with your cards would be accepted.
 
+**Friends**
+
+- All of the above holds for either dancer, since friends play through the same code.
+- The rule for hints grants one exactly when that friend has had one on this turn, or has had fewer than three. It spends one only the first time, and never the other friend's.
+- The rule for saving never lets a playable evening between friends give way to one that lacks a hint that they've spent. That the page asks these two rules, about the right friend and turn, is only tested.
+
 **The rivals**
 
 - On their turn, any move that a rival chooses is accepted.
@@ -73,9 +79,10 @@ These hold of the code in site/src/rules. Playing a move and finding the hint's 
 - Enter. After drawn clicks and key presses it has to dance exactly the cards that are laid, once.
 - The layout. Crowded turns and both solos are measured at the two smallest sizes and at about twenty larger ones. Nothing that you need may be off the screen, and on a touch screen the cards and the buttons beside them are 44 pixels each way. That's with one set of fonts, and no real phone has been tried.
 - Saving. Tests leave whole evenings after every move and come back, and take random steps in two tabs, which must lose no saved move. They also try a damaged save and a full store. After every event of every page test, the tab's own list of moves has to replay to the evening on the screen. One save and one shuffle are written out in tests, so that a change to either is noticed.
+- Friends. Tests play a whole evening, and read back the names, hands, hints and solo. While a hand is covered none of its cards may be in the page, and the same moves have to look the same with other cards in both hands. They try held keys, double clicks and double taps on the cover, random steps in two tabs, which must give each friend exactly three hints, and the layout with the names WWWWWWWWWW and MMMMMMMMMM. The rules for names are only tested too. No screen reader has been tried.
 - That a rival always comes to a choice, without a panic, and that each beats a thrifty player more often than the one before. Also what Q'inti's card says: she adds any kind of step, and answers whenever she can afford to.
 - That a pile begins with a whole pack. Also that the packs are shuffled, and differently for each dancer and each evening.
-- Sound. test/sound.mjs plays the built page in Chromium, and measures what goes to the speakers. With sound on, each card of a dance is heard at its pitch. With sound off, no note is started through a dance and its reply, and turning it off stops a note that's ringing. No more of the solo is played in the ten seconds after you leave it. Nobody has listened to how it sounds.
+- Sound. test/sound.mjs plays the built page in Chromium, and measures what goes to the speakers. With sound on, each card of a dance is heard at its pitch. With sound off, no note is started through a dance and its reply, and turning it off stops a note that's ringing. No more of the solo is played in the ten seconds after you leave it, and a friend's laid cards stop ringing when they bow out. Nobody has listened to how it sounds.
 
 ## The code
 

@@ -51,7 +51,7 @@ pub live friends = @record.friends
 pub live player: Side = if @friends is none { :you } else { @evening.current.turn() }
 live held = @evening.dancer(@player).hand
 
-// The views get a hand only from here, so they can't draw a friend's that's covered.
+// The hand that may be seen. A friend's is there only from when it's shown until they move.
 pub live hand: List<Card>? = if @friends is none or @is_choosing { @held } else { none }
 
 pub live draft: List<Card> = hints.cards_at(@held, @picked)
