@@ -20,6 +20,7 @@ It's a page of HTML and SVG, written in Stet. Stet's pages are experimental, and
 - **The hint** finds the cheapest valid answer in your hand. It says so if there's none, or if you can't afford it.
 - **The prompt** looks one card ahead as you answer. Before your first card it says that you can bow out, in the same words whether or not there's an answer, unless you hold too few cards for one. Then it says how much the next card may cost if some would cost too much, and tells you to take one back if none can be laid. Only the hint knows whether a whole answer can be finished.
 - **Bowing out** ends an exchange. The other dancer wins one applause for each card laid in it. You regain 8 stamina and they regain 4, up to 20, and you both draw.
+- **After you bow out,** one sentence tells you what you missed: the answer that you had, the cheapest one if all were too dear, or that you had none. It's the answer that Hint would have laid, from the cards and stamina that you had before you rested and drew, whatever you had laid. It comes with the news, costs nothing, and stays until you go on. It isn't saved, so a reload or a visit to the first screen drops it. Nothing is said of a rival's bow.
 - **An evening** is six exchanges, and a seventh if it's tied. The rival opens the first, and then you alternate. An opening is any one to three cards, and its dancer can't bow out instead.
 - **The solo** strings together the winner's unanswered sequences. If it's yours, you can take over and improvise. It can be seen from the first screen until you start another evening.
 
@@ -34,6 +35,7 @@ The browser saves one evening after every move, and an unfinished one is given u
 - **The rules are the same.** The first dancer takes the rival's place and cards, on the right, and opens. The second takes yours, on the left. Nobody moves for either.
 - **Every turn begins covered,** until its dancer presses **Show Sol's hand**. Until then nothing can be laid, hinted, danced or conceded. A held key, or the second half of a double click or a double tap, doesn't uncover it. The hand goes as soon as its dancer dances or bows out, and so does the sound of the cards that they laid. Each card does sound as it's laid, so turn sound off if your friend has a good ear.
 - **Each has three hints** for the evening, including any tiebreak. The first press in a turn spends one, whatever it finds, and further presses in that turn are free. The prompt's advice is always free, and so are hints against a rival.
+- **What a friend missed is as secret as their hand,** since they keep those cards, and even "no answer" says something of them. So it waits until they next show their hand, where it begins "When you bowed out", and it goes when they lay a card or bow out again. Covering the turn only hides it, but a reload or a visit to the first screen drops it, even unread. After the evening's last bow there's nothing left to hide, so it comes with the news, and uses their name. It spends no hint.
 - **It's the one saved evening,** from the moment that it begins. However you leave and come back, even by switching to another tab or app, the turn is covered again with nothing laid. A hint is saved before it's given, and counts as playing on in that tab. If the browser has the evening but can't save the hint, it's neither given nor spent, since a reload would win it back.
 - **Either winner** can take over the solo, and earns no star. **Rematch** swaps your places, with a new deal and three hints each.
 
