@@ -6,6 +6,7 @@ import ./music
 import ./rules/evening as rules { Move }
 import ./rules/exchange { Exchange, Side, longest_opening }
 import ./rules/friends as pairs { Friends }
+import ./rules/hindsight { Hindsight }
 import ./rules/hint as hints
 import ./rules/record as records { Record }
 import ./rules/rivals { Rival }
@@ -35,6 +36,9 @@ pub var picked: List<Int> = []
 pub type Hinting = unasked | given | withheld
 pub var hinting = Hinting.unasked
 
+// What the last person to bow out missed, until they've been told it and have gone on.
+var hindsight: Hindsight? = none
+
 // What would be saved always replays to the evening on the screen.
 tested claim @record.replay() is some(replayed)
   and (replayed.past, replayed.current) == (@evening.past, @evening.current)
@@ -53,6 +57,8 @@ live held = @evening.dancer(@player).hand
 
 // The hand that may be seen. A friend's is there only from when it's shown until they move.
 pub live hand: List<Card>? = if @friends is none or @is_choosing { @held } else { none }
+
+pub live told: Hindsight? = if @phase is :bowed and @friends is none { @hindsight } else { none }
 
 pub live draft: List<Card> = hints.cards_at(@held, @picked)
 pub live is_choosing = @phase is :choosing
@@ -145,6 +151,7 @@ pub fn resume() {
 fn open(kept: Record) {
   @evening = kept.replay() else return
   @record = kept
+  @hindsight = none
   clear()
   go_on()
 }
@@ -154,7 +161,13 @@ pub fn leave() {
   @phase = :welcome
 }
 
+// What hasn't been told yet is kept.
+fn dismiss_told() {
+  if @told is not none { @hindsight = none }
+}
+
 pub fn go_on() {
+  dismiss_told()
   @phase = match @evening.current.turn() {
     _ if @evening.winner() is not none => :finale
     _ if @friends is not none => :covered
@@ -245,7 +258,9 @@ pub fn dance() {
 }
 
 pub fn bow_out() {
-  if @can_bow { play(:bow_out) }
+  if not @can_bow { return }
+  @hindsight = Hindsight(@evening)
+  play(:bow_out)
 }
 
 fn play(move: Move) {

@@ -202,6 +202,8 @@ pub fn hand(tab: BrowserTab) -> Text { words(tab, ".hand b") }
 
 pub fn prompt(tab: BrowserTab) -> Text { words(tab, ".prompt") }
 
+pub fn missed(tab: BrowserTab) -> Text { words(tab, ".missed") }
+
 pub fn number_in(tab: BrowserTab, selector: Str) -> Int {
   words(tab, selector).to_int() else panic("{selector} isn't one number")
 }

@@ -2,8 +2,8 @@
 import random
 import test_tabs { BoundingBox, BrowserTab, css, wait }
 import ./helpers {
-  concede, dance, first_wins, resume_friends, second_wins, lose, moves_through, prompt, resume, win,
-  words,
+  concede, dance, first_wins, resume_friends, second_wins, lose, missed, moves_of, moves_through,
+  prompt, resume, win, words,
 }
 
 with test_tabs
@@ -53,7 +53,7 @@ fn least_side(boxes: [BoundingBox]) -> F64 {
 
 fn expect_turn_fits(tab: BrowserTab, screen: Screen) {
   tab.resize(screen.0, screen.1)
-  expect_together(tab, screen, ".board svg, .gauge, .prompt, .tray button")
+  expect_together(tab, screen, ".board svg, .gauge, .prompt, .missed, .tray button")
   expect tab.texts(css(".applause b, .strength b")).size == 4
   expect tab.texts(css(".aids button, .tray > .primary")).size == 4
   expect not tab.overflows_horizontally(css(".gauge, .tray button"))
@@ -76,14 +76,24 @@ test "a turn fits a small phone, upright or sideways" {
   expect_turn_fits(tab, screen)
 }
 
+test "the news, what I missed and the way on fit a small phone together" {
+  set_time_limit(120s)
+  tab = resume(moves_of("876 7325 76133"), deal: 12, has_touch: each(true, false))
+  tab.click(css("#bow"))
+  for screen in smallest {
+    expect_turn_fits(tab, screen)
+    expect missed(tab).ends_with("but you had 12.") and tab.is_visible("Next exchange")
+  }
+}
+
 // The moments that take the most room.
-type Crowding = first_prompt | longest_answer | tiebreak | bow
+type Crowding = first_prompt | longest_answer | tiebreak | bow | longest_miss
 
 fn crowded(crowding: Crowding) -> BrowserTab {
-  deal: u32 = if crowding is :longest_answer { 5 } else { 16 }
+  deal: u32 = if crowding is :longest_answer | :longest_miss { 5 } else { 16 }
   (exchanges, moves_left) = match crowding {
     :first_prompt | :bow => (1, 4)
-    :longest_answer => (3, 1)
+    :longest_answer | :longest_miss => (3, 1)
     :tiebreak => (7, 2)
   }
 
@@ -92,7 +102,7 @@ fn crowded(crowding: Crowding) -> BrowserTab {
   match crowding {
     :first_prompt => expect prompt(tab).starts_with("Echo the shape")
     :longest_answer | :tiebreak => tab.click("Hint")
-    :bow => tab.click(css("#bow"))
+    :bow | :longest_miss => tab.click(css("#bow"))
   }
 
   tab

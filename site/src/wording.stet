@@ -3,6 +3,7 @@ import ./rules/advice { Choice, advise }
 import ./rules/dancer { cards_drawn, full_stamina }
 import ./rules/evening { Evening, exchanges_in_an_evening, rest_after_bowing }
 import ./rules/friends { BadNames, longest_name }
+import ./rules/hindsight { Hindsight }
 import ./rules/hint as hints
 import ./rules/record { Record }
 import ./rules/sequence { Card, Step, cost, shape }
@@ -86,6 +87,15 @@ pub fn bowing(name: Text?) -> Text { name.map(it => "{it} bows out") else "You b
 pub fn outcome(applause: Int, winner: Text?, loser: Text?) -> Text {
   won = winner.map(it => "{it} wins {applause} applause.") else "You win {applause} applause!"
   "{bowing(loser)}. {won}"
+}
+
+pub fn missed(past: Hindsight) -> Text {
+  priced = "{listed(past.answer)}, for {cost(past.answer)} stamina"
+  match hints.verdict(past.answer, past.stamina) {
+    :no_answer => "You had no answer."
+    :too_tiring => "Your cheapest answer was {priced}, but you had {past.stamina}."
+    :affordable => "You had an answer: {priced}."
+  }
 }
 
 // Who an evening is with.

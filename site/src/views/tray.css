@@ -1,13 +1,16 @@
 .tray {
   display: grid;
-  grid-template: "prompt prompt prompt" "aids hand main" / 11.5rem calc(8 * var(--card-width) + 7 * .5rem) 11.5rem;
+  grid-template: "news news news" "aids hand main" / 11.5rem calc(8 * var(--card-width) + 7 * .5rem) 11.5rem;
   gap: 1.1rem 1.5rem;
   align-items: center;
   justify-content: center;
   padding: .7rem 1rem 1.1rem;
   outline: none;
 }
-.prompt { grid-area: prompt; margin: 0; font: 1.25rem/1.3 var(--font-heading); text-align: center; }
+.news { grid-area: news; text-align: center; }
+.prompt { margin: 0; font: 1.25rem/1.3 var(--font-heading); }
+/* No card is laid while this shows, so it can use the gap that's kept for their prices. */
+.missed { margin: 0 0 -.5rem; color: var(--gold); font: 1rem/1.15 var(--font-heading); }
 .wrong { color: var(--wrong); }
 .hand { grid-area: hand; display: flex; flex-wrap: wrap; gap: .9rem .45rem; justify-content: center; }
 .cover { grid-area: hand; }
@@ -35,7 +38,7 @@
 small { color: inherit; font-size: .8rem; font-weight: 400; }
 
 @media (max-width: 1060px), (max-height: 520px) {
-  .tray { grid-template: "prompt prompt" "hand hand" "aids main" / minmax(0, 22rem) minmax(0, 22rem); gap: .9rem .5rem; }
+  .tray { grid-template: "news news" "hand hand" "aids main" / minmax(0, 22rem) minmax(0, 22rem); gap: .9rem .5rem; }
   .primary { align-self: stretch; }
 }
 
@@ -50,7 +53,9 @@ small { color: inherit; font-size: .8rem; font-weight: 400; }
 /* A phone, either way up. */
 @media (max-width: 760px), (max-height: 520px) {
   .tray { align-content: center; padding: .3rem .5rem .5rem; row-gap: .7rem; }
-  .prompt { display: grid; place-items: center; min-height: 2.6em; font-size: 1.05rem; }
+  .news { display: grid; align-content: center; min-height: 2.73rem; }
+  .prompt { font-size: 1.05rem; }
+  .missed { font-size: .9rem; }
   .hand, .cover { --card-width: min(4.4rem, (var(--tray-width, 100vw) - 2.4rem) / 8); flex-wrap: nowrap; gap: .2rem; }
 }
 @media (max-width: 760px), (max-height: 520px), (max-width: 1060px) and (max-height: 630px) {

@@ -31,7 +31,10 @@ pub view Tray() {
 
   // A click on a disabled button is heard only by the focus that it leaves here.
   <section class="tray" aria-label="{@whose} side" tabindex="-1" on.focus={keys.offer_enter()}>
-    <p class="prompt" class.wrong={@is_wrong} role="status">{@prompt}</p>
+    <div class="news" role="status">
+      <p class="prompt" class.wrong={@is_wrong}>{@prompt}</p>
+      if game.told is some(past) { <p class="missed">{wording.missed(past)}</p> }
+    </div>
     <div class="aids">
       <button
         id="hint"
