@@ -36,7 +36,8 @@ pub var picked: List<Int> = []
 pub type Hinting = unasked | given | withheld
 pub var hinting = Hinting.unasked
 
-// What the last person to bow out missed, until they've been told it and have gone on.
+// What the last person to bow out missed, until they've been told it and have gone on. One is
+// enough for two friends, since the other can't bow out before this one has had a turn.
 var hindsight: Hindsight? = none
 
 // What would be saved always replays to the evening on the screen.
@@ -58,7 +59,18 @@ live held = @evening.dancer(@player).hand
 // The hand that may be seen. A friend's is there only from when it's shown until they move.
 pub live hand: List<Card>? = if @friends is none or @is_choosing { @held } else { none }
 
-pub live told: Hindsight? = if @phase is :bowed and @friends is none { @hindsight } else { none }
+// What a friend missed gives away cards that they still hold, so it waits until their hand is
+// shown, unless the evening is over.
+pub live told: Hindsight? = match @phase {
+  :bowed if @friends is none or @evening.winner() is not none => @hindsight
+  :choosing if @hindsight?.side == @player => @hindsight
+  else => none
+}
+
+// It never shows while a hand that's still in play is covered, or once a card has been laid.
+tested claim if @told is not none {
+  (@hand is not none or @evening.winner() is not none) and @picked.is_empty()
+}
 
 pub live draft: List<Card> = hints.cards_at(@held, @picked)
 pub live is_choosing = @phase is :choosing
@@ -198,6 +210,7 @@ pub fn toggle(at: Int) {
   if @picked.has(at) {
     @picked.retain(other => other != at)
   } else if @can_pick {
+    dismiss_told()
     @picked.push(at)
     music.pluck(@held[at])
   }
@@ -229,6 +242,7 @@ pub fn hint() {
   if @friends is some(friends) and not pay_for_hint(friends) { return }
   @picked = hints.places(call, @held)
   @hinting = :given
+  if not @picked.is_empty() { dismiss_told() }
   for card in @draft { music.pluck(card) }
 }
 

@@ -1,8 +1,9 @@
-// After a bow against a rival, the player is told what they missed.
+// Whoever bows out is told what they missed. Between friends, Sol is first.
 import test_tabs { BrowserTab, css, role, wait }
 import ./helpers {
   cards_in, careless_turns, dance, first_turn, first_wins, hand, lay, missed, moves_of, number_in,
-  prompt, resume, saved, switch_to, words,
+  is_covered_for, is_handless, prompt, resume, resume_friends, saved, second_wins, show, switch_to,
+  words,
 }
 import ./model { every_answer, price }
 import ./rules/record { Record }
@@ -147,4 +148,131 @@ test "it's true of a bow at every turn of ten evenings" {
   }
 
   for kind in ["none", "too tiring", "last breath", "affordable"] { expect seen.has(kind) }
+}
+
+const lunas_miss = "When you bowed out, you had an answer: 5, 1, 2, 1, for 6 stamina."
+
+// Luna has bowed out of answering 4, 3, 5, and it's her turn to open.
+fn after_lunas_bow() -> BrowserTab {
+  tab = resume_friends("435")
+  _ = show(tab, "Luna")
+  tab.press("b")
+  expect prompt(tab) == "Luna bows out. Sol wins 3 applause." and tab.count(css(".missed")) == 0
+  tab.click("Next exchange")
+  expect is_covered_for(tab, "Luna") and tab.count(css(".missed")) == 0
+  tab
+}
+
+test "a friend is told as their hand is next shown, until they lay a card" {
+  tab = after_lunas_bow()
+  expect show(tab, "Luna") == "1 1 2 5 7 7 9 9" and words(tab, "#hint small") == "3 left"
+  expect prompt(tab) == "You open. Lay one, two or three cards, in any shape."
+
+  // None of these lays a card.
+  for key in ["3", "h", "b", "backspace"] { tab.press(key) }
+  wait(1m)
+  expect missed(tab) == lunas_miss and tab.has_text(role(:status), lunas_miss)
+  if each(true, false) { lay(tab, [7]) } else { tab.press("7") }
+  expect missed(tab) == ""
+  tab.click("Clear")
+  expect missed(tab) == ""
+}
+
+test "it waits through the other friend's turn, and goes when a hint lays cards" {
+  tab = resume_friends("435 5121 87873 769744")
+  _ = show(tab, "Sol")
+  tab.press("b")
+  tab.click("Next exchange")
+  _ = show(tab, "Luna")
+  expect missed(tab) == ""
+  dance(tab, [6, 7])
+  expect is_covered_for(tab, "Sol") and missed(tab) == ""
+  _ = show(tab, "Sol")
+  expect missed(tab) == "When you bowed out, you had no answer."
+  tab.press("h")
+  expect words(tab, ".board .rival .node") == "1 2 2" and missed(tab) == ""
+}
+
+test "a hint that lays nothing leaves it, and it goes with the hand at another bow" {
+  tab = resume_friends("435 5121 87873 769744 bow 67 122 4889 14456")
+  _ = show(tab, "Luna")
+  tab.press("b")
+  tab.click("Next exchange")
+  _ = show(tab, "Sol")
+  dance(tab, [9, 9, 8])
+  _ = show(tab, "Luna")
+  tab.press("h")
+  expect prompt(tab) == "Your hand has no answer to this. Bow out, and rest."
+  expect missed(tab) == "When you bowed out, you had no answer."
+  tab.press("b")
+  expect prompt(tab) == "Luna bows out. Sol wins 3 applause." and missed(tab) == ""
+}
+
+test "covering the turn hides it, and showing the hand brings it back" {
+  tab = after_lunas_bow()
+  _ = show(tab, "Luna")
+  tab.hide()
+  tab.show()
+  expect is_covered_for(tab, "Luna") and tab.count(css(".missed")) == 0
+  _ = show(tab, "Luna")
+  expect missed(tab) == lunas_miss
+}
+
+// Luna has to answer in the sixth exchange, and bowing out would tie the evening.
+const before_the_tie = "435 5121 87873 769744 bow 67 122 4889 14456 bow 998 bow 55 665 3322 "
+  + "99332 bow 876 9866 54112 541133 bow 44 777"
+
+test "the evening's last bow is explained with the news, by name, and not in the rematch" {
+  (moves, name, said) = each(
+    (second_wins, "Sol", "Sol, you had no answer."),
+    ("{before_the_tie} bow 989", "Luna", "Luna, you had an answer: 3, 1, 2, 1, for 4 stamina."),
+  )
+  tab = resume_friends(moves)
+  _ = show(tab, name)
+  tab.press("b")
+  expect is_handless(tab) and missed(tab) == said
+  for label in ["The closing solo", "Rematch"] { tab.click(label) }
+  _ = show(tab, "Luna")
+  expect missed(tab) == ""
+}
+
+test "a sixth bow that leaves a tie is still a secret" {
+  tab = resume_friends(before_the_tie)
+  _ = show(tab, "Luna")
+  tab.press("b")
+  expect missed(tab) == ""
+  tab.click("Next exchange")
+  _ = show(tab, "Sol")
+  expect missed(tab) == ""
+  dance(tab, [9, 8, 9])
+  _ = show(tab, "Luna")
+  expect missed(tab) == "When you bowed out, you had no answer."
+}
+
+test "friends who bow out at every chance are each told of their own bows, once" {
+  set_time_limit(120s)
+  tab = resume_friends(deal: u32(each(0..3)))
+  var owed = Map<Text, Text>()
+  while saved(tab).replay() is some(evening) and evening.winner() is none {
+    name = if evening.current.turn() == :rival { "Sol" } else { "Luna" }
+    expect missed(tab) == ""
+    _ = show(tab, name)
+    expect missed(tab) == (owed.swap_remove(name) else "")
+    call = evening.current.call() else {
+      dance(tab, evening.mover().hand[..2])
+      continue
+    }
+
+    best = every_answer(call, evening.mover().hand).min_by(price)
+    owed[name] = match best {
+      none => "When you bowed out, you had no answer."
+      some(cards) =>
+        "When you bowed out, you had an answer: {cards.map(card => "{card}").join(", ")}, "
+          + "for {price(cards)} stamina."
+    }
+
+    tab.press("b")
+    expect (missed(tab) == "") == tab.is_visible("Next exchange")
+    tab.press("enter")
+  }
 }

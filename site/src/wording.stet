@@ -89,12 +89,14 @@ pub fn outcome(applause: Int, winner: Text?, loser: Text?) -> Text {
   "{bowing(loser)}. {won}"
 }
 
-pub fn missed(past: Hindsight) -> Text {
+// With a `lead`, the sentence begins with that and a comma.
+pub fn missed(past: Hindsight, lead: Text?) -> Text {
+  (you, your) = lead.map(it => ("{it}, you", "{it}, your")) else ("You", "Your")
   priced = "{listed(past.answer)}, for {cost(past.answer)} stamina"
   match hints.verdict(past.answer, past.stamina) {
-    :no_answer => "You had no answer."
-    :too_tiring => "Your cheapest answer was {priced}, but you had {past.stamina}."
-    :affordable => "You had an answer: {priced}."
+    :no_answer => "{you} had no answer."
+    :too_tiring => "{your} cheapest answer was {priced}, but you had {past.stamina}."
+    :affordable => "{you} had an answer: {priced}."
   }
 }
 

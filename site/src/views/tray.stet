@@ -24,6 +24,9 @@ live prompt = match game.phase {
   :welcome | :finale => ""
 }
 
+// On a later turn, what was missed mustn't seem to be about the sequence that's on the board now.
+live lead: Text? = if game.is_choosing { "When you bowed out" } else { game.name_of(@next) }
+
 live whose = game.name_of(game.player).map(name => "{name}'s") else "Your"
 
 pub view Tray() {
@@ -33,7 +36,7 @@ pub view Tray() {
   <section class="tray" aria-label="{@whose} side" tabindex="-1" on.focus={keys.offer_enter()}>
     <div class="news" role="status">
       <p class="prompt" class.wrong={@is_wrong}>{@prompt}</p>
-      if game.told is some(past) { <p class="missed">{wording.missed(past)}</p> }
+      if game.told is some(past) { <p class="missed">{wording.missed(past, @lead)}</p> }
     </div>
     <div class="aids">
       <button
