@@ -177,6 +177,52 @@ test "a covered turn, a shown one and the news of a bow fit with the longest nam
   }
 }
 
+// The second friend has a long answer that's too dear, in the second exchange or in the last.
+const dear_early = "77 776 3321 bow 11 998 3319 55123"
+
+const dear_last = "12 265 7877 56113 bow 33 666 8884 bow 989 5177 32445 bow 22 334 4496 11545 bow "
+  + "999 bow 55 776 7736 33124"
+
+fn told_on_next_turn() -> BrowserTab {
+  tab = wide_friends(dear_early, deal: 8)
+  for key in ["enter", "b", "enter", "enter"] { tab.press(key) }
+  dance(tab, [2, 4, 6])
+  tab.click(css("#show"))
+  expect prompt(tab).starts_with("Echo the shape")
+  tab
+}
+
+test "what a friend missed fits beside the advice, or the last news with the longest names" {
+  set_time_limit(120s)
+  is_last = each(true, false)
+  tab = if is_last { wide_friends(dear_last, deal: 164) } else { told_on_next_turn() }
+  if is_last {
+    for key in ["enter", "b"] { tab.press(key) }
+  }
+
+  expect missed(tab)
+    == if is_last {
+      "MMMMMMMMMM, your cheapest answer was 9, 9, 3, 6, 8, 9, for 12 stamina, but you had 10."
+    } else {
+      "When you bowed out, your cheapest answer was 8, 8, 2, 3, 6, 7, for 11 stamina, but you had 10."
+    }
+
+  for screen in screens(Int(is_last)) {
+    expect_turn_fits(tab, screen)
+    expect_names_fit(tab, screen)
+  }
+}
+
+test "the hand stays under the finger when a card is laid, and what was missed goes" {
+  set_time_limit(120s)
+  tab = told_on_next_turn()
+  (width, height) = smallest[each(0..2)]
+  tab.resize(width, height)
+  before = tab.bounding_box(css(".hand"))
+  tab.press("2")
+  expect missed(tab) == "" and tab.bounding_box(css(".hand")) == before
+}
+
 test "either friend's solo fits with the longest names" {
   set_time_limit(120s)
   is_first = each(true, false)

@@ -56,11 +56,15 @@ small { color: inherit; font-size: .8rem; font-weight: 400; }
   .news { display: grid; align-content: center; min-height: 2.73rem; }
   .prompt { font-size: 1.05rem; }
   .missed { font-size: .9rem; }
+  .prompt:has(+ .missed) { line-height: 1.1; }
   .hand, .cover { --card-width: min(4.4rem, (var(--tray-width, 100vw) - 2.4rem) / 8); flex-wrap: nowrap; gap: .2rem; }
 }
 @media (max-width: 760px), (max-height: 520px), (max-width: 1060px) and (max-height: 630px) {
   .price { right: 0; padding: 0 .2rem; font-size: .6rem; white-space: nowrap; }
 }
+
+/* Sideways the tray is centered, so it keeps room for what was missed, or the hand would move. */
+@media (min-width: 720px) and (max-height: 520px) { .news { min-height: 3.9rem; } }
 
 /* Cards that grew with the width would leave a short window no room for the dancers. */
 @media (430px < width <= 760px) and (520px < height <= 730px) { .hand, .cover { --card-width: 3rem; } }
