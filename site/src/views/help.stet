@@ -30,7 +30,8 @@ pub view Help(on.close) {
       <b>"Play a friend "</b>
       "on one screen, by the same rules. Every turn begins covered: pass the screen, and look away "
       "while they show their hand. You each have {hints_each} hints for the evening, and asking again "
-      "in the same turn is free. A rematch swaps who opens."
+      "in the same turn is free. If you bow out, you're told what you missed when you next show your "
+      "hand, or at once if the evening is over. A rematch swaps who opens."
     </p>
     <footer>
       <small>
@@ -58,7 +59,8 @@ view Rules() {
     <li>
       <b>"Bow out "</b>
       "if you can't answer, or would rather not. The other dancer wins one applause for every card in "
-      "the exchange. You regain {rest_after_bowing} stamina to their {rest_after_winning}, and you both draw."
+      "the exchange. You regain {rest_after_bowing} stamina to their {rest_after_winning}, and you both draw. "
+      "Then you're told whether you had an answer, and which was the cheapest."
     </li>
     <li>
       <b>"Win the solo "</b>

@@ -35,3 +35,10 @@ test "the rules explain playing a friend" {
   expect words(tab, ".help .friends").contains("Every turn begins covered")
   expect words(tab, ".help .friends").contains("You each have 3 hints for the evening,")
 }
+
+test "the rules say that a bow is explained, and when a friend's is" {
+  tab = open_tab("/")
+  tab.click("How to play")
+  expect words(tab, ".help li").contains("draw. Then you're told whether you had an answer,")
+  expect words(tab, ".help .friends").contains("what you missed when you next show your hand,")
+}
