@@ -63,6 +63,12 @@ These hold of the code in site/src/rules. Playing a move and finding the hint's 
 - If the hint finds its answer affordable, that answer is accepted. Otherwise no answer would be, and you can bow out.
 - The prompt's advice is to dance exactly when your answer would be accepted. It offers any card only if you can afford every card that's left, and never urges you on once you've overspent. If it turns you back, no answer that begins with your cards would be accepted.
 
+**What you missed**
+
+- Given the evening just before a bow, the rule finds that you had an answer exactly when some answer would have been accepted, and then the one that it names would have been.
+- It names an answer exactly when your hand held a valid one, affordable or not. That's the hint's, and no valid answer in the hand was cheaper. The stamina that it gives is what you had.
+- It only reads the evening, so it can change no card, stamina or applause. That the page asks it before the bow, and tells the right dancer at the right time, is only tested.
+
 **Friends**
 
 - All of the above holds for either dancer, since friends play through the same code.
@@ -78,8 +84,9 @@ These hold of the code in site/src/rules. Playing a move and finding the hint's 
 ## What's only tested
 
 - Everything on the page. The proofs stop at which advice, verdict or cards are chosen, so the sentences, the figures in them and the buttons' forecasts are only tested. So is calling a step up a rise, and a step down a fall. Page tests read back the board, the gauges, the sash, the prompts and the result. They compare what Hint lays and says with trying every answer, on about a hundred hands.
+- What you missed. Tests bow out of those same hands, and compare the sentence with trying every answer and with what Hint laid. Others read back when it comes and goes, against a rival and between friends, and that it's in the status that a screen reader follows. After every event of every page test, it mustn't be showing while a hand that's still in play is covered.
 - Enter. After drawn clicks and key presses it has to dance exactly the cards that are laid, once.
-- The layout. Crowded turns and both solos are measured at the two smallest sizes and at about twenty larger ones. Nothing that you need may be off the screen, and on a touch screen the cards and the buttons beside them are 44 pixels each way. That's with one set of fonts, and no real phone has been tried.
+- The layout. Crowded turns, with and without what was missed, and both solos are measured at the two smallest sizes and at about twenty larger ones. Nothing that you need may be off the screen, and on a touch screen the cards and the buttons beside them are 44 pixels each way. That's with one set of fonts, and no real phone has been tried.
 - Saving. Tests leave whole evenings after every move and come back, and take random steps in two tabs, which must lose no saved move. They also try a damaged save and a full store. After every event of every page test, the tab's own list of moves has to replay to the evening on the screen. One save and one shuffle are written out in tests, so that a change to either is noticed.
 - Friends. Tests play a whole evening, and read back the names, hands, hints and solo. While a hand is covered none of its cards may be in the page, and the same moves have to look the same with other cards in both hands. They try held keys, double clicks and double taps on the cover, random steps in two tabs, which must give each friend exactly three hints, and the layout with the names WWWWWWWWWW and MMMMMMMMMM. The rules for names are only tested too. No screen reader has been tried.
 - That a rival always comes to a choice, without a panic, and that each beats a thrifty player more often than the one before. Also what Q'inti's card says: she adds any kind of step, and answers whenever she can afford to.
