@@ -41,13 +41,16 @@ The browser saves one evening after every move, and an unfinished one is given u
 
 ## What's proved
 
-These hold of the code in site/src/rules. Playing a move and finding the hint's cards are proved to end without a panic, given enough stack for the search. The rest are about calls that return.
+The proofs are about the game's rules, in site/src/rules. Friends play through the same rules, with the first friend in the rival's place. The proofs have two limits:
+
+- **The page is only tested.** That includes asking each rule at the right moment and about the right dancer, putting its answer into words, and bringing back a saved evening.
+- **Most rules aren't proved to finish.** Playing a move and finding the hint's cards always end without a crash, if the browser has enough stack for the search. What's said of the others holds whenever they do finish.
 
 **Moves**
 
 - An answer is accepted exactly when it's valid, is in the dancer's hand and is affordable, and the evening isn't over. A refused move changes nothing.
 - A dance takes exactly its differences from its dancer's stamina, passes the turn, and doesn't touch the other dancer. The danced cards leave the hand, and no others do.
-- Bowing out restores 8 and 4 stamina, up to 20, and both dancers keep every card. The exchange joins the past ones, and the dancer who didn't open it opens the next.
+- Bowing out restores 8 stamina to whoever bowed and 4 to the other, up to 20, and both keep every card. The exchange joins the past ones, and the dancer who didn't open it opens the next.
 - After either move, a dancer draws as many cards as the rule says, and they're the next in that dancer's own pile. Each pack has three of every card.
 
 **The evening**
@@ -61,24 +64,27 @@ These hold of the code in site/src/rules. Playing a move and finding the hint's 
 
 - The hint picks separate cards of your hand that make a valid answer, and no valid answer in that hand is cheaper. It picks nothing only when there is none.
 - If the hint finds its answer affordable, that answer is accepted. Otherwise no answer would be, and you can bow out.
-- The prompt's advice is to dance exactly when your answer would be accepted. It offers any card only if you can afford every card that's left, and never urges you on once you've overspent. If it turns you back, no answer that begins with your cards would be accepted.
+- The prompt tells you to dance exactly when your answer would be accepted, and never urges you on once you've overspent.
+- It says that you can add "any card", with no limit on the cost, only if you can afford every card that you have left.
+- If it tells you to take a card back, no answer that begins with the cards you've laid would be accepted.
 
 **What you missed**
 
-- Given the evening just before a bow, the rule finds that you had an answer exactly when some answer would have been accepted, and then the one that it names would have been.
-- It names an answer exactly when your hand held a valid one, affordable or not. That's the hint's, and no valid answer in the hand was cheaper. The stamina that it gives is what you had.
-- It only reads the evening, so it can change no card, stamina or applause. That the page asks it before the bow, and tells the right dancer at the right time, is only tested.
+- The rule finds that you had an answer exactly when one would have been accepted. In that case, the one that it names would have been.
+- It names an answer exactly when your hand held a valid one, even one that you couldn't afford. It's the hint's answer, and none in your hand was cheaper.
+- It goes by the cards and stamina that you have when it's asked, and changes no card, stamina or applause. That it's asked before you rest and draw is only tested.
 
 **Friends**
 
-- All of the above holds for either dancer, since friends play through the same code.
-- The rule for hints grants one exactly when that friend has had one on this turn, or has had fewer than three. It spends one only the first time, and never the other friend's.
-- The rule for saving never lets a playable evening between friends give way to one that lacks a hint that they've spent. That the page asks these two rules, about the right friend and turn, is only tested.
+- A friend is allowed a hint exactly when they've already had one on this turn, or have spent fewer than three. Only the first in a turn is spent, and it never comes out of the other friend's three.
+- The rule for saving never lets an older tab undo a spent hint, unless it finds the save damaged. Telling a damaged save from a good one is only tested. So is that saving keeps your moves and hints at all.
+
+Nothing is proved about keeping a hand hidden, since the page does that.
 
 **The rivals**
 
 - On their turn, any move that a rival chooses is accepted.
-- Atuq answers whenever an answer is affordable, and no answer would have cost less. That says nothing of openings.
+- Atuq answers whenever an answer is affordable, and no answer would have cost less. Atuq's openings needn't be the cheapest.
 - No rival's move depends on which cards you hold, or on either pile.
 
 ## What's only tested
