@@ -1,7 +1,9 @@
-import test_tabs { css, open_tab, wait }
-import ./helpers { dance, first_turn, hand, lay, prompt, resume, saved }
+import test_tabs { BrowserTab, css, open_tab, wait }
+import ./helpers { cards_in, dance, first_turn, hand, lay, moves_of, prompt, resume, saved, words }
+import ./model { every_answer }
 import ./rules/evening { Move }
 import ./rules/rivals { Rival }
+import ./rules/sequence { Card }
 
 with test_tabs
 
@@ -26,6 +28,45 @@ test "it's the chosen rival who answers, and their move is saved at once" {
   tab = resume([:dance([4, 3, 5]), :dance([5, 1, 2, 1])], rival: rival)
   wait(1s)
   expect saved(tab).rival == rival and saved(tab).moves[2..] == [reply]
+}
+
+// Kuntur answers with some of the cards that it holds, and passes the turn back.
+fn expect_an_answer(tab: BrowserTab, held: [Card]) {
+  call = cards_in(tab, ".board .you .node")
+  wait(10s)
+  expect every_answer(call, held).has(cards_in(tab, ".board .rival .node"))
+  expect tab.is_enabled(css("#bow"))
+}
+
+test "Kuntur dances on in the last exchange, however far behind it is" {
+  moves = "77 888 bow 33 998 7755 bow 12 122 4556 56699 bow 11 bow 21 432 4313 76499 976886 bow 11"
+  tab = resume(moves_of(moves), deal: 81, rival: :condor)
+  expect words(tab, ".applause b") == "30 20" and words(tab, ".rival .strength b") == "11"
+  expect_an_answer(tab, [2, 3, 3, 4, 4, 5])
+}
+
+test "Kuntur dances on in a level tiebreak" {
+  moves = "23 899 3445 bow 11 778 3345 66898 667877 bow 11 222 bow 44 bow "
+    + "23 355 2554 56611 599776 bow 77 bow 543 9878"
+  tab = resume(moves_of(moves), deal: 85, rival: :condor)
+  expect words(tab, ".applause b") == "29 29" and words(tab, ".rival .strength b") == "18"
+  expect_an_answer(tab, [1, 1, 2, 3, 4, 6, 9, 9])
+}
+
+test "Kuntur still bows out with an answer in hand, to save strength or to win the evening" {
+  early = resume(moves_of("21 655"), deal: 7, rival: :condor)
+  expect saved(early).replay() is some(evening) and evening.refusal(:dance([7, 5, 5, 3])) is none
+  wait(1s)
+  expect prompt(early) == "Kuntur bows out. You win 5 applause!"
+  early.close()
+
+  moves = "12 344 2334 25578 bow 11 665 3322 bow 43 654 8767 98677 854999 bow 66 bow "
+    + "21 311 8775 bow 99"
+  last = resume(moves_of(moves), deal: 3, rival: :condor)
+  expect saved(last).replay() is some(ending) and ending.refusal(:dance([2, 2, 1])) is none
+  wait(1s)
+  last.click("The closing solo")
+  expect words(last, ".verdict h2, .verdict p") == "Kuntur takes the closing solo 29 applause to 27"
 }
 
 test "each new evening has a new deal, and replaces the saved one at once" {
