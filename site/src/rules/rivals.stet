@@ -4,6 +4,7 @@ import json { Json }
 import random
 import ./dancer { Dancer }
 import ./evening { Evening, Move }
+import ./exchange { Side }
 import ./pile { Pile }
 import ./search { Goal, cheapest }
 import ./sequence { Card, Step, cost, differences, holds, shape }
@@ -168,6 +169,20 @@ fn standing(evening: Evening) -> Int {
 }
 
 fn strength(dancer: Dancer) -> Int { dancer.stamina + dancer.hand.size }
+
+// The player never wins the evening by the move of a rival who could have danced instead.
+pub proof fn no_rival_throws_the_evening(rival: Rival, evening: Evening, answer: List<Card>) {
+  require evening.current.turn() == :rival and evening.refusal(:dance(answer)) is none
+  claim if rival.choose(evening) returns move and winner_after(evening, move) returns winner {
+    winner != :you
+  }
+}
+
+fn winner_after(evening: Evening, move: Move) -> Side? {
+  var after = copy evening
+  after.play(move) catch _ { return none }
+  after.winner()
+}
 
 // Two evenings that look the same from the rival's side get the same move, whatever is in the
 // player's hand and in the piles.
