@@ -22,6 +22,7 @@ It's a page of HTML and SVG, written in Stet. Stet's pages are experimental, and
 - **Bowing out** ends an exchange. The other dancer wins one applause for each card laid in it. You regain 8 stamina and they regain 4, up to 20, and you both draw.
 - **After you bow out,** one sentence tells you what you missed: the answer that you had, the cheapest one if all were too dear, or that you had none. It's the answer that Hint would have laid, from the cards and stamina that you had before you rested and drew, whatever you had laid. It comes with the news, costs nothing, and stays until you go on. It isn't saved, so a reload or a visit to the first screen drops it. Nothing is said of a rival's bow.
 - **An evening** is six exchanges, and a seventh if it's tied. The rival opens the first, and then you alternate. An opening is any one to three cards, and its dancer can't bow out instead.
+- **No rival gives up the evening** while they can afford an answer. Q'inti and Atuq answer whenever they can. Kuntur may bow out to save strength or to win, but if a bow would lose it the evening at once, it dances, however far behind it is.
 - **The solo** strings together the winner's unanswered sequences. If it's yours, you can take over and improvise. It can be seen from the first screen until you start another evening.
 
 Cards run from 1 to 9, and each dancer draws from shuffled packs of their own, with three of each.
@@ -84,6 +85,7 @@ Nothing is proved about keeping a hand hidden, since the page does that.
 **The rivals**
 
 - On their turn, any move that a rival chooses is accepted.
+- You never win the evening by the move of a rival who could afford an answer.
 - Atuq answers whenever an answer is affordable, and no answer would have cost less. Atuq's openings needn't be the cheapest.
 - No rival's move depends on which cards you hold, or on either pile.
 
@@ -95,7 +97,7 @@ Nothing is proved about keeping a hand hidden, since the page does that.
 - The layout. Crowded turns, with and without what was missed, and both solos are measured at the two smallest sizes and at about twenty larger ones. Nothing that you need may be off the screen, and on a touch screen the cards and the buttons beside them are 44 pixels each way. That's with one set of fonts, and no real phone has been tried.
 - Saving. Tests leave whole evenings after every move and come back, and take random steps in two tabs, which must lose no saved move. They also try a damaged save and a full store. After every event of every page test, the tab's own list of moves has to replay to the evening on the screen. One save and one shuffle are written out in tests, so that a change to either is noticed.
 - Friends. Tests play a whole evening, and read back the names, hands, hints and solo. While a hand is covered none of its cards may be in the page, and the same moves have to look the same with other cards in both hands. They try held keys, double clicks and double taps on the cover, random steps in two tabs, which must give each friend exactly three hints, and the layout with the names WWWWWWWWWW and MMMMMMMMMM. The rules for names are only tested too. No screen reader has been tried.
-- That a rival always comes to a choice, without a panic, and that each beats a thrifty player more often than the one before. Also what Q'inti's card says: she adds any kind of step, and answers whenever she can afford to.
+- That a rival always comes to a choice, without a panic, and that each beats a thrifty player more often than the one before. Also what Q'inti's card says: she adds any kind of step, and answers whenever she can afford to. That Kuntur still bows out to save strength, or to win, is tested on three examples.
 - That a pile begins with a whole pack. Also that the packs are shuffled, and differently for each dancer and each evening.
 - Sound. test/sound.mjs plays the built page in Chromium, and measures what goes to the speakers. With sound on, each card of a dance is heard at its pitch. With sound off, no note is started through a dance and its reply, and turning it off stops a note that's ringing. No more of the solo is played in the ten seconds after you leave it, and a friend's laid cards stop ringing when they bow out. Nobody has listened to how it sounds.
 

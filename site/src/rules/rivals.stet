@@ -3,11 +3,11 @@
 import json { Json }
 import random
 import ./dancer { Dancer }
-import ./evening { Evening, Move }
+import ./evening { Evening, Move, exchanges_in_an_evening }
 import ./exchange { Side }
 import ./pile { Pile }
-import ./search { Goal, cheapest }
-import ./sequence { Card, Step, cost, differences, holds, shape }
+import ./search { Goal, cheapest, follows }
+import ./sequence { Card, Step, answers, cost, differences, holds, shape, step }
 
 pub table Rival | title: Str | animal: Str       | level: Str | manner: Str {
   hummingbird   | "Q'inti"   | "the hummingbird" | "Gentle"   | "Adds steps on a whim, and answers whenever she can."
@@ -33,6 +33,11 @@ pub fn Rival.choose(self, evening: Evening) -> Move {
   // A move that was refused would leave the rival thinking for ever.
   claim if is_rivals_turn(evening) { evening.refusal(result) is none }
 
+  // A rival who can dance never gives up the evening, however far behind they are.
+  claim if is_rivals_turn(evening) and result is :bow_out and is_lost_by_a_bow(evening) {
+    cannot_dance(evening)
+  }
+
   // This is what the fox's card says.
   claim if self == :fox { answers_thriftily(evening, result) }
 
@@ -48,6 +53,10 @@ pub fn Rival.choose(self, evening: Evening) -> Move {
 
 spec fn is_rivals_turn(evening: Evening) -> Bool {
   evening.winner() is none and evening.current.turn() == :rival
+}
+
+spec fn cannot_dance(evening: Evening) -> Bool {
+  every cards: List<Card> { evening.refusal(:dance(cards)) is not none }
 }
 
 // If any answer would be accepted, then this move is a dance that costs no more.
@@ -98,11 +107,21 @@ fn options(evening: Evening) -> List<List<Card>> {
     every cards in result { evening.refusal(:dance(cards)) is none }
   }
 
+  claim if is_rivals_turn(evening) and result.is_empty() { cannot_dance(evening) }
+
   claim if evening.current.sequences.is_empty() {
     any cards in result { differences(cards) == 0 }
   }
 
   shapes = if evening.current.call() is some(call) { extensions(shape(call)) } else { openings() }
+
+  // No answer is overlooked, since whatever step it adds, its shape is one of these.
+  prove every cards: List<Card> {
+    if evening.current.call() is some(call) and answers(cards, call) {
+      follows(cards, shapes[Int(step(cards[call.size - 1], cards[call.size]))])
+    }
+  }
+
   shapes.filter_map(steps => cheapest_of_shape(steps, evening.rival))
 }
 
@@ -118,6 +137,8 @@ fn extensions(steps: [Step]) -> List<List<Step>> {
     longer.size == steps.size + 1 and longer[..steps.size] == steps
   }
 
+  claim result.size == 3 and every added: Step { result[Int(added)][steps.size] == added }
+
   Step.all.map(added => steps + [added])
 }
 
@@ -132,10 +153,25 @@ fn farsighted_move(evening: Evening) -> Move {
   claim if is_rivals_turn(evening) { evening.refusal(result) is none }
 
   var moves = options(evening).map(cards => Move.dance(cards))
-  if evening.refusal(:bow_out) is none { moves.push(:bow_out) }
+
+  // Where a bow would lose the evening, even a hopeless dance leaves the player a chance to slip.
+  if moves.is_empty() or (evening.refusal(:bow_out) is none and not is_lost_by_a_bow(evening)) {
+    moves.push(:bow_out)
+  }
+
   imagined = List.filled_by(guesses, guess => imagine(evening, guess))
   moves.max_by(move => imagined.sum(guess => outcome(guess, move)))
     else panic("nobody is ever stuck")
+}
+
+// Whether the rival's bow would end the evening, with the player ahead.
+fn is_lost_by_a_bow(evening: Evening) -> Bool {
+  claim if is_rivals_turn(evening) and evening.refusal(:bow_out) is none {
+    if winner_after(evening, :bow_out) returns winner { result == (winner == :you) }
+  }
+
+  evening.past.size + 1 >= exchanges_in_an_evening
+    and evening.applause(:you) + evening.current.applause() > evening.applause(:rival)
 }
 
 // Keeps what the rival can see, and makes up the player's cards and both piles.

@@ -16,7 +16,7 @@ pub fn cheapest_answer(call: [Card], hand: [Card]) -> List<Card>? {
 // A sequence of `size` cards that begins with these steps. Any steps after them are free.
 pub data Goal { steps: List<Step>, size: Int }
 
-spec fn follows(cards: [Card], steps: [Step]) -> Bool {
+pub spec fn follows(cards: [Card], steps: [Step]) -> Bool {
   every i in 1..min(cards.size, steps.size + 1) { step(cards[i - 1], cards[i]) == steps[i - 1] }
 }
 
