@@ -51,9 +51,11 @@ fn least_side(boxes: [BoundingBox]) -> F64 {
   boxes.map(box => min(box.width, box.height)).min() else panic("nothing was measured")
 }
 
+const needed_in_a_turn = ".board svg, .gauge, .prompt, .missed, .tray button"
+
 fn expect_turn_fits(tab: BrowserTab, screen: Screen) {
   tab.resize(screen.0, screen.1)
-  expect_together(tab, screen, ".board svg, .gauge, .prompt, .missed, .tray button")
+  expect_together(tab, screen, needed_in_a_turn)
   expect tab.texts(css(".applause b, .strength b")).size == 4
   expect tab.texts(css(".aids button, .tray > .primary")).size == 4
   expect not tab.overflows_horizontally(css(".gauge, .tray button"))
@@ -84,6 +86,17 @@ test "the news, what I missed and the way on fit a small phone together" {
     expect_turn_fits(tab, screen)
     expect missed(tab).ends_with("but you had 12.") and tab.is_visible("Next exchange")
   }
+}
+
+test "a turn and the news of a bow fit a tablet's window" {
+  set_time_limit(120s)
+  (screen, has_touch) = each(((1024, 721), true), ((800, 661), true), ((800, 730), false))
+  tab = resume([:dance([4, 3, 5])], has_touch: has_touch)
+  tab.resize(screen.0, screen.1)
+  expect_together(tab, screen, needed_in_a_turn)
+  tab.click(css("#bow"))
+  expect missed(tab) == "You had an answer: 5, 1, 2, 1, for 6 stamina."
+  expect_together(tab, screen, needed_in_a_turn)
 }
 
 // The moments that take the most room.
@@ -211,6 +224,19 @@ test "what a friend missed fits beside the advice, or the last news with the lon
     expect_turn_fits(tab, screen)
     expect_names_fit(tab, screen)
   }
+}
+
+test "the last bow fits a tablet's window with names of ten emoji" {
+  set_time_limit(120s)
+  tab = resume_friends(
+    second_wins,
+    first: "🦊".repeat(10),
+    second: "🦅".repeat(10),
+    has_touch: true,
+  )
+  for key in ["enter", "b"] { tab.press(key) }
+  expect tab.is_visible("The closing solo")
+  expect_turn_fits(tab, each((1024, 762), (761, 721)))
 }
 
 test "the hand stays under the finger when a card is laid, and what was missed goes" {
