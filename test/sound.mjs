@@ -3,12 +3,11 @@
 import assert from "node:assert/strict";
 import { test } from "node:test";
 import { withTab } from "./support/chromium.mjs";
+import { movesOf } from "./support/scenes.mjs";
 
 // The moves of deal 16 with Atuq, which the player wins in the tiebreak, with a solo of 18 cards.
-const evening = `435 5121 87873 769744 bow 67 122 4889 14456 bow 998 bow 55 665 3322 99332 bow
-  876 9866 54112 541133 bow 44 777 bow 989 3121 43655 989776 bow`
-  .split(/\s+/)
-  .map(move => (move === "bow" ? "bow_out" : { dance: [...move].map(Number) }));
+const evening = movesOf(`435 5121 87873 769744 bow 67 122 4889 14456 bow 998 bow 55 665 3322 99332 bow
+  876 9866 54112 541133 bow 44 777 bow 989 3121 43655 989776 bow`);
 const firstTurn = evening.slice(0, 1);
 
 // Runs in the page before it loads. It saves an evening, and puts a meter in front of the speakers.
@@ -52,23 +51,6 @@ function prepare({ moves, isMuted, friends }) {
         if (isPeak) heard.pitches.push((at * this.sampleRate) / 4096);
       });
     }
-  };
-
-  window.sleep = seconds => new Promise(resolve => setTimeout(resolve, seconds * 1000));
-  window.until = async find => {
-    for (let tries = 0; tries < 3000; tries++) {
-      if (find()) return find();
-      await sleep(0.01);
-    }
-
-    throw new Error(`never came true: ${find}`);
-  };
-  window.all = selector => [...document.querySelectorAll(selector)];
-  window.shows = text => until(() => document.body.textContent.includes(text));
-  window.press = async label => {
-    const isIt = button => (button.ariaLabel ?? button.textContent).startsWith(label);
-    (await until(() => all("button:enabled:not(.move[aria-pressed=true])").find(isIt))).click();
-    await sleep(0);
   };
 }
 

@@ -21,7 +21,28 @@ function serve(folder) {
   }).listen(0, "127.0.0.1");
 }
 
-// Opens the site, with `prepare(argument)` run ahead of its own scripts, and gives `steps` the tab.
+// Runs in the page before it loads, and gives the tests' code there these ways to drive it.
+function addControls() {
+  window.sleep = seconds => new Promise(resolve => setTimeout(resolve, seconds * 1000));
+  window.until = async find => {
+    for (let tries = 0; tries < 3000; tries++) {
+      if (find()) return find();
+      await sleep(0.01);
+    }
+
+    throw new Error(`never came true: ${find}`);
+  };
+  window.all = selector => [...document.querySelectorAll(selector)];
+  window.shows = text => until(() => document.body?.textContent.includes(text));
+  window.press = async label => {
+    const isIt = button => (button.ariaLabel ?? button.textContent).startsWith(label);
+    (await until(() => all("button:enabled:not(.move[aria-pressed=true])").find(isIt))).click();
+    await sleep(0);
+  };
+}
+
+// Opens the site, with `prepare(argument)` run ahead of its own scripts, and gives `steps` two
+// functions: one that runs code in the tab, and one that sends it a DevTools command.
 export async function withTab(prepare, argument, steps) {
   const server = serve(process.env.SITE);
   await once(server, "listening");
@@ -56,14 +77,17 @@ export async function withTab(prepare, argument, steps) {
     const { targetId } = await send("Target.createTarget", { url: "about:blank" });
     const { sessionId } = await send("Target.attachToTarget", { targetId, flatten: true });
     await send("Page.enable", {}, sessionId);
-    await send("Page.addScriptToEvaluateOnNewDocument", { source: call(prepare, argument) }, sessionId);
+    const source = `${call(addControls)};${call(prepare, argument)}`;
+    await send("Page.addScriptToEvaluateOnNewDocument", { source }, sessionId);
     await send("Page.navigate", { url: `http://127.0.0.1:${server.address().port}/` }, sessionId);
 
     // Runs a function in the page as if a person had set it off, so that sound is allowed.
-    await steps(async (code, value) => {
+    async function inPage(code, value) {
       const options = { expression: call(code, value), awaitPromise: true, returnByValue: true, userGesture: true };
       return (await send("Runtime.evaluate", options, sessionId)).result.value;
-    });
+    }
+
+    await steps(inPage, (method, params) => send(method, params, sessionId));
   } finally {
     await send("Browser.close").catch(() => {});
     await exited;

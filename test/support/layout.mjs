@@ -1,0 +1,80 @@
+// Which windows to try, and what's wrong with the page in one.
+import { turns } from "./scenes.mjs";
+
+// Runs in the page. Finds the last width and the last height before each change in its style sheets.
+function findBreaks() {
+  const rulesOf = parent => [...(parent.cssRules ?? [])].flatMap(rule => [rule, ...rulesOf(rule)]);
+  const queries = [...document.styleSheets].flatMap(rulesOf).map(rule => rule.media?.mediaText ?? "");
+  const breaks = { width: [], height: [] };
+  for (const [feature] of queries.join().matchAll(/\([^()]*\)/g)) {
+    for (const [, size, unit] of feature.matchAll(/([\d.]+)(px|r?em)/g)) {
+      const pixels = size * (unit === "px" ? 1 : 16), isLeast = /min-|(width|height) (<|>=) /.test(feature);
+      breaks[feature.includes("width") ? "width" : "height"].push(isLeast ? Math.ceil(pixels) - 1 : Math.floor(pixels));
+    }
+  }
+
+  return breaks;
+}
+
+// A layout has least room in its shortest window, at its narrowest or its widest. So these are all
+// such corners that README.md promises, including where a window turns from wide to tall.
+export async function tightestWindows(tab) {
+  await tab.show(turns["a first turn"]);
+  const breaks = await tab.inGame(findBreaks);
+  const widths = new Set([360, 844, 1333, 2560, ...breaks.width.flatMap(last => [last, last + 1])]);
+  const heights = new Set([390, 640, 800, 1440, ...breaks.height.map(last => last + 1)]);
+  return [...widths]
+    .flatMap(width => [...heights, width - 1, width].map(height => [width, height]))
+    .filter(([width, height]) => (width >= 360 && height >= 640) || (width >= 844 && height >= 390));
+}
+
+// Runs in the page, and lists whatever is cut off, out of reach or run together.
+function findFaults(width, height) {
+  Object.assign(frameElement, { width, height });
+
+  const faults = [], root = document.documentElement;
+  const boxOf = it => it.getBoundingClientRect();
+  const named = element => `${element.localName}.${element.classList} "${element.textContent.slice(0, 24)}"`;
+  const overlap = (a, b) => Math.min(a.right, b.right) - Math.max(a.left, b.left) > 0.5
+    && Math.min(a.bottom, b.bottom) - Math.max(a.top, b.top) > 0.5;
+
+  if (root.scrollWidth > root.clientWidth) faults.push("it scrolls sideways");
+  if (root.scrollHeight > root.clientHeight) faults.push("it scrolls up and down");
+
+  const parts = all("button, .gauge, .board, .sash, .prompt, .missed, .verdict > :not(.row)");
+  parts.forEach((part, at) => {
+    const box = boxOf(part);
+    if (box.left < -0.5 || box.right > root.clientWidth + 0.5 || box.top + scrollY < 0) {
+      faults.push(`${named(part)} is off the page`);
+    }
+
+    for (const other of parts.slice(0, at)) {
+      if (overlap(box, boxOf(other))) faults.push(`${named(part)} overlaps ${named(other)}`);
+    }
+  });
+
+  for (const remark of all(".remark")) {
+    if (boxOf(remark).width > boxOf(remark.ownerSVGElement).width) faults.push(`${named(remark)} is cut off`);
+  }
+
+  if (all(".board .node rect").some(card => boxOf(card).height < 20)) faults.push("the board is too small to read");
+  return faults;
+}
+
+// Shows each scene in each window. Returns each fault once, with the windows that have it.
+export async function faultsIn(tab, scenes, windows) {
+  const found = [];
+  for (const [title, scene] of Object.entries(scenes)) {
+    await tab.show(scene);
+
+    // These drawings take most of the time, and give nothing its size.
+    await tab.inGame(() => all(".scenery > *, .move .picture > *").forEach(it => (it.style.display = "none")));
+    for (const [width, height] of windows) {
+      const faults = await tab.inGame(findFaults, width, height);
+      for (const fault of faults) found.push([`${title}: ${fault}`, `${width}x${height}`]);
+    }
+  }
+
+  return [...Map.groupBy(found, ([fault]) => fault)]
+    .map(([fault, cases]) => `${fault}, in ${cases.length}: ${cases.slice(0, 5).map(([, window]) => window).join(" ")}`);
+}
