@@ -2,7 +2,8 @@
   grid-area: board;
   display: flex;
   flex-direction: column;
-  min-height: 16rem;
+  /* The stage gives it a share of whatever the tray leaves, so it asks only for the least. */
+  min-height: 10rem;
   border: 1px solid var(--line);
   border-radius: 14px;
   background: var(--panel);
@@ -14,8 +15,6 @@ h2 { font: 700 1rem var(--font-heading); }
 svg { flex: 1 1 0; width: 100%; min-height: 0; }
 .band { fill: #fff3dc12; }
 .remark { fill: var(--thread); font: italic 26px var(--font-heading); text-anchor: middle; dominant-baseline: central; }
-
-@media (max-height: 660px) { .board { min-height: 10rem; } }
 
 @media (max-width: 760px), (orientation: portrait), (max-height: 520px) {
   .board { min-height: max(13rem, 31dvh); border: 0; border-radius: 0; background: #221534; }

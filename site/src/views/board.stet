@@ -8,6 +8,9 @@ import ../wording { listed }
 
 const gap = 46
 
+// Room for "bows out" after a name of ten emoji.
+const widest_remark = 450
+
 // While a sequence is being danced it's still the reply, and the one before it is the call.
 live settled = game.shown.sequences.size - Int(game.beat is not none)
 live call: List<Card> = game.shown.sequences.get(@settled - 1) else []
@@ -28,6 +31,12 @@ fn described(side: Side) -> Text { "{game.label_of(side)}: {listed(cards_of(side
 
 pub view Board() {
   live width = (if @call.is_empty() { max(@reply.size, 1) } else { @call.size + 1 }) * column_width
+  live has_remark = game.phase is :bowed or (@call.is_empty() and @reply.is_empty())
+  live frame = if @has_remark and game.friends is not none {
+    max(@width, widest_remark)
+  } else {
+    @width
+  }
 
   <section class="board">
     <header>
@@ -38,7 +47,7 @@ pub view Board() {
       </p>
     </header>
     <svg
-      viewBox="0 -6 {@width} {2 * lane_height + gap + 12}"
+      viewBox="{(@width - @frame) / 2} -6 {@frame} {2 * lane_height + gap + 12}"
       role="img"
       aria-label="{described(:rival)} {described(:you)}"
     >

@@ -23,7 +23,7 @@
 }
 h2 { font: 700 clamp(1.4rem, 3vw, 2.1rem) var(--font-heading); }
 /* The longest name has to leave this on one line, or there's no room for the cards. */
-.verdict h2.friend { font-size: clamp(1.2rem, 2.3vw, 1.7rem); }
+.verdict h2.friend { font-size: clamp(1.2rem, 2.3vw, 1.55rem); }
 .verdict p { margin: .2rem 0; color: var(--gold); font-size: 1.1rem; }
 .verdict svg { width: 100%; height: clamp(4.5rem, 10vw, 7.5rem); }
 @media (min-height: 521px) { .with-cards .verdict svg { max-height: calc(100dvh - 29rem); } }

@@ -42,6 +42,12 @@ small { color: inherit; font-size: .8rem; font-weight: 400; }
   .primary { align-self: stretch; }
 }
 
+/* The news of a bow can take three lines, which mustn't crowd out the board. */
+@media (max-width: 1060px) and (max-height: 720px) {
+  .prompt { font-size: 1.05rem; }
+  .missed { font-size: .9rem; }
+}
+
 /* A short laptop window has one row of buttons, and smaller cards. */
 @media (760px < width <= 1060px) and (520px < height <= 630px) {
   .tray { grid-template-columns: minmax(0, 28rem) minmax(0, 16rem); row-gap: .7rem; padding-block: .3rem .5rem; }
@@ -57,6 +63,7 @@ small { color: inherit; font-size: .8rem; font-weight: 400; }
   .prompt { font-size: 1.05rem; }
   .missed { font-size: .9rem; }
   .prompt:has(+ .missed) { line-height: 1.1; }
+  #bow { min-height: 2.9rem; padding-block: 0; }
   .hand, .cover { --card-width: min(4.4rem, (var(--tray-width, 100vw) - 2.4rem) / 8); flex-wrap: nowrap; gap: .2rem; }
 }
 @media (max-width: 760px), (max-height: 520px), (max-width: 1060px) and (max-height: 630px) {
