@@ -29,7 +29,7 @@ export async function tightestWindows(tab) {
 }
 
 // Runs in the page, and lists whatever is cut off, out of reach or run together.
-function findFaults(width, height) {
+function findFaults({ width, height, mayScroll }) {
   Object.assign(frameElement, { width, height });
 
   const faults = [], root = document.documentElement;
@@ -39,7 +39,7 @@ function findFaults(width, height) {
     && Math.min(a.bottom, b.bottom) - Math.max(a.top, b.top) > 0.5;
 
   if (root.scrollWidth > root.clientWidth) faults.push("it scrolls sideways");
-  if (root.scrollHeight > root.clientHeight) faults.push("it scrolls up and down");
+  if (root.scrollHeight > root.clientHeight && !mayScroll) faults.push("it scrolls up and down");
 
   const parts = all("button, .gauge, .board, .sash, .prompt, .missed, .verdict > :not(.row)");
   parts.forEach((part, at) => {
@@ -53,6 +53,34 @@ function findFaults(width, height) {
     }
   });
 
+  // Each run of words, without the spaces around it or the room above and below its letters.
+  const runs = [], texts = document.createTreeWalker(document.body, NodeFilter.SHOW_TEXT);
+  for (let text; (text = texts.nextNode()); ) {
+    const element = text.parentElement, range = new Range();
+    if (!text.data.trim() || element.closest("svg") || !element.checkVisibility({ visibilityProperty: true })) continue;
+    range.setStart(text, text.data.search(/\S/));
+    range.setEnd(text, text.data.trimEnd().length);
+    const isFriendsName = element.matches(".as-friends :is(.gauge strong, .woven .name)");
+    for (const { left, right, top, bottom, height } of isFriendsName ? [boxOf(element)] : range.getClientRects()) {
+      runs.push({ element, left, right, top: top + height / 4, bottom: bottom - height / 4 });
+    }
+  }
+
+  runs.forEach((run, at) => {
+    const holder = boxOf(run.element.closest("button, strong, .gauge, .sash li, .board, .verdict, body"));
+    const isTag = run.element.matches(".price");
+    if (run.left < holder.left - 0.5 || run.right > holder.right + 0.5 || run.bottom > holder.bottom || (run.top < holder.top && !isTag)) {
+      faults.push(`${named(run.element)} runs out of its place`);
+    }
+
+    const margin = run.element.closest(".gauge") ? 3 : 0;
+    for (const other of runs.slice(0, at)) {
+      if (overlap({ ...run, left: run.left - margin, right: run.right + margin }, other)) {
+        faults.push(`${named(run.element)} runs into ${named(other.element)}`);
+      }
+    }
+  });
+
   for (const remark of all(".remark")) {
     if (boxOf(remark).width > boxOf(remark.ownerSVGElement).width) faults.push(`${named(remark)} is cut off`);
   }
@@ -62,7 +90,7 @@ function findFaults(width, height) {
 }
 
 // Shows each scene in each window. Returns each fault once, with the windows that have it.
-export async function faultsIn(tab, scenes, windows) {
+export async function faultsIn(tab, scenes, windows, { mayScroll = false } = {}) {
   const found = [];
   for (const [title, scene] of Object.entries(scenes)) {
     await tab.show(scene);
@@ -70,7 +98,7 @@ export async function faultsIn(tab, scenes, windows) {
     // These drawings take most of the time, and give nothing its size.
     await tab.inGame(() => all(".scenery > *, .move .picture > *").forEach(it => (it.style.display = "none")));
     for (const [width, height] of windows) {
-      const faults = await tab.inGame(findFaults, width, height);
+      const faults = await tab.inGame(findFaults, { width, height, mayScroll });
       for (const fault of faults) found.push([`${title}: ${fault}`, `${width}x${height}`]);
     }
   }

@@ -48,11 +48,13 @@ export const solos = {
 
 // The game is shown in a frame, which is its window as far as styles go. A frame changes size at
 // once, where a real window takes a repaint.
-export function withScenes({ hasTouch = false }, steps) {
+export function withScenes({ hasTouch = false, fontSize = 16 }, steps) {
   return withTab(() => {}, null, async (inPage, send) => {
     await inPage(() => shows("Choose your rival"));
     await send("Emulation.setEmulatedMedia", { features: [{ name: "prefers-reduced-motion", value: "reduce" }] });
+    await send("Emulation.setDeviceMetricsOverride", { width: 1280, height: 1280, deviceScaleFactor: 1, mobile: false });
     await send("Emulation.setTouchEmulationEnabled", { enabled: hasTouch });
+    await send("Page.setFontSizes", { fontSizes: { standard: fontSize } });
 
     // The page's policy would refuse the `eval` that takes a test's code into the frame.
     await send("Page.setBypassCSP", { enabled: true });
@@ -72,6 +74,19 @@ export function withScenes({ hasTouch = false }, steps) {
       }, presses);
     }
 
-    await steps({ show, inGame, send });
+    // Scrolls up or down to a button and clicks its middle, which misses one that's out of reach.
+    async function click(label) {
+      const point = await inGame(label => {
+        const button = all("button").find(it => it.textContent.startsWith(label));
+        scrollBy(0, button.getBoundingClientRect().top - innerHeight / 2);
+        const { x, y, width, height } = button.getBoundingClientRect();
+        return { x: x + width / 2, y: y + height / 2 };
+      }, label);
+      for (const type of ["mousePressed", "mouseReleased"]) {
+        await send("Input.dispatchMouseEvent", { type, ...point, button: "left", clickCount: 1 });
+      }
+    }
+
+    await steps({ fontSize, show, click, inGame, send });
   });
 }
