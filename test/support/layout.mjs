@@ -2,13 +2,13 @@
 import { turns } from "./scenes.mjs";
 
 // Runs in the page. Finds the last width and the last height before each change in its style sheets.
-function findBreaks() {
+function findBreaks(fontSize) {
   const rulesOf = parent => [...(parent.cssRules ?? [])].flatMap(rule => [rule, ...rulesOf(rule)]);
   const queries = [...document.styleSheets].flatMap(rulesOf).map(rule => rule.media?.mediaText ?? "");
   const breaks = { width: [], height: [] };
   for (const [feature] of queries.join().matchAll(/\([^()]*\)/g)) {
     for (const [, size, unit] of feature.matchAll(/([\d.]+)(px|r?em)/g)) {
-      const pixels = size * (unit === "px" ? 1 : 16), isLeast = /min-|(width|height) (<|>=) /.test(feature);
+      const pixels = size * (unit === "px" ? 1 : fontSize), isLeast = /min-|(width|height) (<|>=) /.test(feature);
       breaks[feature.includes("width") ? "width" : "height"].push(isLeast ? Math.ceil(pixels) - 1 : Math.floor(pixels));
     }
   }
@@ -20,7 +20,7 @@ function findBreaks() {
 // such corners that README.md promises, including where a window turns from wide to tall.
 export async function tightestWindows(tab) {
   await tab.show(turns["a first turn"]);
-  const breaks = await tab.inGame(findBreaks);
+  const breaks = await tab.inGame(findBreaks, tab.fontSize);
   const widths = new Set([360, 844, 1333, 2560, ...breaks.width.flatMap(last => [last, last + 1])]);
   const heights = new Set([390, 640, 800, 1440, ...breaks.height.map(last => last + 1)]);
   return [...widths]
@@ -29,7 +29,7 @@ export async function tightestWindows(tab) {
 }
 
 // Runs in the page, and lists whatever is cut off, out of reach or run together.
-function findFaults({ width, height, mayScroll }) {
+function findFaults({ width, height, fontSize, mayScroll }) {
   Object.assign(frameElement, { width, height });
 
   const faults = [], root = document.documentElement;
@@ -38,13 +38,14 @@ function findFaults({ width, height, mayScroll }) {
   const overlap = (a, b) => Math.min(a.right, b.right) - Math.max(a.left, b.left) > 0.5
     && Math.min(a.bottom, b.bottom) - Math.max(a.top, b.top) > 0.5;
 
-  if (root.scrollWidth > root.clientWidth) faults.push("it scrolls sideways");
+  const front = document.querySelector(":modal, :popover-open") ?? document.body;
+  if ([root, front].some(it => it.scrollWidth > it.clientWidth)) faults.push("it scrolls sideways");
   if (root.scrollHeight > root.clientHeight && !mayScroll) faults.push("it scrolls up and down");
 
-  const parts = all("button, .gauge, .board, .sash, .prompt, .missed, .verdict > :not(.row)");
+  const parts = [...front.querySelectorAll("button, input, .gauge, .board, .sash, .prompt, .missed, .verdict > :not(.row)")];
   parts.forEach((part, at) => {
     const box = boxOf(part);
-    if (box.left < -0.5 || box.right > root.clientWidth + 0.5 || box.top + scrollY < 0) {
+    if (box.left < -0.5 || box.right > root.clientWidth + 0.5 || box.top + scrollY + front.scrollTop < 0) {
       faults.push(`${named(part)} is off the page`);
     }
 
@@ -54,12 +55,13 @@ function findFaults({ width, height, mayScroll }) {
   });
 
   // Each run of words, without the spaces around it or the room above and below its letters.
-  const runs = [], texts = document.createTreeWalker(document.body, NodeFilter.SHOW_TEXT);
+  const runs = [], texts = document.createTreeWalker(front, NodeFilter.SHOW_TEXT);
   for (let text; (text = texts.nextNode()); ) {
     const element = text.parentElement, range = new Range();
     if (!text.data.trim() || element.closest("svg") || !element.checkVisibility({ visibilityProperty: true })) continue;
     range.setStart(text, text.data.search(/\S/));
     range.setEnd(text, text.data.trimEnd().length);
+    if (parseFloat(getComputedStyle(element).fontSize) < 0.59 * fontSize) faults.push(`${named(element)} is too small`);
     const isFriendsName = element.matches(".as-friends :is(.gauge strong, .woven .name)");
     for (const { left, right, top, bottom, height } of isFriendsName ? [boxOf(element)] : range.getClientRects()) {
       runs.push({ element, left, right, top: top + height / 4, bottom: bottom - height / 4 });
@@ -67,7 +69,7 @@ function findFaults({ width, height, mayScroll }) {
   }
 
   runs.forEach((run, at) => {
-    const holder = boxOf(run.element.closest("button, strong, .gauge, .sash li, .board, .verdict, body"));
+    const holder = boxOf(run.element.closest("button, strong, .gauge, .sash li, .board, .verdict, dialog > *, :popover-open, body"));
     const isTag = run.element.matches(".price");
     if (run.left < holder.left - 0.5 || run.right > holder.right + 0.5 || run.bottom > holder.bottom || (run.top < holder.top && !isTag)) {
       faults.push(`${named(run.element)} runs out of its place`);
@@ -85,8 +87,13 @@ function findFaults({ width, height, mayScroll }) {
     if (boxOf(remark).width > boxOf(remark.ownerSVGElement).width) faults.push(`${named(remark)} is cut off`);
   }
 
+  // The board is scaled to fit, so its words have to grow in its own units.
+  for (const text of all(".board :is(.label, .step, .node) text")) {
+    if (parseFloat(getComputedStyle(text).fontSize) < 0.9 * fontSize) faults.push("the board's words don't grow");
+  }
+
   if (all(".board .node rect").some(card => boxOf(card).height < 20)) faults.push("the board is too small to read");
-  return faults;
+  return [...new Set(faults)];
 }
 
 // Shows each scene in each window. Returns each fault once, with the windows that have it.
@@ -97,10 +104,12 @@ export async function faultsIn(tab, scenes, windows, { mayScroll = false } = {})
 
     // These drawings take most of the time, and give nothing its size.
     await tab.inGame(() => all(".scenery > *, .move .picture > *").forEach(it => (it.style.display = "none")));
-    for (const [width, height] of windows) {
-      const faults = await tab.inGame(findFaults, { width, height, mayScroll });
-      for (const fault of faults) found.push([`${title}: ${fault}`, `${width}x${height}`]);
-    }
+
+    const trials = windows.map(([width, height]) => ({ width, height, fontSize: tab.fontSize, mayScroll }));
+    const results = await tab.inGame(`trials => trials.map(${findFaults})`, trials);
+    results.forEach((faults, at) => {
+      for (const fault of faults) found.push([`${title}: ${fault}`, windows[at].join("x")]);
+    });
   }
 
   return [...Map.groupBy(found, ([fault]) => fault)]

@@ -46,6 +46,15 @@ export const solos = {
   "a friend's solo": between(emoji, 16, tiebreak, "Show", "Bow out", "The closing solo"),
 };
 
+// What comes before an evening, or lies over one.
+export const others = {
+  "the first screen": { ...turns["a covered turn"], presses: [] },
+  "how to play": against("fox", 16, "435", "How to play"),
+  "the friends' names": { ...turns["a first turn"], presses: ["Two dancers"] },
+  "giving up an evening": { ...turns["a covered turn"], presses: ["Gentle"] },
+  "a failed save": { ...against("fox", 16, "435", "Bow out"), isFull: true },
+};
+
 // The game is shown in a frame, which is its window as far as styles go. A frame changes size at
 // once, where a real window takes a repaint.
 export function withScenes({ hasTouch = false, fontSize = 16 }, steps) {
@@ -62,16 +71,24 @@ export function withScenes({ hasTouch = false, fontSize = 16 }, steps) {
       return inPage(source => frames[0].eval(source), `(${code})(...${JSON.stringify(values)})`);
     }
 
-    async function show({ evening, presses }, [width, height] = [1280, 720]) {
-      await inPage(({ evening, width, height }) => new Promise(onload => {
+    async function show({ evening, presses, isFull }, [width, height] = [1280, 720]) {
+      await inPage(({ evening, isFull, width, height }) => new Promise(onload => {
+        localStorage.clear();
         localStorage.evening = JSON.stringify(evening);
+        for (let size = 1 << 23; isFull && size > 0; size >>= 1) {
+          try {
+            localStorage.filler = (localStorage.filler ?? "") + "x".repeat(size);
+          } catch {}
+        }
+
         const frame = Object.assign(document.createElement("iframe"), { src: "/", width, height, onload });
         frame.style = "display: block; border: 0";
         document.body.replaceChildren(frame);
-      }).then(() => {}), { evening, width, height });
-      await inGame(async presses => {
+      }).then(() => {}), { evening, isFull, width, height });
+      await inGame(async (presses, isFull) => {
         for (const label of presses) await press(label);
-      }, presses);
+        if (isFull) await shows("Dismiss");
+      }, presses, isFull);
     }
 
     // Scrolls up or down to a button and clicks its middle, which misses one that's out of reach.
