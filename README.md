@@ -4,7 +4,9 @@ A card duel after the scissor dance contests of the Andes. Echo the rises, falls
 
 Click cards to lay them, click one again to take it back, and press **Dance**, or **Bow out**. **Hint** lays your cheapest answer. By keyboard, 1 to 9 lay a card, Backspace takes one back, Enter dances, H hints and B bows out. Enter dances cards that were clicked or hinted too, since Dance takes the focus as soon as they can be danced. If you then Tab to a card or a button, Enter or Space presses that one.
 
-A turn and the closing solo each fit without scrolling in any window that's at least 360 by 640, or at least 844 by 390. The gauges and the sash shorten a friend's name if they have to. Anything smaller may scroll. Where there's least room, the two dancers give their place to the board.
+With the browser's standard font of 16 pixels, a turn and the closing solo each fit without scrolling in any window that's at least 360 by 640, or at least 844 by 390. The gauges and the sash shorten a friend's name if they have to. Where there's least room, the two dancers give their place to the board. A smaller window may scroll, and so may a page with a name that's wider than ten emoji, or with the warning of a failed save.
+
+The text grows with the browser's font. With one of up to 24 pixels, those same windows may scroll up and down, but never sideways, and every card, button and gauge stays whole.
 
 It's a page of HTML and SVG, written in Stet. Stet's pages are experimental, and this one has been tried only in Chromium.
 

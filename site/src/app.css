@@ -7,10 +7,14 @@ header button:hover { background: var(--line); }
 h1 { margin-inline-end: auto; font-size: clamp(1rem, 4vw, 1.25rem); }
 
 /* A phone held sideways has an upright one's stage and tray, side by side. */
-@media (min-width: 720px) and (max-height: 520px) {
+@media (min-width: 45rem) and (max-height: 32.5rem) {
   .duel {
-    --tray-width: max(25rem, 47vw);
     display: grid;
-    grid-template: 1fr auto / minmax(0, 1fr) var(--tray-width);
+    grid-template: 1fr auto / minmax(0, 1fr) max(25rem, 47vw);
   }
+}
+
+@media (width < 22.5rem) {
+  header { flex-wrap: wrap; justify-content: center; padding-inline: 0; }
+  h1 { flex-basis: 100%; text-align: center; }
 }

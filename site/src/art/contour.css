@@ -1,12 +1,18 @@
 text { text-anchor: middle; dominant-baseline: central; font-weight: 700; }
 .step, .node, .label { animation: appear .2s; }
+
+/* The drawing is scaled to fit its place. Within it, words follow the browser's font size, as far as
+   there's room. That's `medium`, since a rem also grows with the window. */
+.step, .node, .label { font-size: medium; }
+.jump, .label text { font-size: clamp(15px, .9375em, 22.5px); font-weight: 400; }
+
 .step path { stroke: var(--thread); stroke-width: 4; }
-.jump { fill: var(--faded); font-size: 15px; font-weight: 400; }
+.jump { fill: var(--faded); }
 .slip path { stroke: #ff4d3d; stroke-dasharray: 3 3; }
 .slip .jump { fill: var(--wrong); }
 
 .node rect { fill: var(--thread); transition: scale .15s; }
-.node text { fill: var(--ink); font-size: 22px; }
+.node text { fill: var(--ink); font-size: clamp(22px, 1.375em, 30px); }
 .on-beat rect { fill: var(--gold); scale: 1.25; }
 .blank { opacity: .55; }
 .blank rect { fill: none; stroke: var(--thread); stroke-width: 1.5; stroke-dasharray: 4 3; }
@@ -15,6 +21,6 @@ text { text-anchor: middle; dominant-baseline: central; font-weight: 700; }
 .label { color: var(--wool); }
 .added { color: var(--gold); }
 .label path { fill: none; stroke: currentColor; stroke-width: 2.2; stroke-linecap: round; stroke-linejoin: round; }
-.label text { fill: currentColor; font-size: 15px; font-weight: 400; }
+.label text { fill: currentColor; }
 
 @keyframes appear { from { opacity: 0; } }

@@ -2,8 +2,6 @@
   grid-area: board;
   display: flex;
   flex-direction: column;
-  /* The stage gives it a share of whatever the tray leaves, so it asks only for the least. */
-  min-height: 10rem;
   border: 1px solid var(--line);
   border-radius: 14px;
   background: var(--panel);
@@ -12,13 +10,18 @@ header { display: flex; gap: .5rem; align-items: baseline; justify-content: spac
 h2 { font: 700 1rem var(--font-heading); }
 .stake { margin: 0; color: var(--faded); font-size: .85rem; }
 .stake b { color: var(--gold); font-size: 1.1rem; }
-svg { flex: 1 1 0; width: 100%; min-height: 0; }
+/* The stage gives the board a share of whatever the tray leaves, so it asks only for the least. */
+svg { flex: 1 1 0; width: 100%; min-height: 10.25rem; }
 .band { fill: #fff3dc12; }
 .remark { fill: var(--thread); font: italic 26px var(--font-heading); text-anchor: middle; dominant-baseline: central; }
 
-@media (max-width: 760px), (orientation: portrait), (max-height: 520px) {
+@media (max-width: 47.5rem), (orientation: portrait), (max-height: 32.5rem) {
   .board { min-height: max(13rem, 31dvh); border: 0; border-radius: 0; background: #221534; }
   header { padding-top: .2rem; }
   h2 { font-size: .88rem; }
 }
-@media (max-width: 760px) and (max-height: 660px), (max-height: 430px) { .board { min-height: 10rem; } }
+@media (max-width: 47.5rem) and (max-height: 41.25rem), (max-height: 26.875rem) { .board { min-height: auto; } }
+@media (width < 22.5rem) {
+  .board { min-height: auto; }
+  header { flex-wrap: wrap; row-gap: 0; }
+}

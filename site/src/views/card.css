@@ -32,9 +32,9 @@ b { font-size: 1.6rem; line-height: 1.05; }
 }
 .cloth .move { grid-area: all; visibility: hidden; }
 
-@media (max-width: 760px), (max-height: 520px), (max-width: 1060px) and (max-height: 630px) {
+@media (max-width: 47.5rem), (max-height: 32.5rem), (max-width: 66.25rem) and (max-height: 39.375rem) {
   .picture { aspect-ratio: 3 / 4; }
   .caption { justify-content: center; }
   .name { display: none; }
 }
-@media (max-height: 695px) { .picture { aspect-ratio: 1 / 1.1; } }
+@media (max-height: 43.4375rem) { .picture { aspect-ratio: 1 / 1.1; } }

@@ -14,6 +14,7 @@
 p { display: flex; align-items: baseline; justify-content: space-between; margin: 0; line-height: 1.25; white-space: nowrap; }
 strong { overflow: hidden; text-overflow: ellipsis; color: var(--thread); font: 700 1.45em var(--font-heading); }
 b { color: var(--wool); }
+.strength { flex-wrap: wrap; column-gap: .3rem; }
 .applause { padding-inline-start: .3rem; }
 .applause b { color: var(--gold); font-size: 1.7em; }
 
@@ -24,5 +25,5 @@ b { color: var(--wool); }
 .ends-group:not(:last-child) { margin-inline-end: 4px; }
 .backs i { width: .6em; height: .85em; border: 1px solid var(--thread); border-radius: 2px; background: var(--cloth); }
 
-@media (max-width: 1060px), (max-height: 520px) { .gauge { padding-inline: .5rem; font-size: .75rem; } }
-@media (max-width: 760px), (orientation: portrait), (max-height: 520px) { .gauge { gap: .1rem; margin: .3rem .3rem 0; padding-block: .1rem .3rem; } }
+@media (max-width: 66.25rem), (max-height: 32.5rem) { .gauge { padding-inline: .5rem; font-size: .75rem; } }
+@media (max-width: 47.5rem), (orientation: portrait), (max-height: 32.5rem) { .gauge { gap: .1rem; margin: .3rem .3rem 0; padding-block: .1rem .3rem; } }

@@ -35,7 +35,11 @@ svg { height: 1.5rem; min-width: 0; }
 .friend .won { margin-inline-end: 2px; }
 polyline { fill: none; stroke: var(--gold); stroke-width: 3; stroke-linecap: round; stroke-linejoin: round; }
 
-@media (max-width: 760px), (max-height: 520px) {
-  li { height: 1.25rem; font-size: .66rem; }
+@media (max-width: 47.5rem), (max-height: 32.5rem) {
+  /* A panel is as wide as its words, and those that don't fit begin a second row. */
+  .sash { flex-wrap: wrap; }
+  li { min-width: auto; height: 1.25rem; font-size: .66rem; }
+  .friend { min-width: 3rem; }
   svg { display: none; }
 }
+@media (width < 22.5rem) { li { flex-basis: 24%; } }

@@ -19,9 +19,9 @@
 .picture { position: absolute; bottom: 0; width: 100%; max-height: 100%; overflow: visible; }
 
 /* In a short window the board needs the room more than the musicians do. */
-@media (max-height: 720px) { .stage { grid-template-rows: auto 1fr .5rem; } }
+@media (max-height: 45rem) { .stage { grid-template-rows: auto 1fr .5rem; } }
 
-@media (max-width: 760px), (orientation: portrait), (max-height: 520px) {
+@media (max-width: 47.5rem), (orientation: portrait), (max-height: 32.5rem) {
   .stage {
     grid-template:
       "your-gauge rival-gauge" auto
@@ -35,7 +35,13 @@
 }
 
 /* Where the dancers would be too small to make out, the board takes their place. */
-@media (max-width: 760px) and (max-height: 660px), (max-height: 430px) {
+@media (max-width: 47.5rem) and (max-height: 41.25rem), (max-height: 26.875rem) {
   .stage { grid-template-rows: auto .3rem 1fr; }
+  .dancer { display: none; }
+}
+
+@media (width < 22.5rem) {
+  .stage { grid-template: "your-gauge" auto "rival-gauge" auto "." .3rem "board" 1fr / minmax(0, 1fr); }
+  .backdrop { grid-area: 1 / 1 / 4 / 2; }
   .dancer { display: none; }
 }
