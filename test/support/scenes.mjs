@@ -56,11 +56,15 @@ export const others = {
 };
 
 // The game is shown in a frame, which is its window as far as styles go. A frame changes size at
-// once, where a real window takes a repaint.
-export function withScenes({ hasTouch = false, fontSize = 16 }, steps) {
+// once, where a real window takes a repaint. A contrast theme is "light" or "dark".
+export function withScenes({ hasTouch = false, fontSize = 16, contrastTheme }, steps) {
   return withTab(() => {}, null, async (inPage, send) => {
     await inPage(() => shows("Choose your rival"));
-    await send("Emulation.setEmulatedMedia", { features: [{ name: "prefers-reduced-motion", value: "reduce" }] });
+    const features = Object.entries({
+      "prefers-reduced-motion": "reduce",
+      ...(contrastTheme && { "forced-colors": "active", "prefers-color-scheme": contrastTheme }),
+    });
+    await send("Emulation.setEmulatedMedia", { features: features.map(([name, value]) => ({ name, value })) });
     await send("Emulation.setDeviceMetricsOverride", { width: 1280, height: 1280, deviceScaleFactor: 1, mobile: false });
     await send("Emulation.setTouchEmulationEnabled", { enabled: hasTouch });
     await send("Page.setFontSizes", { fontSizes: { standard: fontSize } });

@@ -1,0 +1,23 @@
+#!/usr/bin/env node
+// Words and icons can be read, in the page's own colors and in a contrast theme.
+import assert from "node:assert/strict";
+import { test } from "node:test";
+import { marksIn, unreadable } from "./support/contrast.mjs";
+import { against, withScenes } from "./support/scenes.mjs";
+
+const timeout = 300_000;
+
+for (const contrastTheme of ["light", "dark"]) {
+  test(`the shape, its costs and Sound can be read in a ${contrastTheme} contrast theme`, { timeout }, () => withScenes({ contrastTheme }, async tab => {
+    const textsOf = (marks, place) => marks.filter(it => it.text && it.place.includes(place)).map(it => it.text).join(" ");
+    await tab.show(against("fox", 16, "435 5121 87873"));
+    const before = await marksIn(tab);
+    assert.equal(await tab.inGame(() => all("[aria-label=Sound]")[0].ariaPressed), "true");
+    assert.deepEqual([textsOf(before, ".label"), textsOf(before, ".jump")], ["fall rise fall fall any", "1 1 1 4"]);
+
+    await tab.inGame(() => press("Hint"));
+    const after = await marksIn(tab);
+    assert.equal(textsOf(after, ".jump"), "1 1 1 4 1 3 2 3 0");
+    assert.deepEqual(unreadable([...before, ...after]), []);
+  }));
+}
