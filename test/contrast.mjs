@@ -3,7 +3,7 @@
 import assert from "node:assert/strict";
 import { test } from "node:test";
 import { marksIn, unreadable } from "./support/contrast.mjs";
-import { against, withScenes } from "./support/scenes.mjs";
+import { against, others, solos, turns, withScenes } from "./support/scenes.mjs";
 
 const timeout = 300_000;
 
@@ -19,5 +19,42 @@ for (const contrastTheme of ["light", "dark"]) {
     const after = await marksIn(tab);
     assert.equal(textsOf(after, ".jump"), "1 1 1 4 1 3 2 3 0");
     assert.deepEqual(unreadable([...before, ...after]), []);
+  }));
+}
+
+const scenes = {
+  ...turns,
+  ...solos,
+  ...others,
+  "an opening": against("hummingbird", 16, "435", "Bow out", "Next"),
+  "a slip": against("hummingbird", 16, "435", "1,", "9,"),
+  "sound off": against("fox", 16, "435", "Sound"),
+};
+
+// Lets a solo lay its second card, and then keeps it from going on between two pictures.
+async function stopTime() {
+  const later = setTimeout;
+  if (all(".verdict").length === 0) return;
+  await until(() => all(".node").length > 1);
+  window.setTimeout = () => 0;
+  await new Promise(resolve => later(resolve, 1000));
+}
+
+for (const contrastTheme of ["light", "dark"]) {
+  test(`every screen can be read in a ${contrastTheme} contrast theme`, { timeout }, () => withScenes({ contrastTheme }, async tab => {
+    const marks = [];
+    for (const scene of Object.values(scenes)) {
+      await tab.show(scene, [1000, 800]);
+      await tab.inGame(stopTime);
+      marks.push(...(await marksIn(tab)));
+    }
+
+    // Sound goes on and then off, under the pointer.
+    for (const _ of ["on", "off"]) {
+      await tab.click("Sound");
+      marks.push(...(await marksIn(tab)));
+    }
+
+    assert.deepEqual(unreadable(marks), []);
   }));
 }

@@ -95,15 +95,16 @@ export function withScenes({ hasTouch = false, fontSize = 16, contrastTheme }, s
       }, presses, isFull);
     }
 
-    // Scrolls up or down to a button and clicks its middle, which misses one that's out of reach.
+    // Scrolls up or down to a button and clicks its middle, which misses one that's out of reach. The
+    // pointer stays there.
     async function click(label) {
       const point = await inGame(label => {
-        const button = all("button").find(it => it.textContent.startsWith(label));
+        const button = all("button").find(it => (it.ariaLabel ?? it.textContent).startsWith(label));
         scrollBy(0, button.getBoundingClientRect().top - innerHeight / 2);
         const { x, y, width, height } = button.getBoundingClientRect();
         return { x: x + width / 2, y: y + height / 2 };
       }, label);
-      for (const type of ["mousePressed", "mouseReleased"]) {
+      for (const type of ["mouseMoved", "mousePressed", "mouseReleased"]) {
         await send("Input.dispatchMouseEvent", { type, ...point, button: "left", clickCount: 1 });
       }
     }
