@@ -6,7 +6,7 @@ Click cards to lay them, click one again to take it back, and press **Dance**, o
 
 With the browser's standard font of 16 pixels, a turn and the closing solo each fit without scrolling in any window that's at least 360 by 640, or at least 844 by 390. The gauges and the sash shorten a friend's name if they have to. Where there's least room, the two dancers give their place to the board. A smaller window may scroll, and so may a page with a name that's wider than ten emoji, or with the warning of a failed save.
 
-The text grows with the browser's font. With one of up to 24 pixels, those same windows may scroll up and down, but never sideways, and every card, button and gauge stays whole.
+The text grows with the browser's font. With one of up to 24 pixels, those same windows may scroll up and down, but never sideways, and every card, button and gauge stays whole. In a contrast theme, light or dark, the page and its board take the theme's colors.
 
 It's a page of HTML and SVG, written in Stet. Stet's pages are experimental, and this one has been tried only in Chromium.
 

@@ -2,9 +2,13 @@
 .page { min-height: 100dvh; outline: none; }
 main { flex: 1; }
 header { display: flex; gap: .25rem; align-items: center; padding: .35rem 1rem; }
-header button { background: none; color: var(--wool); }
-header button:hover { background: var(--line); }
 h1 { margin-inline-end: auto; font-size: clamp(1rem, 4vw, 1.25rem); }
+
+/* In a contrast theme the look gives a pressed button its colors, and the browser wouldn't undo ours. */
+@media not (forced-colors: active) {
+  header button { background: none; color: var(--wool); }
+  header button:hover { background: var(--line); }
+}
 
 /* A phone held sideways has an upright one's stage and tray, side by side. */
 @media (min-width: 45rem) and (max-height: 32.5rem) {

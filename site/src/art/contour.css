@@ -23,4 +23,11 @@ text { text-anchor: middle; dominant-baseline: central; font-weight: 700; }
 .label path { fill: none; stroke: currentColor; stroke-width: 2.2; stroke-linecap: round; stroke-linejoin: round; }
 .label text { fill: currentColor; }
 
+/* A contrast theme changes what's behind a drawing, but not its ink. The cards bring their own. */
+@media (forced-colors: active) {
+  .step, .blank, .label { --thread: CanvasText; --faded: CanvasText; --wrong: CanvasText; color: CanvasText; }
+  .blank { opacity: .75; }
+  .node rect { stroke: CanvasText; }
+}
+
 @keyframes appear { from { opacity: 0; } }

@@ -14,6 +14,7 @@ h2 { font: 700 1rem var(--font-heading); }
 svg { flex: 1 1 0; width: 100%; min-height: 10.25rem; }
 .band { fill: #fff3dc12; }
 .remark { fill: var(--thread); font: italic 26px var(--font-heading); text-anchor: middle; dominant-baseline: central; }
+@media (forced-colors: active) { .remark { fill: CanvasText; } }
 
 @media (max-width: 47.5rem), (orientation: portrait), (max-height: 32.5rem) {
   .board { min-height: max(13rem, 31dvh); border: 0; border-radius: 0; background: #221534; }

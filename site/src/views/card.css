@@ -14,6 +14,7 @@
 @media (hover: hover) { .move:enabled:hover { translate: 0 -3px; } }
 .move[aria-pressed=true]:enabled { translate: 0 -8px; background: var(--gold); }
 .move:disabled { opacity: .55; }
+@media (forced-colors: active) { .move:disabled { opacity: 1; } }
 .picture { display: block; width: 100%; aspect-ratio: 1 / 1.1; border-radius: 6px; background: linear-gradient(#34276e, #8a4470); }
 .caption { display: flex; align-items: baseline; justify-content: space-between; padding: 1px 4px 0; font-size: .72rem; font-weight: 700; }
 b { font-size: 1.6rem; line-height: 1.05; }

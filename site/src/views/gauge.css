@@ -22,6 +22,10 @@ b { color: var(--wool); }
 .pips i { flex: 1; height: .7em; border-radius: 2px; background: var(--line); transition: background .8s; }
 .pips .lit { background: var(--thread); }
 .pips .lit.promised { background: none; box-shadow: inset 0 0 0 1.5px var(--gold); transition-duration: .15s; }
+@media (forced-colors: active) {
+  .pips i { border: 1px solid; }
+  .pips .lit { background: CanvasText; }
+}
 .ends-group:not(:last-child) { margin-inline-end: 4px; }
 .backs i { width: .6em; height: .85em; border: 1px solid var(--thread); border-radius: 2px; background: var(--cloth); }
 

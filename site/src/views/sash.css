@@ -34,6 +34,10 @@ svg { height: 1.5rem; min-width: 0; }
 .friend .name { margin-inline-start: 2px; overflow: hidden; text-overflow: ellipsis; }
 .friend .won { margin-inline-end: 2px; }
 polyline { fill: none; stroke: var(--gold); stroke-width: 3; stroke-linecap: round; stroke-linejoin: round; }
+@media (forced-colors: active) {
+  li { outline: 1px solid; }
+  polyline { stroke: CanvasText; }
+}
 
 @media (max-width: 47.5rem), (max-height: 32.5rem) {
   /* A panel is as wide as its words, and those that don't fit begin a second row. */
