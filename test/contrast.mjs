@@ -58,3 +58,12 @@ for (const contrastTheme of ["light", "dark"]) {
     assert.deepEqual(unreadable(marks), []);
   }));
 }
+
+test("Dismiss can be read, and clears the warning of a failed save", { timeout }, () => withScenes({}, async tab => {
+  await tab.show({ ...against("fox", 16, "435", "5,", "1,", "2,", "1,", "Dance"), isFull: true }, [360, 640]);
+  const marks = await marksIn(tab);
+  assert.deepEqual(marks.map(it => it.text), ["Your changes couldn't be saved on this device.", "Dismiss"]);
+  assert.deepEqual(unreadable(marks), []);
+  await tab.click("Dismiss");
+  await tab.inGame(() => until(() => !document.body.innerText.includes("couldn't be saved")));
+}));
