@@ -1,7 +1,7 @@
 #!/usr/bin/env node
 // Words and icons can be read, in the page's own colors and in a contrast theme.
 import assert from "node:assert/strict";
-import { test } from "node:test";
+import { describe, test } from "node:test";
 import { marksIn, unreadable } from "./support/contrast.mjs";
 import { against, others, solos, turns, withScenes } from "./support/scenes.mjs";
 
@@ -22,6 +22,15 @@ for (const contrastTheme of ["light", "dark"]) {
   }));
 }
 
+test("Dismiss can be read, and clears the warning of a failed save", { timeout }, () => withScenes({}, async tab => {
+  await tab.show({ ...against("fox", 16, "435", "5,", "1,", "2,", "1,", "Dance"), isFull: true }, [360, 640]);
+  const marks = await marksIn(tab);
+  assert.deepEqual(marks.map(it => it.text), ["Your changes couldn't be saved on this device.", "Dismiss"]);
+  assert.deepEqual(unreadable(marks), []);
+  await tab.click("Dismiss");
+  await tab.inGame(() => until(() => !document.body.innerText.includes("couldn't be saved")));
+}));
+
 const scenes = {
   ...turns,
   ...solos,
@@ -40,30 +49,23 @@ async function stopTime() {
   await new Promise(resolve => later(resolve, 1000));
 }
 
-for (const contrastTheme of ["light", "dark"]) {
-  test(`every screen can be read in a ${contrastTheme} contrast theme`, { timeout }, () => withScenes({ contrastTheme }, async tab => {
-    const marks = [];
-    for (const scene of Object.values(scenes)) {
-      await tab.show(scene, [1000, 800]);
-      await tab.inGame(stopTime);
-      marks.push(...(await marksIn(tab)));
-    }
+describe("every screen can be read", { concurrency: true, timeout }, () => {
+  for (const contrastTheme of [undefined, "light", "dark"]) {
+    test(contrastTheme ? `in a ${contrastTheme} contrast theme` : "in the page's own colors", () => withScenes({ contrastTheme }, async tab => {
+      const marks = [];
+      for (const scene of Object.values(scenes)) {
+        await tab.show(scene, [1000, 800]);
+        await tab.inGame(stopTime);
+        marks.push(...(await marksIn(tab)));
+      }
 
-    // Sound goes on and then off, under the pointer.
-    for (const _ of ["on", "off"]) {
-      await tab.click("Sound");
-      marks.push(...(await marksIn(tab)));
-    }
+      // Sound goes on and then off, under the pointer.
+      for (const _ of ["on", "off"]) {
+        await tab.click("Sound");
+        marks.push(...(await marksIn(tab)));
+      }
 
-    assert.deepEqual(unreadable(marks), []);
-  }));
-}
-
-test("Dismiss can be read, and clears the warning of a failed save", { timeout }, () => withScenes({}, async tab => {
-  await tab.show({ ...against("fox", 16, "435", "5,", "1,", "2,", "1,", "Dance"), isFull: true }, [360, 640]);
-  const marks = await marksIn(tab);
-  assert.deepEqual(marks.map(it => it.text), ["Your changes couldn't be saved on this device.", "Dismiss"]);
-  assert.deepEqual(unreadable(marks), []);
-  await tab.click("Dismiss");
-  await tab.inGame(() => until(() => !document.body.innerText.includes("couldn't be saved")));
-}));
+      assert.deepEqual(unreadable(marks), []);
+    }));
+  }
+});

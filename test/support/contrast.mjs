@@ -15,12 +15,15 @@ function hide(kind) {
     cover.dataset.isHidden = "";
   }
 
+  // An emoji has colors of its own, which no style changes.
+  const hasInk = node => node instanceof Text && /[^\s\p{Emoji_Presentation}]/u.test(node.data);
+
   const selector = kind === "words" ? "*" : ".label path, .step path, button:not(.plain) > svg";
   for (const element of front.querySelectorAll(selector)) {
     if (element.closest(":disabled") || !element.checkVisibility({ visibilityProperty: true })) continue;
     if (kind === "drawings") add(element, element, "");
     else if (element.matches("text")) add(element, element, element.textContent);
-    else for (const text of [...element.childNodes].filter(it => it instanceof Text && it.data.trim())) {
+    else for (const text of [...element.childNodes].filter(hasInk)) {
       // No style makes words clear in a contrast theme, so they go in a tag that can be.
       const cover = document.createElement("hidden-words");
       text.replaceWith(cover);
@@ -40,9 +43,10 @@ function showAgain() {
 // Runs in the page. Gives the contrast between two pictures in each box, by WCAG's formulas.
 async function compare(boxes, ...pictures) {
   const [shown, hidden] = await Promise.all(pictures.map(async picture => {
-    const bitmap = await createImageBitmap(new Blob([Uint8Array.from(atob(picture), it => it.charCodeAt())]));
-    const context = new OffscreenCanvas(bitmap.width, bitmap.height).getContext("2d", { willReadFrequently: true });
-    context.drawImage(bitmap, 0, 0);
+    const image = Object.assign(new Image(), { src: `data:image/png;base64,${picture}` });
+    await image.decode();
+    const context = new OffscreenCanvas(image.width, image.height).getContext("2d", { willReadFrequently: true });
+    context.drawImage(image, 0, 0);
     return context;
   }));
 
@@ -51,12 +55,14 @@ async function compare(boxes, ...pictures) {
   return boxes.map(({ x, y, width, height }) => {
     const area = [x, y - 1, width, height + 2].map(it => Math.ceil((it * shown.canvas.width) / innerWidth));
     const [ink, paper] = [shown, hidden].map(it => it.getImageData(...area).data);
-    let contrast = 1;
+    const changes = [];
     for (let at = 0; at < ink.length; at += 4) {
-      contrast = Math.max(contrast, light(ink, at) / light(paper, at), light(paper, at) / light(ink, at));
+      const ratio = light(ink, at) / light(paper, at);
+      if (ratio !== 1) changes.push(Math.max(ratio, 1 / ratio));
     }
 
-    return contrast;
+    // Most of a stroke's pixels are blurred edges, and the very strongest may be over something else.
+    return changes.sort((a, b) => b - a)[Math.floor(changes.length / 10)] ?? 1;
   });
 }
 
