@@ -34,8 +34,9 @@
 .as-condor { --rival-cloth: #7445d1; --rival-trim: #ff5468; --rival-thread: #c9adff; }
 .as-friends { --rival-cloth: #b5309f; --rival-trim: #ffd04a; --rival-thread: #f7a1e8; }
 
-button:not(.primary, .ghost, .plain) { background: #3a2856; }
-button:not(.primary, .ghost, .plain):enabled:hover { background: #4c366f; }
+/* Stet's warnings are outside the page, and have dark words on a light ground. */
+:where(.page) button:not(.primary, .ghost, .plain) { background: #3a2856; }
+:where(.page) button:not(.primary, .ghost, .plain):enabled:hover { background: #4c366f; }
 h1, h2 { margin: 0; }
 dialog { background: #251839; }
 

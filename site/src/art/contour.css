@@ -14,7 +14,7 @@ text { text-anchor: middle; dominant-baseline: central; font-weight: 700; }
 .node rect { fill: var(--thread); transition: scale .15s; }
 .node text { fill: var(--ink); font-size: clamp(22px, 1.375em, 30px); }
 .on-beat rect { fill: var(--gold); scale: 1.25; }
-.blank { opacity: .55; }
+.blank { opacity: .7; }
 .blank rect { fill: none; stroke: var(--thread); stroke-width: 1.5; stroke-dasharray: 4 3; }
 .blank text { fill: var(--thread); font-size: 20px; }
 
@@ -26,8 +26,7 @@ text { text-anchor: middle; dominant-baseline: central; font-weight: 700; }
 /* A contrast theme changes what's behind a drawing, but not its ink. The cards bring their own. */
 @media (forced-colors: active) {
   .step, .blank, .label { --thread: CanvasText; --faded: CanvasText; --wrong: CanvasText; color: CanvasText; }
-  .blank { opacity: .75; }
-  .node rect { stroke: CanvasText; }
+  .slip path, .node rect { stroke: CanvasText; }
 }
 
 @keyframes appear { from { opacity: 0; } }

@@ -15,7 +15,7 @@
 .hand { grid-area: hand; display: flex; flex-wrap: wrap; gap: .9rem .45rem; justify-content: center; }
 .cover { grid-area: hand; }
 #show { grid-area: all; align-self: center; min-height: 2.75rem; max-width: 100%; padding-block: 0; box-shadow: 0 2px 8px #0009; font-size: 1.05rem; white-space: normal; }
-.hand .unfit { opacity: .4; }
+.hand .unfit { opacity: .5; }
 @media (forced-colors: active) { .hand .unfit { opacity: .6; } }
 .price {
   position: absolute;
