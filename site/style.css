@@ -39,6 +39,7 @@
 :where(.page) button:not(.primary, .ghost, .plain):enabled:hover { background: #4c366f; }
 h1, h2 { margin: 0; }
 dialog { background: #251839; }
+dialog h2 { overflow-wrap: anywhere; }
 
 /* These are registered so that the sky can fade from one hour to the next. */
 @property --sky-top { syntax: "<color>"; inherits: true; initial-value: #000; }

@@ -83,6 +83,10 @@ function findFaults({ width, height, fontSize, mayScroll }) {
     }
   });
 
+  for (const field of front.querySelectorAll("input")) {
+    if (boxOf(field).width < 7 * fontSize) faults.push("a field is too narrow to show a name");
+  }
+
   for (const remark of all(".remark")) {
     if (boxOf(remark).width > boxOf(remark.ownerSVGElement).width) faults.push(`${named(remark)} is cut off`);
   }

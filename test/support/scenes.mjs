@@ -51,7 +51,7 @@ export const others = {
   "the first screen": { ...turns["a covered turn"], presses: [] },
   "how to play": against("fox", 16, "435", "How to play"),
   "the friends' names": { ...turns["a first turn"], presses: ["Two dancers"] },
-  "giving up an evening": { ...turns["a covered turn"], presses: ["Gentle"] },
+  "giving up an evening": { ...between(letters, 16, "435"), presses: ["Gentle"] },
   "a failed save": { ...against("fox", 16, "435", "Bow out"), isFull: true },
 };
 

@@ -4,3 +4,5 @@ p { margin: 0; color: var(--faded); }
 label { color: var(--thread); }
 input { color: var(--wool); font-size: 1rem; }
 .refusal { color: var(--wrong); }
+
+@media (width < 22.5rem) { .pair { grid-template-columns: minmax(0, 1fr); } }
