@@ -2,7 +2,7 @@
 
 A card duel after the scissor dance contests of the Andes. Echo the rises, falls and repeats of your rival's cards with any numbers of your own, and then add one more. Play one of three rivals, or a friend on the same screen. Whoever has the most applause at the end of the evening dances a closing solo.
 
-Click cards to lay them, click one again to take it back, and press **Dance**, or **Bow out**. **Hint** lays your cheapest answer. By keyboard, 1 to 9 lay a card, Backspace takes one back, Enter dances, H hints and B bows out. Enter dances cards that were clicked or hinted too, since Dance takes the focus as soon as they can be danced. If you then Tab to a card or a button, Enter or Space presses that one.
+Click cards to lay them, click one again to take it back, and press **Dance**, or **Bow out**. **Hint** lays your cheapest answer. By keyboard, 1 to 9 lay a card, Backspace takes one back, Enter dances, H hints and B bows out. Enter dances cards that were clicked or hinted too, since Dance takes the focus as soon as they can be danced. If you then Tab to a card or a button, Enter or Space presses that one. H and B need a Latin keyboard layout, without Shift. A screen reader finds the rival's cards in the board's label, and isn't told them as they're danced.
 
 With the browser's standard font of 16 pixels, a turn and the closing solo each fit without scrolling in any window that's at least 360 by 640, or at least 844 by 390. The gauges and the sash shorten a friend's name if they have to. Where there's least room, the two dancers give their place to the board. A smaller window may scroll, and so may a page with a name that's wider than ten emoji, or with the warning of a failed save.
 
@@ -11,7 +11,7 @@ The text grows with the browser's font. With one of up to 24 pixels, those same 
 It's a page of HTML and SVG, written in Stet. Stet's pages are experimental, and this one has been tried only in Chromium.
 
     stet run --watch       # serves the page
-    stet test --scripts    # runs the tests, and listens to the page in Chromium
+    stet test --scripts    # runs the tests, and measures and listens to the page in Chromium
     stet prove             # proves the claims
 
 ## The rules
@@ -33,13 +33,13 @@ The browser saves one evening after every move, and an unfinished one is given u
 
 ## Playing a friend
 
-**Play a friend** asks for two names. Spaces around a name are dropped, and a blank one becomes "Dancer 1" or "Dancer 2". A name may have up to 10 characters, counted as a reader sees them, and the two have to differ in more than case.
+**Play a friend** asks for two names. Spaces around a name are dropped, and a blank one becomes "Dancer 1" or "Dancer 2". A name may have up to 10 characters, counted as a reader sees them, and the two have to differ in more than case. Names that only look alike are accepted, and case is compared without Turkish's special rules.
 
 - **The rules are the same.** The first dancer takes the rival's place and cards, on the right, and opens. The second takes yours, on the left. Nobody moves for either.
 - **Every turn begins covered,** until its dancer presses **Show Sol's hand**. Until then nothing can be laid, hinted, danced or conceded. A held key, or the second half of a double click or a double tap, doesn't uncover it. The hand goes as soon as its dancer dances or bows out, and so does the sound of the cards that they laid. Each card does sound as it's laid, so turn sound off if your friend has a good ear.
 - **Each has three hints** for the evening, including any tiebreak. The first press in a turn spends one, whatever it finds, and further presses in that turn are free. The prompt's advice is always free, and so are hints against a rival.
 - **What a friend missed is as secret as their hand,** since they keep those cards, and even "no answer" says something of them. So it waits until they next show their hand, where it begins "When you bowed out", and it goes when they lay a card or bow out again. Covering the turn only hides it, but a reload or a visit to the first screen drops it, even unread. After the evening's last bow there's nothing left to hide, so it comes with the news, and uses their name. It spends no hint.
-- **It's the one saved evening,** from the moment that it begins. However you leave and come back, even by switching to another tab or app, the turn is covered again with nothing laid. A hint is saved before it's given, and counts as playing on in that tab. If the browser has the evening but can't save the hint, it's neither given nor spent, since a reload would win it back.
+- **It's the one saved evening,** from the moment that it begins. However you leave and come back, the turn is covered again with nothing laid. That includes whenever the browser hides the page, as it does for another tab, but not when its window only loses the focus. A hint is saved before it's given, and counts as playing on in that tab. If the browser has the evening but can't save the hint, it's neither given nor spent, since a reload would win it back.
 - **Either winner** can take over the solo, and earns no star. **Rematch** swaps your places, with a new deal and three hints each.
 
 ## What's proved
@@ -96,7 +96,9 @@ Nothing is proved about keeping a hand hidden, since the page does that.
 - Everything on the page. The proofs stop at which advice, verdict or cards are chosen, so the sentences, the figures in them and the buttons' forecasts are only tested. So is calling a step up a rise, and a step down a fall. Page tests read back the board, the gauges, the sash, the prompts and the result. They compare what Hint lays and says with trying every answer, on about a hundred hands.
 - What you missed. Tests bow out of those same hands, and compare the sentence with trying every answer and with what Hint laid. Others read back when it comes and goes, against a rival and between friends, and that it's in the status that a screen reader follows. After every event of every page test, it mustn't be showing while a hand that's still in play is covered.
 - Enter. After drawn clicks and key presses it has to dance exactly the cards that are laid, once.
-- The layout. Crowded turns, with and without what was missed, and both solos are measured at the two smallest sizes and at about twenty larger ones. Nothing that you need may be off the screen, and on a touch screen the cards and the buttons beside them are 44 pixels each way. That's with one set of fonts, and no real phone has been tried.
+- The layout. Crowded turns, with and without what was missed, and both solos are measured at the two smallest sizes and at about twenty larger ones. Nothing that you need may be off the screen, and on a touch screen the cards and the buttons beside them are 44 pixels each way. test/fit.mjs also tries eleven screens at some 200 sizes, on both sides of each change in the style sheets, with a mouse and with touch. That's with one set of typefaces, and no real phone has been tried.
+- Larger fonts. test/fonts.mjs tries those screens, the first screen, the dialogs and the warning in the same way, with fonts of 20 and 24 pixels. Nothing may scroll sideways or lie off the page, and words have to stay large, apart and in their place.
+- Contrast. test/contrast.mjs measures pictures of the screens, in the page's own colors and in Chromium's light and dark contrast themes. Words and figures need 4.5 to 1, and lines, arrows and icons 3 to 1. That leaves out disabled buttons and cards, and no system's real theme has been tried.
 - Saving. Tests leave whole evenings after every move and come back, and take random steps in two tabs, which must lose no saved move. They also try a damaged save and a full store. After every event of every page test, the tab's own list of moves has to replay to the evening on the screen. One save and one shuffle are written out in tests, so that a change to either is noticed.
 - Friends. Tests play a whole evening, and read back the names, hands, hints and solo. While a hand is covered none of its cards may be in the page, and the same moves have to look the same with other cards in both hands. They try held keys, double clicks and double taps on the cover, random steps in two tabs, which must give each friend exactly three hints, and the layout with the names WWWWWWWWWW and MMMMMMMMMM. The rules for names are only tested too. No screen reader has been tried.
 - That a rival always comes to a choice, without a panic, and that each beats a thrifty player more often than the one before. Also what Q'inti's card says: she adds any kind of step, and answers whenever she can afford to. That Kuntur still bows out to save strength, or to win, is tested on three examples.
