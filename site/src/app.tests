@@ -69,6 +69,18 @@ test "Kuntur still bows out with an answer in hand, to save strength or to win t
   expect words(last, ".verdict h2, .verdict p") == "Kuntur takes the closing solo 29 applause to 27"
 }
 
+test "Kuntur is free to bow out of the sixth exchange, if that only ties the evening" {
+  moves = "77 665 9988 99778 bow 11 333 bow 55 223 6698 33544 bow 88 111 bow "
+    + "54 211 4224 76699 655778 bow 12"
+  tab = resume(moves_of(moves), deal: 155, rival: :condor)
+  expect words(tab, ".applause b") == "28 30" and words(tab, ".now") == "Midnight"
+  expect saved(tab).replay() is some(evening) and evening.refusal(:dance([1, 2, 2])) is none
+  wait(1s)
+  expect prompt(tab) == "Kuntur bows out. You win 2 applause!"
+  tab.click("Next exchange")
+  expect words(tab, ".board h2") == "Cockcrow · the tiebreak"
+}
+
 test "each new evening has a new deal, and replaces the saved one at once" {
   tab = first_turn()
   tab.click("Rivals")

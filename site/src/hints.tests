@@ -149,6 +149,18 @@ test "a hint that a reload would win back is neither given nor spent" {
   expect hinted(tab) == ("2 left", "5 1 2 1")
 }
 
+test "a hint that can't be saved leaves the laid cards, and the next card brings back the advice" {
+  tab = resume_friends("435")
+  _ = show(tab, "Luna")
+  lay(tab, [9, 7])
+  tab.set_storage_full(true)
+  tab.press("h")
+  expect prompt(tab) == "This browser can't save a hint just now, so none was spent."
+  expect hinted(tab) == ("3 left", "9 7")
+  lay(tab, [9])
+  expect prompt(tab) == "Now add a step of your own: any card."
+}
+
 test "friends have hints in an evening that the browser has never been able to save" {
   set_time_limit(120s)
   tab = open_tab("/")

@@ -31,6 +31,14 @@ test "a key that's held down lays one card" {
   expect words(tab, ".board .you .node") == "7"
 }
 
+test "H and B do nothing with Shift" {
+  tab = first_turn()
+  for key in ["shift+h", "shift+b"] { tab.press(key) }
+  expect words(tab, ".board .you .node") == "" and saved(tab).moves.size == 1
+  tab.press("b")
+  expect prompt(tab) == "You bow out. Atuq wins 3 applause."
+}
+
 test "keys can't move for the rival" {
   tab = first_turn()
   for key in ["h", "enter", "b", "h", "7"] { tab.press(key) }

@@ -112,6 +112,16 @@ test "it isn't carried into another evening" {
   expect prompt(tab) == "Atuq bows out. You win 18 applause!" and missed(tab) == ""
 }
 
+test "a reload drops it, and the evening goes on from the bow" {
+  tab = first_turn()
+  tab.press("b")
+  expect missed(tab) == "You had an answer: 5, 1, 2, 1, for 6 stamina."
+  tab.reload()
+  tab.click("Continue with Atuq")
+  expect missed(tab) == "" and words(tab, ".woven") == "Atuq +3"
+  expect prompt(tab) == "You open. Lay one, two or three cards, in any shape."
+}
+
 // Bows out, and compares what's said with trying every answer that the page showed, and with what
 // Hint laid. Returns which kind of turn it was.
 fn check_bow(tab: BrowserTab) -> Text {
@@ -216,6 +226,21 @@ test "covering the turn hides it, and showing the hand brings it back" {
   expect is_covered_for(tab, "Luna") and tab.count(css(".missed")) == 0
   _ = show(tab, "Luna")
   expect missed(tab) == lunas_miss
+}
+
+test "it's still there after a friend has read How to play" {
+  tab = after_lunas_bow()
+  _ = show(tab, "Luna")
+  expect missed(tab) == lunas_miss
+  for label in ["How to play", "Got it"] { tab.click(label) }
+  expect missed(tab) == lunas_miss
+}
+
+test "a visit to the first screen drops it, even unread" {
+  tab = after_lunas_bow()
+  for label in ["Rivals", "Continue with Sol and Luna"] { tab.click(label) }
+  expect show(tab, "Luna") == "1 1 2 5 7 7 9 9" and missed(tab) == ""
+  expect words(tab, "#hint small") == "3 left"
 }
 
 // Luna has to answer in the sixth exchange, and bowing out would tie the evening.

@@ -23,9 +23,21 @@ test "a player who has won can interrupt the solo with any moves" {
   expect words(tab, ".node") == "7 1 9 9"
 }
 
+test "the solo shows the last eight cards that are typed, and Encore has none of them" {
+  tab = win()
+  expect prompt(tab) == "The square is yours. Dance any move you like: it costs nothing now."
+  for card in 1..=9 { tab.press("{card}") }
+  expect words(tab, ".node") == "2 3 4 5 6 7 8 9"
+  tab.click("Encore")
+  expect words(tab, ".node") == "7"
+  wait(10s)
+  expect words(tab, ".node") == "3 3 9 8 9 7 7 6"
+}
+
 test "a rival who wins dances the solo alone" {
   tab = lose()
   expect tab.is_visible("Atuq takes the closing solo") and tab.is_visible("47 applause to 18")
+  expect prompt(tab) == "Atuq dances each sequence that you left unanswered."
   expect tab.count(css(".finale.rival .hour-5")) == 1
   expect tab.count(css(".hand button")) == 0
   tab.press("5")

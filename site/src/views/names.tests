@@ -1,5 +1,5 @@
-import test_tabs { css, open_tab, role }
-import ../helpers { first_turn, give_names, is_covered_for, saved, words }
+import test_tabs { BrowserTab, css, open_tab, role }
+import ../helpers { first_turn, give_names, is_covered_for, prompt, saved, words }
 
 with test_tabs
 
@@ -27,6 +27,27 @@ test "names are refused with the reason, and can be mended" {
   expect tab.value("First dancer") == first
   give_names(tab, "Abcdefghij", "Luna")
   expect is_covered_for(tab, "Abcdefghij")
+}
+
+// Whether each field is marked as invalid.
+fn marks(tab: BrowserTab) -> List<Bool> {
+  ["First dancer", "Second dancer"].map(field => tab.attribute(field, "aria-invalid") == "true")
+}
+
+test "the fields that are at fault are marked, until a name is changed" {
+  tab = open_tab("/")
+  give_names(tab, "Sol", "Abcdefghijk")
+  expect marks(tab) == [false, true] and tab.count(css(".refusal")) == 1
+  tab.type("Second dancer", "SOL")
+  expect marks(tab) == [false, false] and tab.count(css(".refusal")) == 0
+  tab.click("Start")
+  expect marks(tab) == [true, true]
+}
+
+test "case is compared without Turkish's special rules" {
+  tab = open_tab("/")
+  give_names(tab, "Işık", "IŞIK")
+  expect prompt(tab) == "It's Işık's turn. IŞIK, look away."
 }
 
 test "an unfinished evening is still there after cancelling the names or the question" {

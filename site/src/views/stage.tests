@@ -1,5 +1,5 @@
 import test_tabs { BrowserTab, css, wait }
-import ../helpers { dance, first_turn, lay, words }
+import ../helpers { dance, first_turn, lay, missed, moves_of, prompt, resume, words }
 
 with test_tabs
 
@@ -26,6 +26,16 @@ test "the gauges follow what each dancer spends, draws, regains and wins" {
   tab.click(css("#bow"))
   expect gauge(tab, :you) == "0 applause 20 stamina draws up to 5 8 cards"
   expect gauge(tab, :rival) == "12 applause 14 stamina draws up to 3 8 cards"
+}
+
+test "a rival who is down to one card after the longest dance rests and draws like any other" {
+  tab = resume(moves_of("999 2223 bow 11 112 5566 77885 779989 3366248"), deal: 10)
+  expect gauge(tab, :rival) == "0 applause 2 stamina draws up to 1 1 card"
+  expect prompt(tab) == "An answer takes 8 cards, and you hold 6. Bow out."
+  tab.click(css("#bow"))
+  expect prompt(tab) == "You bow out. Atuq wins 27 applause."
+  expect missed(tab) == "You had no answer."
+  expect gauge(tab, :rival) == "27 applause 6 stamina draws up to 2 3 cards"
 }
 
 test "the dancers strike each card's pose in turn, and the one who gives way bows" {
