@@ -3,14 +3,15 @@
 import assert from "node:assert/strict";
 import { describe, test } from "node:test";
 import { marksIn, unreadable } from "./support/contrast.mjs";
-import { against, others, solos, turns, withScenes } from "./support/scenes.mjs";
+import { against, deal16, through } from "./support/evenings.mjs";
+import { continued, opened, others, solos, turns, withScenes } from "./support/scenes.mjs";
 
 const timeout = 300_000;
 
 for (const contrastTheme of ["light", "dark"]) {
   test(`the shape, its costs and Sound can be read in a ${contrastTheme} contrast theme`, { timeout }, () => withScenes({ contrastTheme }, async tab => {
     const textsOf = (marks, place) => marks.filter(it => it.text && it.place.includes(place)).map(it => it.text).join(" ");
-    await tab.show(against("fox", 16, "435 5121 87873"));
+    await tab.show(continued(against("fox", through(deal16, "87873"))));
     const before = await marksIn(tab);
     assert.equal(await tab.inGame(() => all("[aria-label=Sound]")[0].ariaPressed), "true");
     assert.deepEqual([textsOf(before, ".label"), textsOf(before, ".jump")], ["fall rise fall fall any", "1 1 1 4"]);
@@ -23,7 +24,7 @@ for (const contrastTheme of ["light", "dark"]) {
 }
 
 test("Dismiss can be read, and clears the warning of a failed save", { timeout }, () => withScenes({}, async tab => {
-  await tab.show({ ...against("fox", 16, "435", "5,", "1,", "2,", "1,", "Dance"), isFull: true }, [360, 640]);
+  await tab.show({ ...continued(against("fox", opened), "5,", "1,", "2,", "1,", "Dance"), isFull: true }, [360, 640]);
   const marks = await marksIn(tab);
   assert.deepEqual(marks.map(it => it.text), ["Your changes couldn't be saved on this device.", "Dismiss"]);
   assert.deepEqual(unreadable(marks), []);
@@ -35,9 +36,9 @@ const scenes = {
   ...turns,
   ...solos,
   ...others,
-  "an opening": against("hummingbird", 16, "435", "Bow out", "Next"),
-  "a slip": against("hummingbird", 16, "435", "1,", "9,"),
-  "sound off": against("fox", 16, "435", "Sound"),
+  "an opening": continued(against("hummingbird", opened), "Bow out", "Next"),
+  "a slip": continued(against("hummingbird", opened), "1,", "9,"),
+  "sound off": continued(against("fox", opened), "Sound"),
 };
 
 // Lets a solo lay its second card, and then keeps it from going on between two pictures.

@@ -3,16 +3,17 @@
 import assert from "node:assert/strict";
 import { test } from "node:test";
 import { withTab } from "./support/chromium.mjs";
-import { movesOf } from "./support/scenes.mjs";
+import { against, between, deal16, through } from "./support/evenings.mjs";
 
-// The moves of deal 16 with Atuq, which the player wins in the tiebreak, with a solo of 18 cards.
-const evening = movesOf(`435 5121 87873 769744 bow 67 122 4889 14456 bow 998 bow 55 665 3322 99332 bow
-  876 9866 54112 541133 bow 44 777 bow 989 3121 43655 989776 bow`);
-const firstTurn = evening.slice(0, 1);
+const firstTurn = against("fox", through(deal16, "435"));
+const lunasTurn = between(["Sol", "Luna"], through(deal16, "435"));
+
+// The player has won, with a solo of 18 cards.
+const won = against("fox", deal16);
 
 // Runs in the page before it loads. It saves an evening, and puts a meter in front of the speakers.
-function prepare({ moves, isMuted, friends }) {
-  localStorage.evening = JSON.stringify({ ...(friends ? { friends } : { rival: "fox" }), deal: 16, moves });
+function prepare({ evening, isMuted }) {
+  localStorage.evening = JSON.stringify(evening);
   localStorage.muted = isMuted;
 
   // `seconds` adds up the time for which anything sounds, and `pitches` has the loud ones in hertz.
@@ -58,7 +59,7 @@ function listen(title, setting, steps) {
   test(title, { timeout: 120_000 }, () => withTab(prepare, setting, steps));
 }
 
-listen("with sound on, each danced card is heard", { moves: firstTurn, isMuted: false }, async inPage => {
+listen("with sound on, each danced card is heard", { evening: firstTurn, isMuted: false }, async inPage => {
   const heard = await inPage(async () => {
     for (const label of ["Continue", "5,", "1,", "2,", "1,"]) await press(label);
 
@@ -74,7 +75,7 @@ listen("with sound on, each danced card is heard", { moves: firstTurn, isMuted: 
   }
 });
 
-listen("with sound off, nothing is heard", { moves: firstTurn, isMuted: true }, async inPage => {
+listen("with sound off, nothing is heard", { evening: firstTurn, isMuted: true }, async inPage => {
   const heard = await inPage(async () => {
     for (const label of ["Continue", "5,", "1,", "2,", "1,", "Dance"]) await press(label);
     await shows("Atuq dances");
@@ -84,7 +85,7 @@ listen("with sound off, nothing is heard", { moves: firstTurn, isMuted: true }, 
   assert.deepEqual([heard.notesStarted, heard.seconds], [0, 0]);
 });
 
-listen("turning sound off stops a ringing note", { moves: firstTurn, isMuted: false }, async inPage => {
+listen("turning sound off stops a ringing note", { evening: firstTurn, isMuted: false }, async inPage => {
   const secondsAfter = await inPage(async () => {
     for (const label of ["Continue", "5,"]) await press(label);
     await until(() => heard.seconds > 0);
@@ -103,7 +104,7 @@ listen("turning sound off stops a ringing note", { moves: firstTurn, isMuted: fa
   assert(secondsAfter < 0.3, `it rang on for ${secondsAfter} seconds`);
 });
 
-listen("the solo stops when it's left", { moves: evening, isMuted: false }, async inPage => {
+listen("the solo stops when it's left", { evening: won, isMuted: false }, async inPage => {
   const { danced, notesStarted, seconds } = await inPage(async () => {
     await press("See the closing solo");
     await until(() => all(".node").length === 2);
@@ -122,9 +123,7 @@ listen("the solo stops when it's left", { moves: evening, isMuted: false }, asyn
   assert.deepEqual([notesStarted, seconds], [0, 0]);
 });
 
-const friends = { first: { name: "Sol" }, second: { name: "Luna" } };
-
-listen("a friend's cards aren't heard once they've bowed out", { moves: firstTurn, isMuted: false, friends }, async inPage => {
+listen("a friend's cards aren't heard once they've bowed out", { evening: lunasTurn, isMuted: false }, async inPage => {
   const { seconds, notesStarted } = await inPage(async () => {
     for (const label of ["Continue", "Show Luna's hand", "Hint"]) await press(label);
     await until(() => heard.seconds > 0);

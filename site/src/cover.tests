@@ -1,17 +1,16 @@
 // A friend's hand is uncovered only on purpose.
 import json
-import test_tabs { BrowserTab, css, wait }
-import ./game
+import test_tabs { css, wait }
+import ./evenings { Played, deal_16, moves_of }
 import ./helpers {
-  first_turn, hand, is_covered_for, is_handless, lay, moves_of, resume_friends, saved, show, words,
+  first_turn, hand, is_covered_for, is_handless, lay, resume_friends, saved, show, words,
 }
-import ./rules/record { Record }
-import ./rules/friends { Friends }
+import ./game
 
 with test_tabs
 
 test "Enter that's held down after a dance doesn't uncover the next hand" {
-  tab = resume_friends()
+  tab = resume_friends(Played(16))
   for key in ["enter", "4", "3", "5"] { tab.press(key) }
   tab.key_down("enter")
   for _ in 0..20 {
@@ -28,7 +27,7 @@ test "Enter that's held down after a dance doesn't uncover the next hand" {
 test "a key that's held down from before a turn doesn't uncover it, even as it's let go" {
   set_time_limit(120s)
   key = each("enter", "space")
-  tab = resume_friends()
+  tab = resume_friends(Played(16))
 
   // This moves the test to Chromium, which decides what a held key presses.
   _ = tab.bounding_box(css("#show"))
@@ -42,7 +41,7 @@ test "a key that's held down from before a turn doesn't uncover it, even as it's
 
 test "a double click on Next exchange leaves the turn covered" {
   set_time_limit(120s)
-  tab = resume_friends("435 5121 87873 769744")
+  tab = resume_friends(deal_16.through("769744"))
   _ = show(tab, "Sol")
   tab.press("b")
   tab.double_click("Next exchange")
@@ -53,7 +52,7 @@ test "a double click on Next exchange leaves the turn covered" {
 test "the second half of a double click or a double tap doesn't uncover the hand that it lands on" {
   set_time_limit(120s)
   has_touch = each(true, false)
-  tab = resume_friends(first: "Wayra Sisa", second: "Mama Killa", has_touch: has_touch)
+  tab = resume_friends(Played(16), first: "Wayra Sisa", second: "Mama Killa", has_touch: has_touch)
   tab.resize(844, 390)
   shown = tab.bounding_box(css("#show"))
   tab.click("Rivals")
@@ -82,16 +81,16 @@ test "the second half of a double click or a double tap doesn't uncover the hand
 
 test "a double click on Show doesn't lay the card that takes its place" {
   set_time_limit(120s)
-  tab = resume_friends("435 5121 87873 769744 bow")
+  tab = resume_friends(deal_16.through("769744 bow"))
   tab.double_click("Show Luna's hand")
   expect hand(tab) == "2 6 7 8 9" and words(tab, ".board .node") == ""
   wait(1s)
-  lay(tab, [7])
+  lay(tab, "7")
   expect words(tab, ".board .node") == "7"
 }
 
 test "Show has the focus after a stray click, or when its turn began behind the rules" {
-  tab = resume_friends()
+  tab = resume_friends(Played(16))
   tab.click(css(".prompt"))
   for key in ["enter", "4", "enter"] { tab.press(key) }
   tab.click("How to play")
@@ -102,9 +101,9 @@ test "Show has the focus after a stray click, or when its turn began behind the 
 
 test "a friend's turn is covered when the page is put out of sight, but not one against a rival" {
   has_friend = each(true, false)
-  tab = if has_friend { resume_friends("435") } else { first_turn() }
+  tab = if has_friend { resume_friends(deal_16.through("435")) } else { first_turn() }
   if has_friend { _ = show(tab, "Luna") }
-  lay(tab, [5, 1])
+  lay(tab, "51")
   tab.hide()
   tab.show()
   expect is_covered_for(tab, "Luna") == has_friend
@@ -112,22 +111,22 @@ test "a friend's turn is covered when the page is put out of sight, but not one 
 }
 
 test "a tab that missed a move doesn't show the hand that it was made from" {
-  tab = resume_friends()
-  ahead = Record { ..saved(tab), moves: moves_of("435") }
+  tab = resume_friends(Played(16))
+  ahead = deal_16.through("435").between("Sol", "Luna")
   tab.store(:local, "evening", json.encode(ahead), is_heard: false)
   expect show(tab, "Sol") == "" and tab.is_visible("Play has gone on in another tab.")
 }
 
 // All that's on the screen from each move until the next hand is shown, and those hands.
-fn watch(moves: Str, deal: u32) -> (List<Text>, List<Text>) {
-  tab = resume_friends(deal: deal)
+fn watch(played: Played) -> (List<Text>, List<Text>) {
+  tab = resume_friends(Played(played.deal))
   var screens = List<Text>(), hands = List<Text>()
-  for move in moves_of(moves) {
+  for move in played.moves.split(' ') {
     screens.push(tab.screen())
     tab.press("enter")
     hands.push(hand(tab))
-    if move is :dance(cards) {
-      lay(tab, cards)
+    if move != "bow" {
+      lay(tab, move)
       tab.click(css("#dance"))
     } else {
       for key in ["h", "b"] { tab.press(key) }
@@ -139,7 +138,7 @@ fn watch(moves: Str, deal: u32) -> (List<Text>, List<Text>) {
       wait(game.beat_length)
     }
 
-    if move is :bow_out { tab.click("Next exchange") }
+    if move == "bow" { tab.click("Next exchange") }
   }
 
   tab.close()
@@ -149,12 +148,11 @@ fn watch(moves: Str, deal: u32) -> (List<Text>, List<Text>) {
 test "with other cards in both hands, the same moves look the same to whoever is watching" {
   set_time_limit(120s)
   moves = "435 5121 bow 7 bow"
-  friends = Friends.named("Sol", "Luna")
-  (screens, hands) = watch(moves, 16)
+  (screens, hands) = watch(Played(16, moves))
   var compared = 0
   for deal in u32(17)..5000 {
-    if Record { friends, deal, moves: moves_of(moves) }.replay() is none { continue }
-    (other_screens, other_hands) = watch(moves, deal)
+    if Played(deal, moves).between("Sol", "Luna").replay() is none { continue }
+    (other_screens, other_hands) = watch(Played(deal, moves))
     expect other_screens == screens and other_hands[0] != hands[0] and other_hands[1] != hands[1]
     compared += 1
     if compared == 3 { break }

@@ -1,16 +1,17 @@
 // Two friends pass one screen between them. Sol is first, and the deal is 16.
 import test_tabs { css, open_tab, wait }
-import ./game
+import ./evenings { Played, deal_16, deal_2, moves_of }
 import ./helpers {
-  concede, dance, first_wins, second_wins, hand, is_covered_for, is_handless, lay, moves_of, prompt,
-  resume_friends, saved, show, words,
+  concede, dance, hand, is_covered_for, is_handless, lay, prompt, resume_friends, saved, show,
+  words,
 }
+import ./game
 import ./rules/friends { Friends }
 
 with test_tabs
 
 test "the evening begins covered, and nothing can be played until the hand is shown" {
-  tab = resume_friends()
+  tab = resume_friends(Played(16))
   expect prompt(tab) == "It's Sol's turn. Luna, look away." and tab.is_focused("Show Sol's hand")
   for key in ["4", "h", "b"] { tab.press(key) }
   expect is_covered_for(tab, "Sol") and words(tab, ".board text") == "Sol opens"
@@ -19,9 +20,9 @@ test "the evening begins covered, and nothing can be played until the hand is sh
 }
 
 test "the hand goes as its dancer dances, and nobody moves for the other" {
-  tab = resume_friends()
+  tab = resume_friends(Played(16))
   _ = show(tab, "Sol")
-  lay(tab, [4, 3, 5])
+  lay(tab, "435")
   expect words(tab, ".board .rival .node") == "4 3 5"
   expect tab.count(css(".rival .lit.promised")) == 3 and tab.count(css(".you .promised")) == 0
   expect words(tab, "#dance small") == "Spend 3, draw 3"
@@ -40,9 +41,9 @@ test "the hand goes as its dancer dances, and nobody moves for the other" {
 }
 
 test "the news, the gauges and the sash use the friends' names" {
-  tab = resume_friends("435 5121 87873 769744")
+  tab = resume_friends(deal_16.through("769744"))
   expect show(tab, "Sol") == "1 1 2 2 4 7"
-  lay(tab, [2, 1])
+  lay(tab, "21")
   tab.click(css("#bow"))
   expect is_handless(tab) and prompt(tab) == "Sol bows out. Luna wins 18 applause."
   expect words(tab, ".board .rival") == "Sol bows out" and words(tab, ".woven.you") == "Luna +18"
@@ -53,9 +54,9 @@ test "the news, the gauges and the sash use the friends' names" {
 }
 
 test "a turn is covered even when the same dancer moved last" {
-  tab = resume_friends("435 5121 87873 769744 bow 67 122 4889 14456 bow")
+  tab = resume_friends(deal_16.through("14456 bow"))
   _ = show(tab, "Sol")
-  dance(tab, [9, 9, 8])
+  dance(tab, "998")
   _ = show(tab, "Luna")
   tab.press("b")
   expect prompt(tab) == "Luna bows out. Sol wins 3 applause."
@@ -64,10 +65,10 @@ test "a turn is covered even when the same dancer moved last" {
 }
 
 test "a turn that's left is covered again, with nothing laid, even the first" {
-  (moves, name) = each(("", "Sol"), ("435", "Luna"))
-  tab = resume_friends(moves)
+  (played, name) = each((Played(16), "Sol"), (deal_16.through("435"), "Luna"))
+  tab = resume_friends(played)
   cards = show(tab, name)
-  lay(tab, [5, 1])
+  lay(tab, "51")
   if each(true, false) { tab.reload() } else { tab.click("Rivals") }
   tab.click("Continue with Sol and Luna")
   expect is_covered_for(tab, name) and show(tab, name) == cards
@@ -75,17 +76,17 @@ test "a turn that's left is covered again, with nothing laid, even the first" {
 }
 
 test "a hand goes from this tab when its dancer moves in another" {
-  behind = resume_friends()
+  behind = resume_friends(Played(16))
   _ = show(behind, "Sol")
   ahead = open_tab("/")
   ahead.click("Continue with Sol and Luna")
   _ = show(ahead, "Sol")
-  dance(ahead, [4, 3, 5])
+  dance(ahead, "435")
   expect hand(behind) == "" and behind.is_visible("Play has gone on in another tab.")
 }
 
 test "an evening between friends is given up only after a question, even before its first move" {
-  tab = resume_friends()
+  tab = resume_friends(Played(16))
   before = saved(tab)
   tab.click("Rivals")
   tab.click(css(".as-fox"))
@@ -96,8 +97,8 @@ test "an evening between friends is given up only after a question, even before 
 
 test "a whole evening is played by keys, and the first friend dances the solo" {
   set_time_limit(120s)
-  tab = resume_friends(deal: 2)
-  for move in moves_of("{first_wins} bow") {
+  tab = resume_friends(Played(2))
+  for move in moves_of(deal_2.moves) {
     expect is_handless(tab)
     tab.press("enter")
     match move {
@@ -122,9 +123,8 @@ test "a whole evening is played by keys, and the first friend dances the solo" {
 }
 
 test "whichever friend wins can take over the solo, and no rival gains a star" {
-  (moves, deal, name, begun) =
-    each((first_wins, u32(2), "Sol", 8), (second_wins, u32(16), "Luna", 7))
-  tab = resume_friends(moves, deal: deal)
+  (played, name, begun) = each((deal_2, "Sol", 8), (deal_16, "Luna", 7))
+  tab = resume_friends(played.before_last_bow())
   concede(tab)
   expect tab.is_visible("{name} wins the solo")
   expect prompt(tab) == "{name}, dance any move you like: it costs nothing now."
@@ -139,7 +139,7 @@ test "whichever friend wins can take over the solo, and no rival gains a star" {
 }
 
 test "a rematch swaps the friends' places, with a new deal and three hints each" {
-  tab = resume_friends(first_wins, deal: 2)
+  tab = resume_friends(deal_2.before_last_bow())
   _ = show(tab, "Luna")
   for key in ["h", "b", "enter"] { tab.press(key) }
   expect saved(tab).friends?.second.hints_left() == 2

@@ -2,36 +2,27 @@
 import json
 import random
 import test_tabs { BrowserTab, css, open_blank_tab, wait }
+import ./evenings { Played, cards_of, deal_16, deal_2 }
 import ./model { every_answer, price }
-import ./rules/evening { Move }
-import ./rules/friends { Friends }
 import ./rules/record { Record, dealt }
 import ./rules/rivals { Rival, thrifty_move }
 import ./rules/sequence { Card }
 
-// Opens an evening after these moves. It's muted, because sound needs a real browser, which is
-// slower.
-pub fn resume(
-  moves: [Move],
-  deal: u32 = 16,
-  rival: Rival = :fox,
-  has_touch: Bool = false,
-) -> BrowserTab {
-  tab = open_with(Record { rival, deal, moves }, has_touch)
+// Opens an evening with a rival. It's muted, because sound needs a real browser, which is slower.
+pub fn resume(played: Played, rival: Rival = :fox, has_touch: Bool = false) -> BrowserTab {
+  tab = open_with(played.against(rival), has_touch)
   tab.click("Continue with {rival.title}")
   tab
 }
 
-// The same for two friends, whose moves are written as in "435 5121 bow".
+// The same for two friends.
 pub fn resume_friends(
-  moves: Str = "",
-  deal: u32 = 16,
+  played: Played,
   first: Str = "Sol",
   second: Str = "Luna",
   has_touch: Bool = false,
 ) -> BrowserTab {
-  friends = Friends.named(first, second)
-  tab = open_with(Record { friends, deal, moves: moves_of(moves) }, has_touch)
+  tab = open_with(played.between(first, second), has_touch)
   tab.click("Continue with {first} and {second}")
   tab
 }
@@ -43,13 +34,6 @@ fn open_with(record: Record, has_touch: Bool) -> BrowserTab {
   tab.store(:local, "evening", json.encode(record))
   tab.store(:local, "muted", "true")
   tab
-}
-
-pub fn moves_of(written: Str) -> List<Move> {
-  written.split(' ').list().filter(word => not word.is_empty()).map(word => match word {
-    "bow" => Move.bow_out
-    else => Move.dance(List.filled_by(word.size, at => Card(Int(word[at] - '0'))))
-  })
 }
 
 // Fills in the names from the first screen, and asks to start.
@@ -76,12 +60,13 @@ pub fn is_covered_for(tab: BrowserTab, name: Str) -> Bool {
 }
 
 // The player holds 1 1 2 5 7 7 9 9, and has to answer 4, 3, 5: a fall and then a rise.
-pub fn first_turn() -> BrowserTab { resume([:dance([4, 3, 5])]) }
+pub fn first_turn(has_touch: Bool = false) -> BrowserTab {
+  resume(deal_16.through("435"), has_touch: has_touch)
+}
 
 // The player wins with 7 6 9 7 4 4, then 5 4 1 1 3 3, and 9 8 9 7 7 6 in the tiebreak.
 pub fn win(rival: Rival = :fox, has_touch: Bool = false) -> BrowserTab {
-  moves = moves_through(7)
-  tab = resume(moves[..moves.size - 1], rival: rival, has_touch: has_touch)
+  tab = resume(deal_16.before_last_bow(), rival: rival, has_touch: has_touch)
   wait(1s)
   expect prompt(tab) == "{rival.title} bows out. You win 18 applause!"
   tab.click("The closing solo")
@@ -90,43 +75,17 @@ pub fn win(rival: Rival = :fox, has_touch: Bool = false) -> BrowserTab {
 
 // A tab in which Atuq has won, and is beginning the solo.
 pub fn lose(has_touch: Bool = false) -> BrowserTab {
-  moves = moves_through(6, deal: 2)
-  tab = resume(moves[..moves.size - 1], deal: 2, has_touch: has_touch)
+  tab = resume(deal_2.before_last_bow(), has_touch: has_touch)
   tab.click(css("#bow"))
   tab.click("The closing solo")
   tab
 }
-
-// In deal 2 the first friend wins these by 47 to 18, once the second has bowed out.
-pub const first_wins = "987 6532 76322 876116 bow 99 556 7785 88979 bow 11 bow 33 444 bow "
-  + "321 5422 76555 bow 44 221 8877 99887"
-
-// In deal 16 the second wins these by 54 to 36 in the tiebreak, once the first has bowed out.
-pub const second_wins = "435 5121 87873 769744 bow 67 122 4889 14456 bow 998 bow 55 665 3322 "
-  + "99332 bow 876 9866 54112 541133 bow 44 777 bow 989 3121 43655 989776"
 
 // Has the friend whose turn it is bow out of the last exchange, and goes on to the solo.
 pub fn concede(tab: BrowserTab) {
   tab.click(css("#show"))
   tab.press("b")
   tab.click("The closing solo")
-}
-
-// The moves of this many exchanges between Atuq and a thrifty player. Deal 16 is tied after six.
-pub fn moves_through(exchanges: Int, deal: u32 = 16) -> List<Move> {
-  var played = dealt(deal), moves = List<Move>()
-  while played.past.size < exchanges {
-    move = if played.current.turn() == :you {
-      thrifty_move(played)
-    } else {
-      Rival.fox.choose(played)
-    }
-
-    played.play(move)
-    moves.push(move)
-  }
-
-  moves
 }
 
 // The record at each turn on which the player has to answer, in an evening with Atuq. This player
@@ -160,8 +119,8 @@ pub fn switch_to(tab: BrowserTab, record: Record) {
 }
 
 // Clicks the first card of each number that isn't laid yet.
-pub fn lay(tab: BrowserTab, cards: [Card]) {
-  for card in cards {
+pub fn lay(tab: BrowserTab, cards: Str) {
+  for card in cards_of(cards) {
     for at, number in hand(tab).split(' ').list() {
       if number == "{card}" and tab.attribute(card_at(at), "aria-pressed") != "true" {
         tab.click(card_at(at))
@@ -172,7 +131,7 @@ pub fn lay(tab: BrowserTab, cards: [Card]) {
 }
 
 // Dances these cards, and waits for the rival's reply to play out.
-pub fn dance(tab: BrowserTab, cards: [Card]) {
+pub fn dance(tab: BrowserTab, cards: Str) {
   lay(tab, cards)
   tab.click(css("#dance"))
   wait(10s)

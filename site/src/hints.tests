@@ -2,14 +2,13 @@
 import json
 import random
 import test_tabs { BrowserTab, css, open_tab, wait }
+import ./evenings { Played, deal_16, longest_answer, moves_of }
 import ./helpers {
-  dance, give_names, hand, is_covered_for, is_handless, lay, moves_of, prompt, resume_friends,
-  saved, show, words,
+  dance, give_names, hand, is_covered_for, is_handless, lay, prompt, resume_friends, saved, show,
+  words,
 }
 import ./rules/exchange { Side }
-import ./rules/record { Record }
 import ./rules/rivals { thrifty_move }
-import ./rules/sequence { Card }
 
 with test_tabs
 
@@ -26,14 +25,14 @@ fn come_back(tab: BrowserTab, name: Str) {
   _ = show(tab, name)
 }
 
-fn take_turn(tab: BrowserTab, name: Str, cards: [Card]) {
+fn take_turn(tab: BrowserTab, name: Str, cards: Str) {
   _ = show(tab, name)
   dance(tab, cards)
 }
 
 test "Luna spends her three hints, one a turn, and Sol's are counted apart" {
   set_time_limit(120s)
-  tab = resume_friends("435")
+  tab = resume_friends(deal_16.through("435"))
   _ = show(tab, "Luna")
   expect hinted(tab) == ("3 left", "")
   tab.click(css("#hint"))
@@ -45,15 +44,15 @@ test "Luna spends her three hints, one a turn, and Sol's are counted apart" {
   expect hinted(tab) == ("2 left", "")
   tab.press("h")
   expect hinted(tab) == ("2 left", "5 1 2 1")
-  dance(tab, [])
+  dance(tab, "")
   expect words(tab, ".gauge.you .strength b") == "14"
   expect show(tab, "Sol") == "1 1 2 3 7 7 8 8" and hinted(tab) == ("3 left", "")
 
-  dance(tab, [8, 7, 8, 7, 3])
+  dance(tab, "87873")
   _ = show(tab, "Luna")
   tab.press("h")
   expect hinted(tab) == ("1 left", "7 6 9 7 4 4")
-  dance(tab, [])
+  dance(tab, "")
   expect show(tab, "Sol") == "1 1 2 2 4 7"
   tab.click(css("#hint"))
   expect prompt(tab) == "Your hand has no answer to this. Bow out, and rest."
@@ -65,8 +64,8 @@ test "Luna spends her three hints, one a turn, and Sol's are counted apart" {
   _ = show(tab, "Luna")
   tab.press("h")
   expect hinted(tab) == ("1 left", "")
-  dance(tab, [6, 7])
-  take_turn(tab, "Sol", [1, 2, 2])
+  dance(tab, "67")
+  take_turn(tab, "Sol", "122")
   _ = show(tab, "Luna")
   for _ in 0..2 {
     tab.click(css("#hint"))
@@ -77,8 +76,8 @@ test "Luna spends her three hints, one a turn, and Sol's are counted apart" {
   come_back(tab, "Luna")
   tab.press("h")
   expect hinted(tab) == ("0 left", "4 8 8 9")
-  dance(tab, [])
-  take_turn(tab, "Sol", [1, 4, 4, 5, 6])
+  dance(tab, "")
+  take_turn(tab, "Sol", "14456")
 
   _ = show(tab, "Luna")
   expect_no_hint(tab)
@@ -98,18 +97,16 @@ fn expect_no_hint(tab: BrowserTab) {
 }
 
 test "a hint that's too dear is spent, and the prompt's advice isn't" {
-  moves = helpers.moves_through(3, deal: 5)
-  tab = resume_friends(deal: 5)
-  tab.store(:local, "evening", json.encode(Record { ..saved(tab), moves: moves[..moves.size - 1] }))
+  tab = resume_friends(longest_answer)
   come_back(tab, "Luna")
-  lay(tab, [9])
+  lay(tab, "9")
   expect prompt(tab).starts_with("The next card has to fall") and hinted(tab).0 == "3 left"
   tab.press("h")
   expect prompt(tab).ends_with("but you have 16. Bow out.") and hinted(tab).0 == "2 left"
 }
 
 test "a hint in one tab sends the other back, and is still spent there" {
-  behind = resume_friends("435")
+  behind = resume_friends(deal_16.through("435"))
   _ = show(behind, "Luna")
   ahead = open_tab("/")
   come_back(ahead, "Luna")
@@ -121,19 +118,19 @@ test "a hint in one tab sends the other back, and is still spent there" {
 }
 
 test "a tab that missed a spent hint doesn't erase it by a move, or give one on a turn that's over" {
-  tab = resume_friends("435")
+  tab = resume_friends(deal_16.through("435"))
   _ = show(tab, "Luna")
   var ahead = saved(tab)
   if edit ahead.friends is some(friends) { _ = friends.take_hint(:you, 1) }
   key = each("b", "h")
-  if key == "h" { ahead.moves = moves_of("435 5121") }
+  if key == "h" { ahead.moves += moves_of("5121") }
   tab.store(:local, "evening", json.encode(ahead), is_heard: false)
   tab.press(key)
   expect saved(tab) == ahead and tab.is_visible("Play has gone on in another tab.")
 }
 
 test "a hint that a reload would win back is neither given nor spent" {
-  tab = resume_friends("435")
+  tab = resume_friends(deal_16.through("435"))
   _ = show(tab, "Luna")
   tab.set_storage_full(true)
   tab.press("h")
@@ -150,14 +147,14 @@ test "a hint that a reload would win back is neither given nor spent" {
 }
 
 test "a hint that can't be saved leaves the laid cards, and the next card brings back the advice" {
-  tab = resume_friends("435")
+  tab = resume_friends(deal_16.through("435"))
   _ = show(tab, "Luna")
-  lay(tab, [9, 7])
+  lay(tab, "97")
   tab.set_storage_full(true)
   tab.press("h")
   expect prompt(tab) == "This browser can't save a hint just now, so none was spent."
   expect hinted(tab) == ("3 left", "9 7")
-  lay(tab, [9])
+  lay(tab, "9")
   expect prompt(tab) == "Now add a step of your own: any card."
 }
 
@@ -169,7 +166,7 @@ test "friends have hints in an evening that the browser has never been able to s
   give_names(tab, "Sol", "Luna")
   _ = show(tab, "Sol")
   tab.click(helpers.card_at(0))
-  dance(tab, [])
+  dance(tab, "")
   _ = show(tab, "Luna")
   tab.press("h")
   expect prompt(tab).starts_with("Your cheapest answer is") and hinted(tab).0 == "2 left"
@@ -220,7 +217,7 @@ fn act(tab: BrowserTab, step: Step) -> Bool {
 
 test "whatever is done in two tabs, each friend gets hints on three turns, and no move is lost" {
   set_time_limit(480s)
-  tabs = [resume_friends(), resume_friends()]
+  tabs = [resume_friends(Played(16)), resume_friends(Played(16))]
   var chance = random.new(each(0..3)), hinted_turns = Set<(Side, Int)>(), refusals = 0
   for _ in 0..200 {
     before = saved(tabs[0])

@@ -1,7 +1,7 @@
 import random
 import test_tabs { BrowserTab, css, wait }
+import ./evenings { Played, moves_of }
 import ./helpers { card_at, cards_in, first_turn, lay, number_in, prompt, saved, switch_to, words }
-import ./rules/record { Record }
 
 with test_tabs
 
@@ -72,22 +72,22 @@ fn tab_to(tab: BrowserTab, target: Str, key: Str) {
 
 test "Enter dances the cards that were clicked" {
   tab = first_turn()
-  lay(tab, [2, 1, 5, 7])
+  lay(tab, "2157")
   tab.press("enter")
-  expect saved(tab).moves[1..] == [:dance([2, 1, 5, 7])] and stamina(tab) == 13
+  expect saved(tab).moves[1..] == moves_of("2157") and stamina(tab) == 13
 }
 
 test "Enter dances the hint that was clicked" {
   tab = first_turn()
   tab.click("Hint")
   tab.press("enter")
-  expect saved(tab).moves[1..] == [:dance([5, 1, 2, 1])] and stamina(tab) == 14
+  expect saved(tab).moves[1..] == moves_of("5121") and stamina(tab) == 14
 }
 
 test "a button or a card that's reached by Tab is pressed by Enter or Space, and nothing is danced" {
   (target, left) = each(("Clear", ""), (card_at(3), "2 1 7"))
   tab = first_turn()
-  lay(tab, [2, 1, 5, 7])
+  lay(tab, "2157")
   tab_to(tab, target, "shift+tab")
   tab.press(each("enter", "space"))
   expect words(tab, ".board .you .node") == left
@@ -96,7 +96,7 @@ test "a button or a card that's reached by Tab is pressed by Enter or Space, and
 
 test "Enter that's held down to lay a card doesn't go on to dance it" {
   tab = first_turn()
-  lay(tab, [2, 1, 5])
+  lay(tab, "215")
   tab_to(tab, card_at(4), "tab")
   tab.key_down("enter")
   tab.key_repeat("enter")
@@ -152,7 +152,7 @@ test "whatever came before, Enter dances exactly the cards that are laid, once" 
   set_time_limit(120s)
   tab = first_turn()
   answering = saved(tab)
-  opening = Record { ..answering, moves: answering.moves + [:bow_out] }
+  opening = Played(16, "435 bow").against(:fox)
   last = Gesture.all[each(0..Gesture.all.size)]
   var chance = random.new(Int(last)), dances = 0
   for _ in 0..100 {
@@ -178,7 +178,7 @@ test "whatever came before, Enter dances exactly the cards that are laid, once" 
 test "Enter still dances after a click on a card that there's no room for" {
   set_time_limit(120s)
   tab = first_turn()
-  lay(tab, [2, 1, 5, 7])
+  lay(tab, "2157")
 
   // The pointer is moved by hand, since `click` refuses a disabled button.
   (hand, spare) = (tab.bounding_box(css(".hand")), tab.bounding_box(card_at(7)))
@@ -186,5 +186,5 @@ test "Enter still dances after a click on a card that there's no room for" {
   tab.pointer_down()
   tab.pointer_up()
   tab.press("enter")
-  expect saved(tab).moves[1..] == [:dance([2, 1, 5, 7])]
+  expect saved(tab).moves[1..] == moves_of("2157")
 }

@@ -1,9 +1,9 @@
 // What a player needs is on the screen all at once, from the smallest sizes in README.md upward.
 import random
 import test_tabs { BoundingBox, BrowserTab, css, wait }
+import ./evenings { Played, deal_16, deal_2, dear_early, dear_last, longest_answer }
 import ./helpers {
-  concede, dance, first_wins, resume_friends, second_wins, lose, missed, moves_of, moves_through,
-  prompt, resume, win, words,
+  concede, dance, first_turn, lose, missed, prompt, resume, resume_friends, win, words,
 }
 
 with test_tabs
@@ -66,12 +66,12 @@ fn expect_turn_fits(tab: BrowserTab, screen: Screen) {
 test "a turn fits a small phone, upright or sideways" {
   set_time_limit(120s)
   screen = smallest[each(0..2)]
-  tab = resume([:dance([4, 3, 5])], has_touch: each(true, false))
+  tab = first_turn(has_touch: each(true, false))
   expect_turn_fits(tab, screen)
   tab.click("Hint")
   expect_turn_fits(tab, screen)
   tab.click("Clear")
-  dance(tab, [2, 1, 5, 7])
+  dance(tab, "2157")
   expect_turn_fits(tab, screen)
   tab.click("Hint")
   expect words(tab, ".board .node") == "2 1 3 7 7 6 4 7 9 9 4"
@@ -80,7 +80,7 @@ test "a turn fits a small phone, upright or sideways" {
 
 test "the news, what I missed and the way on fit a small phone together" {
   set_time_limit(120s)
-  tab = resume(moves_of("876 7325 76133"), deal: 12, has_touch: each(true, false))
+  tab = resume(Played(12, "876 7325 76133"), has_touch: each(true, false))
   tab.click(css("#bow"))
   for screen in smallest {
     expect_turn_fits(tab, screen)
@@ -91,7 +91,7 @@ test "the news, what I missed and the way on fit a small phone together" {
 test "a turn and the news of a bow fit a tablet's window" {
   set_time_limit(120s)
   (screen, has_touch) = each(((1024, 721), true), ((800, 661), true), ((800, 730), false))
-  tab = resume([:dance([4, 3, 5])], has_touch: has_touch)
+  tab = first_turn(has_touch: has_touch)
   tab.resize(screen.0, screen.1)
   expect_together(tab, screen, needed_in_a_turn)
   tab.click(css("#bow"))
@@ -103,15 +103,13 @@ test "a turn and the news of a bow fit a tablet's window" {
 type Crowding = first_prompt | longest_answer | tiebreak | bow | longest_miss
 
 fn crowded(crowding: Crowding) -> BrowserTab {
-  deal: u32 = if crowding is :longest_answer | :longest_miss { 5 } else { 16 }
-  (exchanges, moves_left) = match crowding {
-    :first_prompt | :bow => (1, 4)
-    :longest_answer | :longest_miss => (3, 1)
-    :tiebreak => (7, 2)
+  played = match crowding {
+    :first_prompt | :bow => deal_16.through("435")
+    :longest_answer | :longest_miss => longest_answer
+    :tiebreak => deal_16.through("43655")
   }
 
-  moves = moves_through(exchanges, deal: deal)
-  tab = resume(moves[..moves.size - moves_left], deal: deal, has_touch: true)
+  tab = resume(played, has_touch: true)
   match crowding {
     :first_prompt => expect prompt(tab).starts_with("Echo the shape")
     :longest_answer | :tiebreak => tab.click("Hint")
@@ -154,7 +152,7 @@ test "either dancer's solo fits every screen that's at least as large" {
 
 test "a card's price stays on one line, however small the card" {
   set_time_limit(120s)
-  tab = resume([:dance([4, 3, 5])], has_touch: true)
+  tab = first_turn(has_touch: true)
   tab.press("9")
   for (width, height) in smallest + tightest {
     tab.resize(width, height)
@@ -163,8 +161,8 @@ test "a card's price stays on one line, however small the card" {
 }
 
 // The widest names there are in Latin letters.
-fn wide_friends(moves: Str, deal: u32 = 16) -> BrowserTab {
-  resume_friends(moves, deal: deal, first: "WWWWWWWWWW", second: "MMMMMMMMMM", has_touch: true)
+fn wide_friends(played: Played) -> BrowserTab {
+  resume_friends(played, first: "WWWWWWWWWW", second: "MMMMMMMMMM", has_touch: true)
 }
 
 // No name runs over a figure or out of its place, and some of each is left to read.
@@ -177,7 +175,7 @@ fn expect_names_fit(tab: BrowserTab, screen: Screen) {
 test "a covered turn, a shown one and the news of a bow fit with the longest names" {
   set_time_limit(120s)
   steps = each(0..3)
-  tab = wide_friends(second_wins)
+  tab = wide_friends(deal_16.before_last_bow())
   if steps > 0 { tab.click(css("#show")) }
   if steps > 1 { tab.click(css("#bow")) }
   for screen in screens(steps) {
@@ -190,16 +188,10 @@ test "a covered turn, a shown one and the news of a bow fit with the longest nam
   }
 }
 
-// The second friend has a long answer that's too dear, in the second exchange or in the last.
-const dear_early = "77 776 3321 bow 11 998 3319 55123"
-
-const dear_last = "12 265 7877 56113 bow 33 666 8884 bow 989 5177 32445 bow 22 334 4496 11545 bow "
-  + "999 bow 55 776 7736 33124"
-
 fn told_on_next_turn() -> BrowserTab {
-  tab = wide_friends(dear_early, deal: 8)
+  tab = wide_friends(dear_early)
   for key in ["enter", "b", "enter", "enter"] { tab.press(key) }
-  dance(tab, [2, 4, 6])
+  dance(tab, "246")
   tab.click(css("#show"))
   expect prompt(tab).starts_with("Echo the shape")
   tab
@@ -208,7 +200,7 @@ fn told_on_next_turn() -> BrowserTab {
 test "what a friend missed fits beside the advice, or the last news with the longest names" {
   set_time_limit(120s)
   is_last = each(true, false)
-  tab = if is_last { wide_friends(dear_last, deal: 164) } else { told_on_next_turn() }
+  tab = if is_last { wide_friends(dear_last) } else { told_on_next_turn() }
   if is_last {
     for key in ["enter", "b"] { tab.press(key) }
   }
@@ -229,7 +221,7 @@ test "what a friend missed fits beside the advice, or the last news with the lon
 test "the last bow fits a tablet's window with names of ten emoji" {
   set_time_limit(120s)
   tab = resume_friends(
-    second_wins,
+    deal_16.before_last_bow(),
     first: "🦊".repeat(10),
     second: "🦅".repeat(10),
     has_touch: true,
@@ -252,7 +244,7 @@ test "the hand stays under the finger when a card is laid, and what was missed g
 test "either friend's solo fits with the longest names" {
   set_time_limit(120s)
   is_first = each(true, false)
-  tab = if is_first { wide_friends(first_wins, deal: 2) } else { wide_friends(second_wins) }
+  tab = wide_friends((if is_first { deal_2 } else { deal_16 }).before_last_bow())
   concede(tab)
   wait(4s)
   expect words(tab, ".hand b") == "1 2 3 4 5 6 7 8 9"

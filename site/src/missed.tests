@@ -1,13 +1,11 @@
 // Whoever bows out is told what they missed. Between friends, Sol is first.
 import test_tabs { BrowserTab, css, role, wait }
+import ./evenings { Played, deal_16, deal_2, moves_of }
 import ./helpers {
-  cards_in, careless_turns, dance, first_turn, first_wins, hand, lay, missed, moves_of, number_in,
-  is_covered_for, is_handless, prompt, resume, resume_friends, saved, second_wins, show, switch_to,
-  words,
+  cards_in, careless_turns, dance, first_turn, hand, is_covered_for, is_handless, lay, missed,
+  number_in, prompt, resume, resume_friends, saved, show, switch_to, words,
 }
 import ./model { every_answer, price }
-import ./rules/record { Record }
-import ./rules/sequence { Card }
 
 with test_tabs
 
@@ -15,8 +13,7 @@ fn stamina(tab: BrowserTab) -> Int { number_in(tab, ".gauge.you .strength b") }
 
 test "the answer comes with the news, whatever was laid, and stays until I go on" {
   tab = first_turn()
-  laid: List<Card> = each([], [7, 5, 7, 9], [9])
-  lay(tab, laid)
+  lay(tab, each("", "7579", "9"))
   expect missed(tab) == ""
   tab.click(css("#bow"))
   for key in ["5", "h", "b", "backspace"] { tab.press(key) }
@@ -38,7 +35,7 @@ test "a screen reader is told it, by the status that gives the news" {
 }
 
 test "a card that I draw after the bow doesn't count" {
-  tab = resume(moves_of("21 818 3234"), deal: 3)
+  tab = resume(Played(3, "21 818 3234"))
   expect hand(tab) == "1 2 3 4 4 5 7" and stamina(tab) == 6
   tab.press("b")
   expect missed(tab) == "You had an answer: 2, 1, 3, 4, 4, for 4 stamina."
@@ -46,14 +43,14 @@ test "a card that I draw after the bow doesn't count" {
 }
 
 test "an answer that takes all of my stamina is one that I had" {
-  tab = resume(moves_of("12 182 5643"), deal: 50)
+  tab = resume(Played(50, "12 182 5643"))
   expect hand(tab) == "1 3 4 6 7 9 9" and stamina(tab) == 7
   tab.press("b")
   expect missed(tab) == "You had an answer: 6, 7, 4, 3, 1, for 7 stamina."
 }
 
 test "the stamina that I regain doesn't count" {
-  tab = resume(moves_of("876 7325 76133"), deal: 12)
+  tab = resume(Played(12, "876 7325 76133"))
   expect hand(tab) == "1 4 4 6 6 9 9" and stamina(tab) == 12
   tab.press("b")
   expect missed(tab) == "Your cheapest answer was 9, 6, 1, 4, 4, 6, for 13 stamina, but you had 12."
@@ -61,27 +58,25 @@ test "the stamina that I regain doesn't count" {
 }
 
 test "nothing is added when a rival bows out" {
-  tab = resume(moves_of("435 5121 87873 769744"))
+  tab = resume(deal_16.through("769744"))
   wait(1s)
   expect prompt(tab) == "Atuq bows out. You win 18 applause!" and missed(tab) == ""
   expect not tab.screen().contains("answer")
 }
 
 test "my last bow isn't explained again at the rival's next" {
-  tab = resume(
-    moves_of("435 5121 87873 769744 bow 67 122 4889 14456 bow 998 bow 55 665 3322 99332")
-  )
+  tab = resume(deal_16.through("99332"))
   tab.press("b")
   expect missed(tab) != ""
   tab.click("Next exchange")
   wait(10s)
-  dance(tab, [9, 8, 6, 6])
-  dance(tab, [5, 4, 1, 1, 3, 3])
+  dance(tab, "9866")
+  dance(tab, "541133")
   expect prompt(tab) == "Atuq bows out. You win 18 applause!" and missed(tab) == ""
 }
 
 test "too few cards are no answer, and nor are cards that I draw afterward" {
-  tab = resume(moves_of("435 5121 87873 769744 bow 67 122 4889 14456"))
+  tab = resume(deal_16.through("14456"))
   expect hand(tab) == "2 3"
   tab.press("b")
   expect missed(tab) == "You had no answer."
@@ -94,7 +89,7 @@ test "too few cards are no answer, and nor are cards that I draw afterward" {
 }
 
 test "the evening's last bow is explained before the solo" {
-  tab = resume(moves_of(first_wins), deal: 2)
+  tab = resume(deal_2.before_last_bow())
   expect hand(tab) == "1 2 3 4 5 6 7 9"
   tab.press("b")
   expect prompt(tab) == "You bow out. Atuq wins 14 applause."
@@ -107,7 +102,7 @@ test "it isn't carried into another evening" {
   tab = first_turn()
   tab.press("b")
   expect missed(tab) != ""
-  switch_to(tab, Record { rival: :fox, deal: 16, moves: moves_of("435 5121 87873 769744") })
+  switch_to(tab, deal_16.through("769744").against(:fox))
   wait(1s)
   expect prompt(tab) == "Atuq bows out. You win 18 applause!" and missed(tab) == ""
 }
@@ -164,7 +159,7 @@ const lunas_miss = "When you bowed out, you had an answer: 5, 1, 2, 1, for 6 sta
 
 // Luna has bowed out of answering 4, 3, 5, and it's her turn to open.
 fn after_lunas_bow() -> BrowserTab {
-  tab = resume_friends("435")
+  tab = resume_friends(deal_16.through("435"))
   _ = show(tab, "Luna")
   tab.press("b")
   expect prompt(tab) == "Luna bows out. Sol wins 3 applause." and tab.count(css(".missed")) == 0
@@ -182,20 +177,20 @@ test "a friend is told as their hand is next shown, until they lay a card" {
   for key in ["3", "h", "b", "backspace"] { tab.press(key) }
   wait(1m)
   expect missed(tab) == lunas_miss and tab.has_text(role(:status), lunas_miss)
-  if each(true, false) { lay(tab, [7]) } else { tab.press("7") }
+  if each(true, false) { lay(tab, "7") } else { tab.press("7") }
   expect missed(tab) == ""
   tab.click("Clear")
   expect missed(tab) == ""
 }
 
 test "it waits through the other friend's turn, and goes when a hint lays cards" {
-  tab = resume_friends("435 5121 87873 769744")
+  tab = resume_friends(deal_16.through("769744"))
   _ = show(tab, "Sol")
   tab.press("b")
   tab.click("Next exchange")
   _ = show(tab, "Luna")
   expect missed(tab) == ""
-  dance(tab, [6, 7])
+  dance(tab, "67")
   expect is_covered_for(tab, "Sol") and missed(tab) == ""
   _ = show(tab, "Sol")
   expect missed(tab) == "When you bowed out, you had no answer."
@@ -204,12 +199,12 @@ test "it waits through the other friend's turn, and goes when a hint lays cards"
 }
 
 test "a hint that lays nothing leaves it, and it goes with the hand at another bow" {
-  tab = resume_friends("435 5121 87873 769744 bow 67 122 4889 14456")
+  tab = resume_friends(deal_16.through("14456"))
   _ = show(tab, "Luna")
   tab.press("b")
   tab.click("Next exchange")
   _ = show(tab, "Sol")
-  dance(tab, [9, 9, 8])
+  dance(tab, "998")
   _ = show(tab, "Luna")
   tab.press("h")
   expect prompt(tab) == "Your hand has no answer to this. Bow out, and rest."
@@ -243,16 +238,12 @@ test "a visit to the first screen drops it, even unread" {
   expect words(tab, "#hint small") == "3 left"
 }
 
-// Luna has to answer in the sixth exchange, and bowing out would tie the evening.
-const before_the_tie = "435 5121 87873 769744 bow 67 122 4889 14456 bow 998 bow 55 665 3322 "
-  + "99332 bow 876 9866 54112 541133 bow 44 777"
-
 test "the evening's last bow is explained with the news, by name, and not in the rematch" {
-  (moves, name, said) = each(
-    (second_wins, "Sol", "Sol, you had no answer."),
-    ("{before_the_tie} bow 989", "Luna", "Luna, you had an answer: 3, 1, 2, 1, for 4 stamina."),
+  (played, name, said) = each(
+    (deal_16.before_last_bow(), "Sol", "Sol, you had no answer."),
+    (deal_16.through("989"), "Luna", "Luna, you had an answer: 3, 1, 2, 1, for 4 stamina."),
   )
-  tab = resume_friends(moves)
+  tab = resume_friends(played)
   _ = show(tab, name)
   tab.press("b")
   expect is_handless(tab) and missed(tab) == said
@@ -262,21 +253,21 @@ test "the evening's last bow is explained with the news, by name, and not in the
 }
 
 test "a sixth bow that leaves a tie is still a secret" {
-  tab = resume_friends(before_the_tie)
+  tab = resume_friends(deal_16.through("777"))
   _ = show(tab, "Luna")
   tab.press("b")
   expect missed(tab) == ""
   tab.click("Next exchange")
   _ = show(tab, "Sol")
   expect missed(tab) == ""
-  dance(tab, [9, 8, 9])
+  dance(tab, "989")
   _ = show(tab, "Luna")
   expect missed(tab) == "When you bowed out, you had no answer."
 }
 
 test "friends who bow out at every chance are each told of their own bows, once" {
   set_time_limit(120s)
-  tab = resume_friends(deal: u32(each(0..3)))
+  tab = resume_friends(Played(u32(each(0..3))))
   var owed = Map<Text, Text>()
   while saved(tab).replay() is some(evening) and evening.winner() is none {
     name = if evening.current.turn() == :rival { "Sol" } else { "Luna" }
@@ -284,7 +275,7 @@ test "friends who bow out at every chance are each told of their own bows, once"
     _ = show(tab, name)
     expect missed(tab) == (owed.swap_remove(name) else "")
     call = evening.current.call() else {
-      dance(tab, evening.mover().hand[..2])
+      dance(tab, tab.texts(css(".hand b"))[..2].join(""))
       continue
     }
 

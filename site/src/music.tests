@@ -6,7 +6,7 @@ with test_tabs
 test "a real browser takes a dance's notes without complaint" {
   tab = first_turn()
   tab.click("Sound")
-  dance(tab, [5, 1, 2, 1])
+  dance(tab, "5121")
   expect words(tab, ".board .node") == "8 7 8 7 3"
   expect tab.browser_messages().is_empty()
 }

@@ -2,26 +2,29 @@
 import json
 import random
 import test_tabs { BrowserTab, css, open_tab, wait }
-import ./helpers { dance, first_turn, lose, moves_through, prompt, resume, saved, take_turn, words }
+import ./evenings { Played, deal_16, deal_2, moves_of }
+import ./helpers { dance, first_turn, lose, prompt, resume, saved, take_turn, words }
 import ./rules/record { Record }
 import ./rules/rivals { thrifty_move }
 
 with test_tabs
 
+const five_exchanges = deal_16.through("541133 bow")
+
 test "a tab that was left behind doesn't undo what's been played in another" {
   behind = first_turn()
   ahead = open_tab("/")
   ahead.click("Continue with Atuq")
-  dance(ahead, [5, 1, 2, 1])
+  dance(ahead, "5121")
   behind.press("b")
-  expect saved(ahead).moves == [:dance([4, 3, 5]), :dance([5, 1, 2, 1]), :dance([8, 7, 8, 7, 3])]
+  expect saved(ahead).moves == moves_of(deal_16.through("87873").moves)
 }
 
 test "a tab that missed another's moves doesn't erase them, and goes on from the latest" {
   tab = first_turn()
   has_left = each(true, false)
   if has_left { tab.click("Rivals") }
-  ahead = Record { rival: :fox, deal: 16, moves: moves_through(5) }
+  ahead = five_exchanges.against(:fox)
   tab.store(:local, "evening", json.encode(ahead), is_heard: false)
   if not has_left {
     tab.press("b")
@@ -46,7 +49,7 @@ test "an evening goes on, and is saved again, if its save is erased or damaged" 
   tab = first_turn()
   tab.store(:local, "evening", each(none, `{"ri`, `{"rival":"fox","deal":1,"moves":["bow_out"]}`))
   tab.click(css("#bow"))
-  expect saved(tab) == Record { rival: :fox, deal: 16, moves: [:dance([4, 3, 5]), :bow_out] }
+  expect saved(tab) == Played(16, "435 bow").against(:fox)
 }
 
 test "a new evening can be played, left and continued while nothing can be saved" {
@@ -67,7 +70,7 @@ test "a new evening can be played, left and continued while nothing can be saved
 
 test "a rematch asks before it replaces an evening from another tab" {
   finished = lose()
-  other = resume(moves_through(5))
+  other = resume(five_exchanges)
   before = saved(other)
   finished.click("Rematch")
   expect saved(other) == before
@@ -80,7 +83,7 @@ test "a rematch asks before it replaces an evening from another tab" {
 
 test "a rival's card asks about an evening that this tab hadn't heard of" {
   tab = open_tab("/")
-  kept = Record { rival: :fox, deal: 16, moves: moves_through(5) }
+  kept = five_exchanges.against(:fox)
   tab.store(:local, "evening", json.encode(kept), is_heard: false)
   tab.click(css(".as-condor"))
   expect saved(tab) == kept and tab.is_visible("Give up your evening with Atuq?")
@@ -90,15 +93,14 @@ test "giving up one evening doesn't give up another that was begun while the que
   tab = first_turn()
   tab.click("Rivals")
   tab.click(css(".as-fox"))
-  kept = Record { rival: :condor, deal: 16, moves: moves_through(5) }
+  kept = five_exchanges.against(:condor)
   tab.store(:local, "evening", json.encode(kept))
   tab.click("Start a new one")
   expect saved(tab) == kept and tab.is_visible("Give up your evening with Kuntur?")
 }
 
 test "a winner who leaves after the last bow still gets the solo" {
-  moves = moves_through(7)
-  tab = resume(moves[..moves.size - 1])
+  tab = resume(deal_16.before_last_bow())
   wait(1s)
   expect prompt(tab) == "Atuq bows out. You win 18 applause!"
   if each(true, false) { tab.reload() } else { tab.click("Rivals") }
@@ -110,9 +112,9 @@ test "a winner who leaves after the last bow still gets the solo" {
 
 test "an evening that's left after every move still ends in its result and solo" {
   set_time_limit(120s)
-  deal: u32 = each(2, 16)
+  opened = each(deal_2.through("987"), deal_16.through("435"))
   reloads = each(true, false)
-  tab = resume(moves_through(1, deal: deal)[..1], deal: deal)
+  tab = resume(opened)
   for _ in 0..63 {
     if tab.is_visible("Rematch") { break }
     if prompt(tab).ends_with("is thinking…") { wait(1s) } else { take_turn(tab) }
@@ -161,10 +163,10 @@ fn act(tab: BrowserTab, step: Step) {
 
 test "whatever is done in two tabs, an unfinished evening keeps every saved move" {
   set_time_limit(120s)
-  moves = moves_through(6, deal: 2)
-  (played, is_one_over) = each((1, false), (moves.size - 1, false), (1, true))
-  first = if is_one_over { lose() } else { resume(moves[..played], deal: 2) }
-  tabs = [first, resume(moves[..played], deal: 2)]
+  opened = deal_2.through("987")
+  (played, is_one_over) = each((opened, false), (deal_2.before_last_bow(), false), (opened, true))
+  first = if is_one_over { lose() } else { resume(played) }
+  tabs = [first, resume(played)]
   var chance = random.new(each(0..8))
   for _ in 0..30 {
     step = draw_step(edit chance)

@@ -1,58 +1,38 @@
 // The screens that are hardest to fit, and a tab that shows them in a window of any size.
 import { withTab } from "./chromium.mjs";
-
-// Reads moves that are written as in "435 5121 bow".
-export function movesOf(written) {
-  return written.split(/\s+/).map(move => (move === "bow" ? "bow_out" : { dance: [...move].map(Number) }));
-}
+import { against, beforeLastBow, between, deal16, deal2, dearEarly, dearLast, through } from "./evenings.mjs";
 
 // A scene is a saved evening, and the buttons to press from the first screen, by how they begin.
-export function against(rival, deal, moves, ...presses) {
-  return { evening: { rival, deal, moves: movesOf(moves) }, presses: ["Continue", ...presses] };
-}
+export const continued = (evening, ...presses) => ({ evening, presses: ["Continue", ...presses] });
 
-function between([first, second], deal, moves, ...presses) {
-  const friends = { first: { name: first.repeat(10) }, second: { name: second.repeat(10) } };
-  return { evening: { friends, deal, moves: movesOf(moves) }, presses: ["Continue", ...presses] };
-}
-
-const letters = ["W", "M"], emoji = ["🦊", "🦅"];
-
-// Deal 16, up to the last bow of its tiebreak.
-const tiebreak = `435 5121 87873 769744 bow 67 122 4889 14456 bow 998 bow 55 665 3322 99332 bow
-  876 9866 54112 541133 bow 44 777 bow 989 3121 43655 989776`;
-
-// The second friend has a long answer that's too dear, in the second exchange or in the last.
-const dearEarly = "77 776 3321 bow 11 998 3319 55123";
-const dearLast = `12 265 7877 56113 bow 33 666 8884 bow 989 5177 32445 bow 22 334 4496 11545 bow
-  999 bow 55 776 7736 33124`;
-
-const lost = "987 6532 76322 876116 bow 99 556 7785 88979 bow 11 bow 33 444 bow 321 5422 76555 bow 44 221 8877 99887";
+const letters = ["W".repeat(10), "M".repeat(10)], emoji = ["🦊".repeat(10), "🦅".repeat(10)];
+export const opened = through(deal16, "435");
+const tiebreak = beforeLastBow(deal16);
 
 export const turns = {
-  "a first turn": against("fox", 16, "435"),
-  "priced cards": against("condor", 16, "435", "9,"),
-  "a hinted answer": against("fox", 16, "435 5121 87873", "Hint"),
-  "a bow": against("fox", 16, "435", "Bow out"),
-  "a covered turn": between(emoji, 16, tiebreak),
-  "a friend's bow to one card": between(emoji, 16, "4", "Show", "Bow out"),
-  "the last bow": between(emoji, 164, dearLast, "Show", "Bow out"),
-  "what a friend missed": between(letters, 8, dearEarly, "Show", "Bow out", "Next", "Show", "2,", "4,", "6,", "Dance", "Show"),
+  "a first turn": continued(against("fox", opened)),
+  "priced cards": continued(against("condor", opened), "9,"),
+  "a hinted answer": continued(against("fox", through(deal16, "87873")), "Hint"),
+  "a bow": continued(against("fox", opened), "Bow out"),
+  "a covered turn": continued(between(emoji, tiebreak)),
+  "a friend's bow to one card": continued(between(emoji, { deal: 16, moves: "4" }), "Show", "Bow out"),
+  "the last bow": continued(between(emoji, dearLast), "Show", "Bow out"),
+  "what a friend missed": continued(between(letters, dearEarly), "Show", "Bow out", "Next", "Show", "2,", "4,", "6,", "Dance", "Show"),
 };
 
 export const solos = {
-  "my solo": against("condor", 16, tiebreak, "The closing solo"),
-  "a rival's solo": against("condor", 2, lost, "Bow out", "The closing solo"),
-  "a friend's solo": between(emoji, 16, tiebreak, "Show", "Bow out", "The closing solo"),
+  "my solo": continued(against("condor", tiebreak), "The closing solo"),
+  "a rival's solo": continued(against("condor", beforeLastBow(deal2)), "Bow out", "The closing solo"),
+  "a friend's solo": continued(between(emoji, tiebreak), "Show", "Bow out", "The closing solo"),
 };
 
 // What comes before an evening, or lies over one.
 export const others = {
-  "the first screen": { ...turns["a covered turn"], presses: [] },
-  "how to play": against("fox", 16, "435", "How to play"),
-  "the friends' names": { ...turns["a first turn"], presses: ["Two dancers"] },
-  "giving up an evening": { ...between(letters, 16, "435"), presses: ["Gentle"] },
-  "a failed save": { ...against("fox", 16, "435", "Bow out"), isFull: true },
+  "the first screen": { evening: between(emoji, tiebreak), presses: [] },
+  "how to play": continued(against("fox", opened), "How to play"),
+  "the friends' names": { evening: against("fox", opened), presses: ["Two dancers"] },
+  "giving up an evening": { evening: between(letters, opened), presses: ["Gentle"] },
+  "a failed save": { ...continued(against("fox", opened), "Bow out"), isFull: true },
 };
 
 // The game is shown in a frame, which is its window as far as styles go. A frame changes size at

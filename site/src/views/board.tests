@@ -1,5 +1,6 @@
 import test_tabs { css, wait }
-import ../helpers { first_turn, lay, moves_through, resume, words }
+import ../evenings { deal_16 }
+import ../helpers { first_turn, lay, resume, words }
 
 with test_tabs
 
@@ -15,7 +16,7 @@ test "the call is drawn with its shape and costs, above a place for each card of
 
 test "the player's cards are drawn at their heights as they're laid, and a slip is marked" {
   tab = first_turn()
-  lay(tab, [9, 1, 1])
+  lay(tab, "911")
   expect tab.name_of(css(".board svg")) == "Atuq: 4, 3, 5. You: 9, 1, 1."
   expect words(tab, ".board .you .node") == "9 1 1"
   expect words(tab, ".board .you .jump") == "8 0"
@@ -26,7 +27,7 @@ test "the player's cards are drawn at their heights as they're laid, and a slip 
 
 test "the rival's answer is turned up a card at a time, and then becomes the call" {
   tab = first_turn()
-  lay(tab, [5, 1, 2, 1])
+  lay(tab, "5121")
   tab.click(css("#dance"))
   expect words(tab, ".board .on-beat") == "5"
   wait(3100ms)
@@ -60,8 +61,7 @@ test "the arrows point the way that each step goes, and the last place is for th
 }
 
 test "a rival's bow is shown in the rival's lane" {
-  moves = moves_through(1)
-  tab = resume(moves[..moves.size - 1])
+  tab = resume(deal_16.through("769744"))
   wait(1s)
   expect words(tab, ".board .rival") == "Atuq bows out"
 }

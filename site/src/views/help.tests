@@ -23,7 +23,7 @@ test "the rules give the numbers that the game is played by" {
 
 test "reading the rules leaves a half-laid answer as it was" {
   tab = first_turn()
-  lay(tab, [5, 1])
+  lay(tab, "51")
   tab.click("How to play")
   tab.click("Got it")
   expect words(tab, ".board .you .node") == "5 1"

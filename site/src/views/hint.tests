@@ -1,5 +1,5 @@
 import test_tabs { BrowserTab, css }
-import ../helpers { careless_turns, cards_in, first_turn, number_in, prompt, switch_to }
+import ../helpers { cards_in, careless_turns, first_turn, number_in, prompt, switch_to }
 import ../model { every_answer, price }
 
 with test_tabs

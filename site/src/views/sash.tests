@@ -1,12 +1,13 @@
 import test_tabs { css }
-import ../helpers { dance, first_turn, moves_through, resume, words }
+import ../evenings { deal_16 }
+import ../helpers { dance, first_turn, resume, words }
 
 with test_tabs
 
 test "an exchange is woven in with its winner, its applause and its last shape" {
   tab = first_turn()
   expect words(tab, ".sash li") == "Afternoon Sunset Dusk Moonrise Starlight Midnight"
-  dance(tab, [5, 1, 2, 1])
+  dance(tab, "5121")
   tab.click(css("#bow"))
   tab.click("Next exchange")
   expect words(tab, ".woven") == "Atuq +12"
@@ -17,7 +18,7 @@ test "an exchange is woven in with its winner, its applause and its last shape" 
 }
 
 test "a tie adds a panel" {
-  tab = resume(moves_through(6))
+  tab = resume(deal_16.through("777 bow"))
   expect words(tab, ".applause b") == "36 36"
   expect words(tab, ".woven.you") == "You +18 You +18"
   expect words(tab, ".woven.rival") == "Atuq +14 Atuq +3 Atuq +14 Atuq +5"

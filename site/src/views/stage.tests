@@ -1,5 +1,6 @@
 import test_tabs { BrowserTab, css, wait }
-import ../helpers { dance, first_turn, lay, missed, moves_of, prompt, resume, words }
+import ../evenings { Played }
+import ../helpers { dance, first_turn, lay, missed, prompt, resume, words }
 
 with test_tabs
 
@@ -17,7 +18,7 @@ test "the gauges follow what each dancer spends, draws, regains and wins" {
   expect gauge(tab, :rival) == "0 applause 17 stamina draws up to 4 8 cards"
 
   // Atuq replies with 8, 7, 8, 7, 3, which costs 7.
-  dance(tab, [5, 1, 2, 1])
+  dance(tab, "5121")
   expect gauge(tab, :you) == "0 applause 14 stamina draws up to 3 7 cards"
   expect gauge(tab, :rival) == "0 applause 10 stamina draws up to 3 6 cards"
   expect (tab.count(css(".you .lit")), tab.count(css(".rival .lit"))) == (14, 10)
@@ -29,7 +30,7 @@ test "the gauges follow what each dancer spends, draws, regains and wins" {
 }
 
 test "a rival who is down to one card after the longest dance rests and draws like any other" {
-  tab = resume(moves_of("999 2223 bow 11 112 5566 77885 779989 3366248"), deal: 10)
+  tab = resume(Played(10, "999 2223 bow 11 112 5566 77885 779989 3366248"))
   expect gauge(tab, :rival) == "0 applause 2 stamina draws up to 1 1 card"
   expect prompt(tab) == "An answer takes 8 cards, and you hold 6. Bow out."
   tab.click(css("#bow"))
@@ -40,7 +41,7 @@ test "a rival who is down to one card after the longest dance rests and draws li
 
 test "the dancers strike each card's pose in turn, and the one who gives way bows" {
   tab = first_turn()
-  lay(tab, [5, 1, 2, 1])
+  lay(tab, "5121")
   expect stances(tab) == "Splits Ready"
   tab.click(css("#dance"))
   wait(100ms)
@@ -58,7 +59,7 @@ test "the dancers strike each card's pose in turn, and the one who gives way bow
 
 test "the stamina that the laid cards would cost is marked on the gauge" {
   tab = first_turn()
-  lay(tab, [9, 2, 5])
+  lay(tab, "925")
   expect tab.count(css(".lit.promised")) == 7 + 3
 }
 

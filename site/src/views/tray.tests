@@ -1,25 +1,22 @@
-import test_tabs { BrowserTab, css, wait }
-import ../helpers {
-  card_at, dance, first_turn, hand, lay, moves_through, prompt, resume, switch_to, words,
-}
-import ../rules/evening { Move }
-import ../rules/record { Record }
+import test_tabs { css, wait }
+import ../evenings { Played, deal_16, longest_answer }
+import ../helpers { card_at, dance, first_turn, hand, lay, prompt, resume, switch_to, words }
 
 with test_tabs
 
 test "the player is talked through an answer" {
   tab = first_turn()
-  lay(tab, [5])
+  lay(tab, "5")
   expect prompt(tab) == "The next card has to fall below 5."
   expect words(tab, ".price") == "costs 4 costs 4 costs 3"
   expect words(tab, ".unfit b") == "7 7 9 9"
-  lay(tab, [1])
+  lay(tab, "1")
   expect prompt(tab) == "The next card has to rise above 1."
   expect words(tab, ".price") == "costs 1 costs 6 costs 6 costs 8 costs 8"
-  lay(tab, [2])
+  lay(tab, "2")
   expect prompt(tab) == "Now add a step of your own: any card."
   expect tab.is_disabled(css("#dance"))
-  lay(tab, [1])
+  lay(tab, "1")
   expect words(tab, "#dance small") == "Spend 6, draw 3"
   expect tab.is_disabled(card_at(7))
   tab.double_click(css("#dance"))
@@ -33,8 +30,7 @@ test "the player is talked through an answer" {
 test "before the first card, the prompt offers a bow in the same words with or without an answer" {
   tab = first_turn()
   with_answer = prompt(tab)
-  moves: List<Move> = [:dance([2, 3]), :dance([5, 6, 8]), :dance([4, 5, 7, 7])]
-  switch_to(tab, Record { rival: :fox, deal: 18, moves })
+  switch_to(tab, Played(18, "23 568 4577").against(:fox))
   expect hand(tab) == "1 1 2 3 6 7 8 9" and prompt(tab) == with_answer
   expect prompt(tab)
     == "Echo the shape with any numbers and add a card, or bow out if you find no answer."
@@ -44,7 +40,7 @@ test "before the first card, the prompt offers a bow in the same words with or w
 
 test "a card that breaks the shape is named, and can be taken back" {
   tab = first_turn()
-  lay(tab, [5, 1, 1, 2])
+  lay(tab, "5112")
   expect words(tab, ".prompt.wrong") == "Card 3 breaks the shape. It has to rise above 1."
   expect tab.is_disabled(css("#dance"))
   tab.click(card_at(1))
@@ -55,23 +51,23 @@ test "a card that breaks the shape is named, and can be taken back" {
 
 test "a valid answer that's too tiring can't be danced" {
   tab = first_turn()
-  lay(tab, [9, 1, 9, 1])
+  lay(tab, "9191")
   expect prompt(tab) == "That costs 24 stamina, and you have 20."
   expect tab.is_disabled(css("#dance"))
 }
 
 test "spending everything draws one card, which leaves too few to answer with" {
   tab = first_turn()
-  lay(tab, [9, 1, 7, 1])
+  lay(tab, "9171")
   expect words(tab, "#dance small") == "Spend 20, draw 1"
-  dance(tab, [])
+  dance(tab, "")
   expect prompt(tab) == "An answer takes 6 cards, and you hold 5. Bow out."
   expect words(tab, "#bow small") == "Concede 12, regain 8"
 }
 
 test "bowing out keeps the cards that were laid, and then the player opens" {
   tab = first_turn()
-  lay(tab, [5, 1])
+  lay(tab, "51")
   expect words(tab, "#bow small") == "Concede 3, regain 0"
   tab.double_click(css("#bow"))
   wait(10s)
@@ -80,15 +76,15 @@ test "bowing out keeps the cards that were laid, and then the player opens" {
   expect hand(tab) == "1 1 2 5 7 7 9 9"
   expect prompt(tab) == "You open. Lay one, two or three cards, in any shape."
   expect tab.is_disabled(css("#bow")) and tab.is_disabled(css("#dance"))
-  lay(tab, [7])
+  lay(tab, "7")
   expect words(tab, "#dance small") == "Spend 0, draw 1"
-  lay(tab, [9, 9])
+  lay(tab, "99")
   expect tab.is_disabled(card_at(0))
 }
 
 test "the hint lays the cheapest answer in place of the player's own, however often it's asked" {
   tab = first_turn()
-  lay(tab, [9, 7])
+  lay(tab, "97")
   tab.double_click("Hint")
   expect prompt(tab) == "Your cheapest answer is 5, 1, 2, 1, for 6 stamina."
   expect words(tab, ".hand [aria-pressed=true] b") == "1 1 2 5"
@@ -98,7 +94,7 @@ test "the hint lays the cheapest answer in place of the player's own, however of
 
 test "the hint says when there's no answer, and isn't offered for an opening" {
   tab = first_turn()
-  dance(tab, [9, 1, 7, 1])
+  dance(tab, "9171")
   tab.click("Hint")
   expect prompt(tab) == "Your hand has no answer to this. Bow out, and rest."
   tab.click(css("#bow"))
@@ -108,7 +104,7 @@ test "the hint says when there's no answer, and isn't offered for an opening" {
 }
 
 test "the hint says when even the cheapest answer is too tiring" {
-  tab = tired_turn()
+  tab = resume(longest_answer)
   tab.click("Hint")
   expect prompt(tab).ends_with("9, 7, 7, 1, 6, 9, 1, for 24 stamina, but you have 16. Bow out.")
   expect tab.is_disabled(css("#dance"))
@@ -118,42 +114,36 @@ test "the hint says when even the cheapest answer is too tiring" {
 }
 
 test "a dead end is pointed out, though the card that's been laid would fit" {
-  tab = resume([:dance([3, 3])])
-  lay(tab, [7])
+  tab = resume(Played(16, "33"))
+  lay(tab, "7")
   expect prompt(tab) == "The next card has to repeat the 7."
   tab.click("Clear")
-  lay(tab, [5])
+  lay(tab, "5")
   expect prompt(tab) == "The next card has to repeat the 5, and none of yours does. Take one back."
 }
 
 test "a short hand draws as many cards as the button said" {
-  tab = resume(moves_through(1))
+  tab = resume(deal_16.through("769744 bow"))
   expect tab.count(css(".hand button")) == 5
-  lay(tab, [7])
+  lay(tab, "7")
   expect words(tab, "#dance small") == "Spend 0, draw 2"
-  dance(tab, [])
+  dance(tab, "")
   expect tab.count(css(".hand button")) == 6
 }
 
-// The player has 16 stamina and 1 1 6 7 7 9 9, and has to answer 4, 3, 3, 1, 5, 6.
-fn tired_turn() -> BrowserTab {
-  moves = moves_through(3, deal: 5)
-  resume(moves[..moves.size - 1], deal: 5)
-}
-
 test "the player isn't told to add a step that they can't afford" {
-  tab = tired_turn()
-  lay(tab, [9, 7, 7, 1, 6, 9])
+  tab = resume(longest_answer)
+  lay(tab, "977169")
   expect prompt(tab) == "You can't afford to add a step, with 0 stamina left. Take one back."
 }
 
 test "overspending is shown as a mistake at once, before the answer is complete" {
   // The player has 14 stamina and 4 4 6 7 7 9 9, and has to answer 8, 7, 8, 7, 3.
   tab = first_turn()
-  dance(tab, [5, 1, 2, 1])
-  lay(tab, [9, 4, 9])
+  dance(tab, "5121")
+  lay(tab, "949")
   expect prompt(tab) == "The next card has to fall below 9, and cost 4 or less."
   expect words(tab, ".prompt.wrong") == ""
-  lay(tab, [4])
+  lay(tab, "4")
   expect words(tab, ".prompt.wrong") == "That costs 15 stamina, and you have 14."
 }
