@@ -1,6 +1,6 @@
 import test_tabs { BrowserTab, css, open_tab, wait }
 import ./evenings { Played, deal_16, moves_of }
-import ./helpers { cards_in, dance, first_turn, hand, lay, prompt, resume, saved, words }
+import ./helpers { card_at, cards_in, dance, first_turn, hand, lay, prompt, resume, saved, words }
 import ./model { every_answer }
 import ./rules/rivals { Rival }
 import ./rules/sequence { Card }
@@ -177,7 +177,7 @@ test "a whole evening can be played by taking every hint" {
     tab.press("h")
     tab.press(if prompt(tab).contains("Bow out") { "b" } else { "enter" })
     if prompt(tab).starts_with("You open") {
-      tab.click(helpers.card_at(0))
+      tab.click(card_at(0))
       tab.click(css("#dance"))
     }
 

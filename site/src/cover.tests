@@ -1,9 +1,9 @@
 // A friend's hand is uncovered only on purpose.
-import json
 import test_tabs { css, wait }
 import ./evenings { Played, deal_16, moves_of }
 import ./helpers {
-  first_turn, hand, is_covered_for, is_handless, lay, resume_friends, saved, show, words,
+  first_turn, hand, is_covered_for, is_handless, lay, resume_friends, save_elsewhere, saved, show,
+  words,
 }
 import ./game
 
@@ -113,7 +113,7 @@ test "a friend's turn is covered when the page is put out of sight, but not one 
 test "a tab that missed a move doesn't show the hand that it was made from" {
   tab = resume_friends(Played(16))
   ahead = deal_16.through("435").between("Sol", "Luna")
-  tab.store(:local, "evening", json.encode(ahead), is_heard: false)
+  save_elsewhere(tab, ahead, is_heard: false)
   expect show(tab, "Sol") == "" and tab.is_visible("Play has gone on in another tab.")
 }
 

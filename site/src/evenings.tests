@@ -2,6 +2,8 @@
 // 4, 3, 5, its answer, and a bow. Those that several tests need are in evenings.json, which the
 // scripts in test/ read too.
 import json
+import random
+import ./model { every_answer, price }
 import ./rules/evening { Move }
 import ./rules/friends { Friends }
 import ./rules/record { Record, dealt }
@@ -55,6 +57,29 @@ pub fn moves_of(written: Str) -> List<Move> {
     "bow" => Move.bow_out
     else => Move.dance(cards_of(word))
   })
+}
+
+// The record at each turn on which the player has to answer, in an evening with Atuq. This player
+// dances any answer that they can afford, and so is often tired.
+pub fn careless_turns(deal: u32) -> List<Record> {
+  var played = dealt(deal), record = Record { rival: :fox, deal }, turns = List<Record>()
+  var whim = random.new(deal)
+  while played.winner() is none {
+    var move = thrifty_move(played)
+    if played.current.turn() == :rival {
+      move = Rival.fox.choose(played)
+    } else if played.current.call() is some(call) {
+      turns.push(record)
+      affordable =
+        every_answer(call, played.you.hand).filter(cards => price(cards) <= played.you.stamina)
+      if whim.choice(affordable) is some(cards) { move = :dance(cards) }
+    }
+
+    played.play(move)
+    record.moves.push(move)
+  }
+
+  turns
 }
 
 test "Atuq and a thrifty player make just the moves that are written for them" {

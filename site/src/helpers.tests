@@ -1,11 +1,10 @@
 // Steps that the page tests share.
 import json
-import random
 import test_tabs { BrowserTab, css, open_blank_tab, wait }
-import ./evenings { Played, cards_of, deal_16, deal_2 }
+import ./evenings { Played, cards_of, careless_turns, deal_16, deal_2 }
 import ./model { every_answer, price }
-import ./rules/record { Record, dealt }
-import ./rules/rivals { Rival, thrifty_move }
+import ./rules/record { Record }
+import ./rules/rivals { Rival }
 import ./rules/sequence { Card }
 
 // Opens an evening with a rival. It's muted, because sound needs a real browser, which is slower.
@@ -31,7 +30,7 @@ fn open_with(record: Record, has_touch: Bool) -> BrowserTab {
   tab = open_blank_tab()
   if has_touch { tab.add_touch_screen() }
   tab.visit("/")
-  tab.store(:local, "evening", json.encode(record))
+  save_elsewhere(tab, record)
   tab.store(:local, "muted", "true")
   tab
 }
@@ -88,34 +87,48 @@ pub fn concede(tab: BrowserTab) {
   tab.click("The closing solo")
 }
 
-// The record at each turn on which the player has to answer, in an evening with Atuq. This player
-// dances any answer that they can afford, and so is often tired.
-pub fn careless_turns(deal: u32) -> List<Record> {
-  var played = dealt(deal), record = Record { rival: :fox, deal }, turns = List<Record>()
-  var whim = random.new(deal)
-  while played.winner() is none {
-    var move = thrifty_move(played)
-    if played.current.turn() == :rival {
-      move = Rival.fox.choose(played)
-    } else if played.current.call() is some(call) {
-      turns.push(record)
-      affordable =
-        every_answer(call, played.you.hand).filter(cards => price(cards) <= played.you.stamina)
-      if whim.choice(affordable) is some(cards) { move = :dance(cards) }
-    }
-
-    played.play(move)
-    record.moves.push(move)
-  }
-
-  turns
-}
-
 // Leaves the evening in this tab for another one with Atuq.
 pub fn switch_to(tab: BrowserTab, record: Record) {
   tab.click("Rivals")
-  tab.store(:local, "evening", json.encode(record))
+  save_elsewhere(tab, record)
   tab.click("Continue with Atuq")
+}
+
+// What a turn offers the player, by trying every answer with what the page shows.
+pub data Prospect { stamina: Int, answers: List<List<Card>> }
+
+// How the cheapest answer compares with the stamina. `last_breath` takes all of it.
+type Reach = no_answer | too_tiring | last_breath | affordable
+
+pub fn Prospect.least_price(self) -> Int? { @answers.map(price).min() }
+
+fn Prospect.reach(self) -> Reach {
+  least = @least_price() else return :no_answer
+  if least > @stamina {
+    :too_tiring
+  } else if least == @stamina {
+    :last_breath
+  } else {
+    :affordable
+  }
+}
+
+// Makes a check at each turn of ten evenings on which the player has to answer. Those turns have to
+// include every kind.
+pub fn at_every_turn(check: fn(BrowserTab, Prospect)) {
+  tab = first_turn()
+  var seen = Set<Reach>()
+  for deal in 0..10 {
+    for record in careless_turns(u32(deal)) {
+      switch_to(tab, record)
+      answers = every_answer(cards_in(tab, ".board .rival .node"), cards_in(tab, ".hand b"))
+      prospect = Prospect { stamina: stamina(tab), answers }
+      check(tab, prospect)
+      seen.add(prospect.reach())
+    }
+  }
+
+  expect seen.size == Reach.all.size
 }
 
 // Clicks the first card of each number that isn't laid yet.
@@ -130,15 +143,19 @@ pub fn lay(tab: BrowserTab, cards: Str) {
   }
 }
 
-// Dances these cards, and waits for the rival's reply to play out.
 pub fn dance(tab: BrowserTab, cards: Str) {
   lay(tab, cards)
+  dance_what_is_laid(tab)
+}
+
+// Presses Dance, and waits for the dance and any rival's reply to play out.
+pub fn dance_what_is_laid(tab: BrowserTab) {
   tab.click(css("#dance"))
   wait(10s)
 }
 
 // Does whatever takes the evening on from this screen, if anything does, without waiting.
-pub fn take_turn(tab: BrowserTab) {
+pub fn press_on(tab: BrowserTab) {
   for label in ["Continue with", "closing solo"] {
     way_back = css(".welcome button", showing: label)
     if tab.count(way_back) > 0 { return tab.click(way_back) }
@@ -163,8 +180,9 @@ pub fn prompt(tab: BrowserTab) -> Text { words(tab, ".prompt") }
 
 pub fn missed(tab: BrowserTab) -> Text { words(tab, ".missed") }
 
-pub fn number_in(tab: BrowserTab, selector: Str) -> Int {
-  words(tab, selector).to_int() else panic("{selector} isn't one number")
+// The player's stamina, as their gauge shows it.
+pub fn stamina(tab: BrowserTab) -> Int {
+  words(tab, ".gauge.you .strength b").to_int() else panic("the gauge doesn't show one number")
 }
 
 pub fn cards_in(tab: BrowserTab, selector: Str) -> List<Card> {
@@ -174,4 +192,9 @@ pub fn cards_in(tab: BrowserTab, selector: Str) -> List<Card> {
 
 pub fn saved(tab: BrowserTab) -> Record {
   json.decode<Record>(tab.stored(:local, "evening") else panic("nothing has been saved"))
+}
+
+// Saves the record as another tab would. A tab that's frozen doesn't hear of it.
+pub fn save_elsewhere(tab: BrowserTab, record: Record, is_heard: Bool = true) {
+  tab.store(:local, "evening", json.encode(record), is_heard: is_heard)
 }

@@ -1,11 +1,10 @@
 // Each friend has three hints for the evening. Sol is first, and the deal is 16.
-import json
 import random
 import test_tabs { BrowserTab, css, open_tab, wait }
 import ./evenings { Played, deal_16, longest_answer, moves_of }
 import ./helpers {
-  dance, give_names, hand, is_covered_for, is_handless, lay, prompt, resume_friends, saved, show,
-  words,
+  card_at, dance, dance_what_is_laid, give_names, hand, is_covered_for, is_handless, lay, prompt,
+  resume_friends, save_elsewhere, saved, show, words,
 }
 import ./rules/exchange { Side }
 import ./rules/rivals { thrifty_move }
@@ -25,7 +24,7 @@ fn come_back(tab: BrowserTab, name: Str) {
   _ = show(tab, name)
 }
 
-fn take_turn(tab: BrowserTab, name: Str, cards: Str) {
+fn show_and_dance(tab: BrowserTab, name: Str, cards: Str) {
   _ = show(tab, name)
   dance(tab, cards)
 }
@@ -44,7 +43,7 @@ test "Luna spends her three hints, one a turn, and Sol's are counted apart" {
   expect hinted(tab) == ("2 left", "")
   tab.press("h")
   expect hinted(tab) == ("2 left", "5 1 2 1")
-  dance(tab, "")
+  dance_what_is_laid(tab)
   expect words(tab, ".gauge.you .strength b") == "14"
   expect show(tab, "Sol") == "1 1 2 3 7 7 8 8" and hinted(tab) == ("3 left", "")
 
@@ -52,7 +51,7 @@ test "Luna spends her three hints, one a turn, and Sol's are counted apart" {
   _ = show(tab, "Luna")
   tab.press("h")
   expect hinted(tab) == ("1 left", "7 6 9 7 4 4")
-  dance(tab, "")
+  dance_what_is_laid(tab)
   expect show(tab, "Sol") == "1 1 2 2 4 7"
   tab.click(css("#hint"))
   expect prompt(tab) == "Your hand has no answer to this. Bow out, and rest."
@@ -65,7 +64,7 @@ test "Luna spends her three hints, one a turn, and Sol's are counted apart" {
   tab.press("h")
   expect hinted(tab) == ("1 left", "")
   dance(tab, "67")
-  take_turn(tab, "Sol", "122")
+  show_and_dance(tab, "Sol", "122")
   _ = show(tab, "Luna")
   for _ in 0..2 {
     tab.click(css("#hint"))
@@ -76,8 +75,8 @@ test "Luna spends her three hints, one a turn, and Sol's are counted apart" {
   come_back(tab, "Luna")
   tab.press("h")
   expect hinted(tab) == ("0 left", "4 8 8 9")
-  dance(tab, "")
-  take_turn(tab, "Sol", "14456")
+  dance_what_is_laid(tab)
+  show_and_dance(tab, "Sol", "14456")
 
   _ = show(tab, "Luna")
   expect_no_hint(tab)
@@ -124,7 +123,7 @@ test "a tab that missed a spent hint doesn't erase it by a move, or give one on 
   if edit ahead.friends is some(friends) { _ = friends.take_hint(:you, 1) }
   key = each("b", "h")
   if key == "h" { ahead.moves += moves_of("5121") }
-  tab.store(:local, "evening", json.encode(ahead), is_heard: false)
+  save_elsewhere(tab, ahead, is_heard: false)
   tab.press(key)
   expect saved(tab) == ahead and tab.is_visible("Play has gone on in another tab.")
 }
@@ -165,8 +164,8 @@ test "friends have hints in an evening that the browser has never been able to s
   tab.set_storage_full(true)
   give_names(tab, "Sol", "Luna")
   _ = show(tab, "Sol")
-  tab.click(helpers.card_at(0))
-  dance(tab, "")
+  tab.click(card_at(0))
+  dance_what_is_laid(tab)
   _ = show(tab, "Luna")
   tab.press("h")
   expect prompt(tab).starts_with("Your cheapest answer is") and hinted(tab).0 == "2 left"
@@ -208,7 +207,7 @@ fn act(tab: BrowserTab, step: Step) -> Bool {
     :leave => tab.click("Rivals")
     :fall_behind => {
       record.moves.push(move)
-      tab.store(:local, "evening", json.encode(record), is_heard: false)
+      save_elsewhere(tab, record, is_heard: false)
     }
   }
 

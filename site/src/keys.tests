@@ -1,7 +1,7 @@
 import random
 import test_tabs { BrowserTab, css, wait }
 import ./evenings { Played, moves_of }
-import ./helpers { card_at, cards_in, first_turn, lay, number_in, prompt, saved, switch_to, words }
+import ./helpers { card_at, cards_in, first_turn, lay, prompt, saved, stamina, switch_to, words }
 
 with test_tabs
 
@@ -57,8 +57,6 @@ test "keys do nothing behind the rules, or once the evening has been left" {
   expect prompt(tab)
     == "Echo the shape with any numbers and add a card, or bow out if you find no answer."
 }
-
-fn stamina(tab: BrowserTab) -> Int { number_in(tab, ".gauge.you .strength b") }
 
 // Presses Tab, or Shift+Tab, until the target has the focus.
 fn tab_to(tab: BrowserTab, target: Str, key: Str) {

@@ -2,14 +2,12 @@
 import test_tabs { BrowserTab, css, role, wait }
 import ./evenings { Played, deal_16, deal_2, moves_of }
 import ./helpers {
-  cards_in, careless_turns, dance, first_turn, hand, is_covered_for, is_handless, lay, missed,
-  number_in, prompt, resume, resume_friends, saved, show, switch_to, words,
+  Prospect, at_every_turn, dance, first_turn, hand, is_covered_for, is_handless, lay, missed,
+  prompt, resume, resume_friends, saved, show, stamina, switch_to, words,
 }
 import ./model { every_answer, price }
 
 with test_tabs
-
-fn stamina(tab: BrowserTab) -> Int { number_in(tab, ".gauge.you .strength b") }
 
 test "the answer comes with the news, whatever was laid, and stays until I go on" {
   tab = first_turn()
@@ -117,42 +115,23 @@ test "a reload drops it, and the evening goes on from the bow" {
   expect prompt(tab) == "You open. Lay one, two or three cards, in any shape."
 }
 
-// Bows out, and compares what's said with trying every answer that the page showed, and with what
-// Hint laid. Returns which kind of turn it was.
-fn check_bow(tab: BrowserTab) -> Text {
-  had = stamina(tab)
-  valid = every_answer(cards_in(tab, ".board .rival .node"), cards_in(tab, ".hand b"))
+// Bows out, and compares what's said with trying every answer, and with what Hint laid.
+fn check_bow(tab: BrowserTab, prospect: Prospect) {
   tab.press("h")
   hinted = tab.texts(css(".board .you .node")).join(", ")
   tab.press("backspace")
   tab.press("b")
-  least = valid.map(price).min() else {
-    expect missed(tab) == "You had no answer."
-    return "none"
+  expect missed(tab) == match prospect.least_price() {
+    none => "You had no answer."
+    some(least) if least > prospect.stamina =>
+      "Your cheapest answer was {hinted}, for {least} stamina, but you had {prospect.stamina}."
+    some(least) => "You had an answer: {hinted}, for {least} stamina."
   }
-
-  if least > had {
-    expect missed(tab)
-      == "Your cheapest answer was {hinted}, for {least} stamina, but you had {had}."
-    return "too tiring"
-  }
-
-  expect missed(tab) == "You had an answer: {hinted}, for {least} stamina."
-  if least == had { "last breath" } else { "affordable" }
 }
 
 test "it's true of a bow at every turn of ten evenings" {
   set_time_limit(120s)
-  var seen = List<Text>()
-  tab = first_turn()
-  for deal in 0..10 {
-    for record in careless_turns(u32(deal)) {
-      switch_to(tab, record)
-      seen.push(check_bow(tab))
-    }
-  }
-
-  for kind in ["none", "too tiring", "last breath", "affordable"] { expect seen.has(kind) }
+  at_every_turn(check_bow)
 }
 
 const lunas_miss = "When you bowed out, you had an answer: 5, 1, 2, 1, for 6 stamina."

@@ -1,9 +1,8 @@
 // Nothing that's been played is lost, however the player comes and goes.
-import json
 import random
 import test_tabs { BrowserTab, css, open_tab, wait }
 import ./evenings { Played, deal_16, deal_2, moves_of }
-import ./helpers { dance, first_turn, lose, prompt, resume, saved, take_turn, words }
+import ./helpers { dance, first_turn, lose, press_on, prompt, resume, save_elsewhere, saved, words }
 import ./rules/record { Record }
 import ./rules/rivals { thrifty_move }
 
@@ -25,7 +24,7 @@ test "a tab that missed another's moves doesn't erase them, and goes on from the
   has_left = each(true, false)
   if has_left { tab.click("Rivals") }
   ahead = five_exchanges.against(:fox)
-  tab.store(:local, "evening", json.encode(ahead), is_heard: false)
+  save_elsewhere(tab, ahead, is_heard: false)
   if not has_left {
     tab.press("b")
     expect tab.is_visible("Play has gone on in another tab.")
@@ -64,7 +63,7 @@ test "a new evening can be played, left and continued while nothing can be saved
   tab.click("Continue with Kuntur")
   expect words(tab, ".now") == "Sunset" and saved(tab).rival == :fox
   tab.set_storage_full(false)
-  take_turn(tab)
+  press_on(tab)
   expect saved(tab).rival == :condor and saved(tab).moves.size == 3
 }
 
@@ -84,7 +83,7 @@ test "a rematch asks before it replaces an evening from another tab" {
 test "a rival's card asks about an evening that this tab hadn't heard of" {
   tab = open_tab("/")
   kept = five_exchanges.against(:fox)
-  tab.store(:local, "evening", json.encode(kept), is_heard: false)
+  save_elsewhere(tab, kept, is_heard: false)
   tab.click(css(".as-condor"))
   expect saved(tab) == kept and tab.is_visible("Give up your evening with Atuq?")
 }
@@ -94,7 +93,7 @@ test "giving up one evening doesn't give up another that was begun while the que
   tab.click("Rivals")
   tab.click(css(".as-fox"))
   kept = five_exchanges.against(:condor)
-  tab.store(:local, "evening", json.encode(kept))
+  save_elsewhere(tab, kept)
   tab.click("Start a new one")
   expect saved(tab) == kept and tab.is_visible("Give up your evening with Kuntur?")
 }
@@ -117,10 +116,10 @@ test "an evening that's left after every move still ends in its result and solo"
   tab = resume(opened)
   for _ in 0..63 {
     if tab.is_visible("Rematch") { break }
-    if prompt(tab).ends_with("is thinking…") { wait(1s) } else { take_turn(tab) }
+    if prompt(tab).ends_with("is thinking…") { wait(1s) } else { press_on(tab) }
     before = saved(tab)
     if reloads { tab.reload() } else { tab.click("Rivals") }
-    take_turn(tab)
+    press_on(tab)
     expect saved(tab) == before and not tab.is_visible("Choose your rival")
   }
 
@@ -143,7 +142,7 @@ fn is_over(record: Record) -> Bool { record.replay()?.winner() is not none }
 
 fn act(tab: BrowserTab, step: Step) {
   match step {
-    :play => take_turn(tab)
+    :play => press_on(tab)
     :leave => if tab.is_visible("Rivals") { tab.click("Rivals") }
     :reload => tab.reload()
     :pause => wait(3s)
@@ -151,7 +150,7 @@ fn act(tab: BrowserTab, step: Step) {
       var record = saved(tab)
       evening = record.replay() else panic("a save always replays")
       if evening.winner() is none { record.moves.push(thrifty_move(evening)) }
-      tab.store(:local, "evening", json.encode(record), is_heard: false)
+      save_elsewhere(tab, record, is_heard: false)
     }
     :try_another => {
       if tab.is_visible("Rivals") and not tab.is_visible("Rematch") { tab.click("Rivals") }

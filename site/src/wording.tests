@@ -1,4 +1,4 @@
-import ./helpers
+import ./evenings { careless_turns }
 import ./rules/evening { Move }
 import ./rules/rivals
 import ./rules/dancer { Dancer, Stamina }
@@ -41,7 +41,7 @@ test "an opening that's too tiring is pointed out" {
 test "an answer always begins with the offer of a bow, in words that give nothing away" (
   deal: u32,
 ) {
-  for record in helpers.careless_turns(deal) {
+  for record in careless_turns(deal) {
     evening = record.replay() else panic("it was played by the rules")
     call = evening.current.call() else panic("these turns are answers")
     said = advice(evening, [])
@@ -51,7 +51,7 @@ test "an answer always begins with the offer of a bow, in words that give nothin
 }
 
 test "the buttons' forecasts come true" (deal: u32) {
-  for record in helpers.careless_turns(deal) {
+  for record in careless_turns(deal) {
     before = record.replay() else panic("it was played by the rules")
     var bowed = copy before
     bowed.play(:bow_out)

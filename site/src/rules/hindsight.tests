@@ -1,4 +1,4 @@
-import ../helpers { careless_turns }
+import ../evenings { careless_turns }
 import ../model { every_answer, price }
 import ./dancer { Dancer }
 

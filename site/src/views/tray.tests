@@ -1,6 +1,8 @@
 import test_tabs { css, wait }
 import ../evenings { Played, deal_16, longest_answer }
-import ../helpers { card_at, dance, first_turn, hand, lay, prompt, resume, switch_to, words }
+import ../helpers {
+  card_at, dance, dance_what_is_laid, first_turn, hand, lay, prompt, resume, switch_to, words,
+}
 
 with test_tabs
 
@@ -60,7 +62,7 @@ test "spending everything draws one card, which leaves too few to answer with" {
   tab = first_turn()
   lay(tab, "9171")
   expect words(tab, "#dance small") == "Spend 20, draw 1"
-  dance(tab, "")
+  dance_what_is_laid(tab)
   expect prompt(tab) == "An answer takes 6 cards, and you hold 5. Bow out."
   expect words(tab, "#bow small") == "Concede 12, regain 8"
 }
@@ -127,7 +129,7 @@ test "a short hand draws as many cards as the button said" {
   expect tab.count(css(".hand button")) == 5
   lay(tab, "7")
   expect words(tab, "#dance small") == "Spend 0, draw 2"
-  dance(tab, "")
+  dance_what_is_laid(tab)
   expect tab.count(css(".hand button")) == 6
 }
 
