@@ -1,15 +1,73 @@
-// Each friend has three hints for the evening. Sol is first, and the deal is 16.
+// The Hint button: what it lays and says, and then the three hints that each friend has. Between
+// friends, Sol is first.
 import random
 import test_tabs { BrowserTab, css, open_tab, wait }
 import ./evenings { Played, deal_16, longest_answer, moves_of }
 import ./helpers {
-  card_at, dance, dance_what_is_laid, give_names, hand, is_covered_for, is_handless, lay, prompt,
-  resume_friends, save_elsewhere, saved, show, words,
+  Prospect, at_every_turn, card_at, cards_in, dance, dance_what_is_laid, first_turn, give_names,
+  hand, is_covered_for, is_handless, lay, prompt, resume, resume_friends, save_elsewhere, saved,
+  show, words,
 }
+import ./model { price }
 import ./rules/exchange { Side }
 import ./rules/rivals { thrifty_move }
 
 with test_tabs
+
+test "the hint lays the cheapest answer in place of the player's own, however often it's asked" {
+  tab = first_turn()
+  lay(tab, "97")
+  tab.double_click("Hint")
+  expect prompt(tab) == "Your cheapest answer is 5, 1, 2, 1, for 6 stamina."
+  expect words(tab, ".hand [aria-pressed=true] b") == "1 1 2 5"
+  tab.click(card_at(1))
+  expect prompt(tab) == "Now add a step of your own: any card."
+}
+
+test "the hint says when there's no answer, and isn't offered for an opening" {
+  tab = first_turn()
+  dance(tab, "9171")
+  tab.click("Hint")
+  expect prompt(tab) == "Your hand has no answer to this. Bow out, and rest."
+  tab.click(css("#bow"))
+  tab.click("Next exchange")
+  expect tab.is_disabled("Hint")
+  expect prompt(tab) == "You open. Lay one, two or three cards, in any shape."
+}
+
+test "the hint says when even the cheapest answer is too tiring" {
+  tab = resume(longest_answer)
+  tab.click("Hint")
+  expect prompt(tab).ends_with("9, 7, 7, 1, 6, 9, 1, for 24 stamina, but you have 16. Bow out.")
+  expect tab.is_disabled(css("#dance"))
+}
+
+// Presses Hint, and compares what it lays and says with trying every answer.
+fn check_hint(tab: BrowserTab, prospect: Prospect) {
+  tab.click("Hint")
+  laid = cards_in(tab, ".board .you .node")
+  expect cards_in(tab, ".hand [aria-pressed=true] b") == laid.sorted()
+
+  least = prospect.least_price() else {
+    expect prompt(tab) == "Your hand has no answer to this. Bow out, and rest."
+    expect laid.is_empty() and tab.is_disabled(css("#dance"))
+    return
+  }
+
+  expect prospect.answers.has(laid) and price(laid) == least
+  expect tab.is_disabled(css("#dance")) == (least > prospect.stamina)
+  said = "Your cheapest answer is {laid.map(card => "{card}").join(", ")}, for {least} stamina"
+  if least > prospect.stamina {
+    expect prompt(tab) == "{said}, but you have {prospect.stamina}. Bow out."
+  } else {
+    expect prompt(tab) == "{said}."
+  }
+}
+
+test "the hint is the cheapest answer at every turn of ten evenings" {
+  set_time_limit(120s)
+  at_every_turn(check_hint)
+}
 
 // What the Hint button says, and the cards that are laid.
 fn hinted(tab: BrowserTab) -> (Text, Text) {

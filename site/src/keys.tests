@@ -1,3 +1,4 @@
+// Playing by keyboard.
 import random
 import test_tabs { BrowserTab, css, wait }
 import ./evenings { Played, moves_of }

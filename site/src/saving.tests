@@ -2,13 +2,77 @@
 import random
 import test_tabs { BrowserTab, css, open_tab, wait }
 import ./evenings { Played, deal_16, deal_2, moves_of }
-import ./helpers { dance, first_turn, lose, press_on, prompt, resume, save_elsewhere, saved, words }
+import ./helpers {
+  dance, first_turn, hand, lay, lose, press_on, prompt, resume, save_elsewhere, saved, words,
+}
 import ./rules/record { Record }
 import ./rules/rivals { thrifty_move }
 
 with test_tabs
 
 const five_exchanges = deal_16.through("541133 bow")
+
+test "each new evening has a new deal, and replaces the saved one at once" {
+  tab = first_turn()
+  tab.click("Rivals")
+  tab.click(css(".as-condor"))
+  tab.click("Start a new one")
+  first = saved(tab)
+  expect first.rival == :condor and first.moves.is_empty()
+  tab.click("Rivals")
+  tab.click(css(".as-condor"))
+  expect saved(tab).deal != first.deal
+}
+
+test "an evening goes on after a reload in the middle of a dance" {
+  tab = first_turn()
+  lay(tab, "5121")
+  tab.click(css("#dance"))
+  tab.reload()
+  tab.click("Continue with Atuq")
+  expect prompt(tab) == "Atuq is thinking…"
+  expect hand(tab) == "4 4 6 7 7 9 9"
+}
+
+test "an unfinished evening is given up only after a question" {
+  tab = first_turn()
+  dance(tab, "5121")
+  lay(tab, "9")
+  tab.click("Rivals")
+  tab.click(css(".as-condor"))
+  tab.click("Keep it")
+  expect tab.is_visible("Continue with Atuq")
+  tab.click(css(".as-condor"))
+  tab.click("Start a new one")
+  expect prompt(tab) == "Kuntur is thinking…"
+  expect tab.count(css(".hand [aria-pressed=false]")) == 8
+}
+
+test "a damaged or cheating save isn't offered" {
+  tab = open_tab("/")
+  tab.store(:local, "evening", `{"rival":"fox","deal":16,"moves":[{"dance":[8]}]}`)
+  expect tab.is_visible("Continue with Atuq")
+  tab.store(:local, "evening", each(`{"rival":"fox","deal":16,"moves":[{"dance":[9]}]}`, `{"ri`))
+
+  // An open page keeps the last save that it could read.
+  tab.reload()
+  expect not tab.is_visible("Continue with Atuq")
+}
+
+test "two tabs that play at once keep to the evening that was saved first" {
+  first = first_turn()
+  second = first_turn()
+  lay(first, "5121")
+  expect not first.is_visible("Play has gone on in another tab.")
+  second.click(css("#bow"))
+  expect first.is_visible("Play has gone on in another tab.")
+  first.click("Continue with Atuq")
+  expect (hand(first), hand(second)) == ("1 1 2 5 7 7 9 9", "1 1 2 5 7 7 9 9")
+  dance(first, "7")
+  second.reload()
+  second.click("Continue with Atuq")
+  expect hand(second) == hand(first) and saved(second).moves[1..3] == moves_of("bow 7")
+}
 
 test "a tab that was left behind doesn't undo what's been played in another" {
   behind = first_turn()

@@ -37,6 +37,11 @@ test "an opening that's too tiring is pointed out" {
   expect advice(evening, [1, 9, 1]) == "That costs 16 stamina, and you have 8."
 }
 
+test "a hint that takes the last of the stamina is still affordable" {
+  expect hint([1, 4], 3) == "Your cheapest answer is 1, 4, for 3 stamina."
+  expect hint([1, 4], 2) == "Your cheapest answer is 1, 4, for 3 stamina, but you have 2. Bow out."
+}
+
 // A hand with too few cards is told so, which gives away nothing that can't be counted.
 test "an answer always begins with the offer of a bow, in words that give nothing away" (
   deal: u32,

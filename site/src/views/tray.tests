@@ -84,37 +84,6 @@ test "bowing out keeps the cards that were laid, and then the player opens" {
   expect tab.is_disabled(card_at(0))
 }
 
-test "the hint lays the cheapest answer in place of the player's own, however often it's asked" {
-  tab = first_turn()
-  lay(tab, "97")
-  tab.double_click("Hint")
-  expect prompt(tab) == "Your cheapest answer is 5, 1, 2, 1, for 6 stamina."
-  expect words(tab, ".hand [aria-pressed=true] b") == "1 1 2 5"
-  tab.click(card_at(1))
-  expect prompt(tab) == "Now add a step of your own: any card."
-}
-
-test "the hint says when there's no answer, and isn't offered for an opening" {
-  tab = first_turn()
-  dance(tab, "9171")
-  tab.click("Hint")
-  expect prompt(tab) == "Your hand has no answer to this. Bow out, and rest."
-  tab.click(css("#bow"))
-  tab.click("Next exchange")
-  expect tab.is_disabled("Hint")
-  expect prompt(tab) == "You open. Lay one, two or three cards, in any shape."
-}
-
-test "the hint says when even the cheapest answer is too tiring" {
-  tab = resume(longest_answer)
-  tab.click("Hint")
-  expect prompt(tab).ends_with("9, 7, 7, 1, 6, 9, 1, for 24 stamina, but you have 16. Bow out.")
-  expect tab.is_disabled(css("#dance"))
-  expect wording.hint([1, 4], 3) == "Your cheapest answer is 1, 4, for 3 stamina."
-  expect wording.hint([1, 4], 2)
-    == "Your cheapest answer is 1, 4, for 3 stamina, but you have 2. Bow out."
-}
-
 test "a dead end is pointed out, though the card that's been laid would fit" {
   tab = resume(Played(16, "33"))
   lay(tab, "7")
