@@ -1,6 +1,7 @@
 #!/usr/bin/env node
 // With the standard font, a turn and a solo fit every window that README.md promises. The sizes come
 // from the built style sheets, so a new layout is tried at its tightest without being listed here.
+// Whether the cards and buttons suit a finger is left to site/src/layout.tests.
 import assert from "node:assert/strict";
 import { describe, test } from "node:test";
 import { faultsIn, tightestWindows } from "./support/layout.mjs";

@@ -4,18 +4,6 @@ import ./helpers { card_at, first_turn, prompt }
 
 with test_tabs
 
-test "the game fits a phone, a tablet and a small laptop without scrolling" {
-  set_time_limit(120s)
-  (width, height) = each((390, 720), (820, 1100), (1024, 768), (1366, 650))
-  tab = first_turn()
-  tab.resize(width, height)
-  tab.click("Hint")
-  expect not tab.overflows_horizontally(css("html"))
-  expect tab.bounding_box(css(".board")).width >= 390.0
-  button = tab.bounding_box(css("#dance"))
-  expect button.y + button.height <= F64(height)
-}
-
 test "nothing breaks under random clicks" {
   set_time_limit(120s)
   first_turn().run_random_steps(80)

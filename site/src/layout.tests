@@ -1,4 +1,6 @@
-// What a player needs is on the screen all at once, from the smallest sizes in README.md upward.
+// The game can be played in a real window: what a player needs is there all at once, and is large
+// enough for a finger. These tests use a fixed sample of windows, which needn't follow the style
+// sheets. It's test/fit.mjs that looks for anything cut off on each side of every change of layout.
 import random
 import test_tabs { BoundingBox, BrowserTab, css, wait }
 import ./evenings { Played, deal_16, deal_2, dear_early, dear_last, longest_answer }
@@ -10,17 +12,18 @@ with test_tabs
 
 type Screen = (Int, Int)
 
+// The smallest windows that README.md promises.
 const smallest: List<Screen> = [(360, 640), (844, 390)]
 
-// The tightest size of each layout, which is just past where the style sheets change.
-const tightest: List<Screen> = [
+// A sample of phones and short windows, where there's little room to spare.
+const cramped: List<Screen> = [
   (360, 661), (360, 696), (390, 720), (700, 761), (701, 640), (760, 640), (760, 661), (760, 731),
   (761, 640), (761, 762), (844, 521), (844, 631), (844, 431), (1061, 390), (1061, 521),
 ]
 
 // Those sizes, and some that are drawn from above each of the smallest.
 fn screens(seed: Int) -> List<Screen> {
-  var chance = random.new(seed), all = smallest + tightest
+  var chance = random.new(seed), all = smallest + cramped
   for (width, height) in smallest + smallest {
     all.push((width + chance.below(700), height + chance.below(300)))
   }
@@ -99,6 +102,16 @@ test "a turn and the news of a bow fit a tablet's window" {
   expect_together(tab, screen, needed_in_a_turn)
 }
 
+test "a hinted turn fits a phone, a tablet and a small laptop, with a board as wide as the phone" {
+  set_time_limit(120s)
+  screen = each((390, 720), (820, 1100), (1024, 768), (1366, 650))
+  tab = first_turn()
+  tab.resize(screen.0, screen.1)
+  tab.click("Hint")
+  expect_together(tab, screen, needed_in_a_turn)
+  expect tab.bounding_box(css(".board")).width >= 390.0
+}
+
 // The moments that take the most room.
 type Crowding = first_prompt | longest_answer | tiebreak | bow | longest_miss
 
@@ -154,7 +167,7 @@ test "a card's price stays on one line, however small the card" {
   set_time_limit(120s)
   tab = first_turn(has_touch: true)
   tab.press("9")
-  for (width, height) in smallest + tightest {
+  for (width, height) in smallest + cramped {
     tab.resize(width, height)
     expect tab.bounding_boxes(css(".price")).all(tag => tag.width > 2.0 * tag.height)
   }
