@@ -1,8 +1,12 @@
 @import "stet/look";
+@import "tailwindcss/theme";
+@import "./layouts.css";
 
-/* What every part shares. Each view's own rules are in a sheet beside it.
-   Layouts change at sizes in rem, so a larger font gets the layout of a smaller window. A window
-   under 22.5rem wide is a phone with a large font, where things are stacked and the page scrolls. */
+/* What every part shares. Each view's own rules are in a sheet beside it, and layouts.css names the
+   layouts that they all ask for. Stet's Tailwind is here only to expand those names, so the page
+   takes none of its values, classes or resets. */
+@theme { --*: initial; }
+
 @palette { color: #f7c548 }
 
 :root {
@@ -26,7 +30,7 @@
 }
 
 /* A window of a small phone's size has buttons for a finger, whatever pointer it reports. */
-@media (max-width: 47.5rem) and (max-height: 41.25rem), (max-height: 26.875rem) { main { --control-height: 2.75rem; } }
+@variant small-phone { main { --control-height: 2.75rem; } }
 
 .you { --cloth: #0f9f9a; --trim: #ff7a45; --thread: #55e0d2; }
 .rival { --cloth: var(--rival-cloth, #d62b6b); --trim: var(--rival-trim, #8fd14f); --thread: var(--rival-thread, #ff92bb); }

@@ -10,15 +10,14 @@ h1 { margin-inline-end: auto; font-size: clamp(1rem, 4vw, 1.25rem); }
   header button:hover { background: var(--line); }
 }
 
-/* A phone held sideways has an upright one's stage and tray, side by side. */
-@media (min-width: 45rem) and (max-height: 32.5rem) {
+@variant sideways-phone {
   .duel {
     display: grid;
     grid-template: 1fr auto / minmax(0, 1fr) max(25rem, 47vw);
   }
 }
 
-@media (width < 22.5rem) {
+@variant large-font-phone {
   header { flex-wrap: wrap; justify-content: center; padding-inline: 0; }
   h1 { flex-basis: 100%; text-align: center; }
 }

@@ -16,13 +16,13 @@ svg { flex: 1 1 0; width: 100%; min-height: 10.25rem; }
 .remark { fill: var(--thread); font: italic 26px var(--font-heading); text-anchor: middle; dominant-baseline: central; }
 @media (forced-colors: active) { .remark { fill: CanvasText; } }
 
-@media (max-width: 47.5rem), (orientation: portrait), (max-height: 32.5rem) {
+@variant board-below {
   .board { min-height: max(13rem, 31dvh); border: 0; border-radius: 0; background: #221534; }
   header { padding-top: .2rem; }
   h2 { font-size: .88rem; }
 }
-@media (max-width: 47.5rem) and (max-height: 41.25rem), (max-height: 26.875rem) { .board { min-height: auto; } }
-@media (width < 22.5rem) {
+@variant small-phone { .board { min-height: auto; } }
+@variant large-font-phone {
   .board { min-height: auto; }
   header { flex-wrap: wrap; row-gap: 0; }
 }

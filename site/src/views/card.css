@@ -33,9 +33,9 @@ b { font-size: 1.6rem; line-height: 1.05; }
 }
 .cloth .move { grid-area: all; visibility: hidden; }
 
-@media (max-width: 47.5rem), (max-height: 32.5rem), (max-width: 66.25rem) and (max-height: 39.375rem) {
+@variant nameless-cards {
   .picture { aspect-ratio: 3 / 4; }
   .caption { justify-content: center; }
   .name { display: none; }
 }
-@media (max-height: 43.4375rem) { .picture { aspect-ratio: 1 / 1.1; } }
+@variant short-pictures { .picture { aspect-ratio: 1 / 1.1; } }

@@ -26,23 +26,22 @@ h2 { font: 700 clamp(1.4rem, 3vw, 2.1rem) var(--font-heading); }
 .verdict h2.friend { font-size: clamp(1.2rem, 2.3vw, 1.55rem); }
 .verdict p { margin: .2rem 0; color: var(--gold); font-size: 1.1rem; }
 .verdict svg { width: 100%; height: clamp(4.5rem, 10vw, 7.5rem); }
-@media (height > 32.5rem) { .with-cards .verdict svg { max-height: calc(100dvh - 29rem); } }
+@variant not-low { .with-cards .verdict svg { max-height: calc(100dvh - 29rem); } }
 .row { justify-content: center; }
 
 .prompt { margin: .8rem 1rem; font: clamp(1.05rem, 2vw, 1.25rem)/1.3 var(--font-heading); text-align: center; }
 .hand { display: flex; flex-wrap: wrap; gap: .45rem; justify-content: center; padding: 0 0 1rem; }
 
-@media (max-width: 47.5rem) {
+@variant narrow {
   .finale { grid-template: auto 1fr / minmax(0, 1fr); padding: .5rem; }
   .verdict { order: -1; padding: .7rem; }
 }
 
-/* The nine cards take two rows in a narrow window, and five and four of them on a phone. */
-@media (max-width: 43.75rem) { .hand { --card-width: clamp(3rem, min((100vw - 2.3rem) / 5, 11dvh - 1.4rem), 4.4rem); } }
-@media (max-width: 31.25rem) { .hand { max-width: calc(5 * var(--card-width) + 2rem); margin-inline: auto; } }
+@variant solo-in-two-rows { .hand { --card-width: clamp(3rem, min((100vw - 2.3rem) / 5, 11dvh - 1.4rem), 4.4rem); } }
+@variant solo-in-five-and-four { .hand { max-width: calc(5 * var(--card-width) + 2rem); margin-inline: auto; } }
 
-/* The result closes up to make room for the cards, which a rival who has won isn't given. */
-@media (max-width: 43.75rem) and (max-height: 47.5rem), (max-height: 32.5rem) {
+/* A rival who has won is given no cards, so their result keeps its room. */
+@variant tight-solo {
   .finale.with-cards { padding: .4rem .5rem; }
   .with-cards .verdict { padding: .5rem; }
   .with-cards h2 { font-size: 1.4rem; line-height: 1.15; }
@@ -51,7 +50,7 @@ h2 { font: 700 clamp(1.4rem, 3vw, 2.1rem) var(--font-heading); }
   .prompt { margin-block: .4rem; font-size: 1.05rem; }
   .hand { padding-bottom: .4rem; }
 }
-@media (min-width: 45rem) and (max-height: 32.5rem) {
+@variant sideways-phone {
   .finale { grid-template: 1fr / minmax(0, 24rem) minmax(0, 32rem); padding-block: .4rem; }
   .verdict { order: 0; }
   .verdict svg { max-height: 24dvh; }

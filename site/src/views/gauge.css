@@ -27,7 +27,7 @@ b { color: var(--wool); }
   .pips .lit { background: CanvasText; }
 }
 .ends-group:not(:last-child) { margin-inline-end: 4px; }
-.backs i { width: .6em; height: .85em; border: 1px solid var(--thread); border-radius: 2px; background: var(--cloth); }
+.held i { width: .6em; height: .85em; border: 1px solid var(--thread); border-radius: 2px; background: var(--cloth); }
 
-@media (max-width: 66.25rem), (max-height: 32.5rem) { .gauge { padding-inline: .5rem; font-size: .75rem; } }
-@media (max-width: 47.5rem), (orientation: portrait), (max-height: 32.5rem) { .gauge { gap: .1rem; margin: .3rem .3rem 0; padding-block: .1rem .3rem; } }
+@variant buttons-below { .gauge { padding-inline: .5rem; font-size: .75rem; } }
+@variant board-below { .gauge { gap: .1rem; margin: .3rem .3rem 0; padding-block: .1rem .3rem; } }

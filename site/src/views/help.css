@@ -12,4 +12,4 @@ figcaption { font-size: .85rem; text-align: center; }
 footer { display: flex; flex-wrap: nowrap; gap: 1.5rem; align-items: center; }
 footer button { flex: none; }
 
-@media (max-width: 47.5rem) { .halves { grid-template-columns: 1fr; } }
+@variant narrow { .halves { grid-template-columns: 1fr; } }

@@ -39,11 +39,11 @@ polyline { fill: none; stroke: var(--gold); stroke-width: 3; stroke-linecap: rou
   polyline { stroke: CanvasText; }
 }
 
-@media (max-width: 47.5rem), (max-height: 32.5rem) {
+@variant phone {
   /* A panel is as wide as its words, and those that don't fit begin a second row. */
   .sash { flex-wrap: wrap; }
   li { min-width: auto; height: 1.25rem; font-size: .66rem; }
   .friend { min-width: 3rem; }
   svg { display: none; }
 }
-@media (width < 22.5rem) { li { flex-basis: 24%; } }
+@variant large-font-phone { li { flex-basis: 24%; } }

@@ -18,10 +18,9 @@
 .dancing { --snip: snip; }
 .picture { position: absolute; bottom: 0; width: 100%; max-height: 100%; overflow: visible; }
 
-/* In a short window the board needs the room more than the musicians do. */
-@media (max-height: 45rem) { .stage { grid-template-rows: auto 1fr .5rem; } }
+@variant short { .stage { grid-template-rows: auto 1fr .5rem; } }
 
-@media (max-width: 47.5rem), (orientation: portrait), (max-height: 32.5rem) {
+@variant board-below {
   .stage {
     grid-template:
       "your-gauge rival-gauge" auto
@@ -34,13 +33,12 @@
   .backdrop { position: absolute; inset: 0; grid-area: 1 / 1 / 3 / 3; }
 }
 
-/* Where the dancers would be too small to make out, the board takes their place. */
-@media (max-width: 47.5rem) and (max-height: 41.25rem), (max-height: 26.875rem) {
+@variant small-phone {
   .stage { grid-template-rows: auto .3rem 1fr; }
   .dancer { display: none; }
 }
 
-@media (width < 22.5rem) {
+@variant large-font-phone {
   .stage { grid-template: "your-gauge" auto "rival-gauge" auto "." .3rem "board" 1fr / minmax(0, 1fr); }
   .backdrop { grid-area: 1 / 1 / 4 / 2; }
   .dancer { display: none; }

@@ -38,53 +38,50 @@
 .primary:disabled { background: var(--line); color: var(--wool); }
 small { color: inherit; font-size: .8rem; font-weight: 400; }
 
-@media (max-width: 66.25rem), (max-height: 32.5rem) {
+/* ---- Where the hand and the buttons go ---- */
+
+@variant buttons-below {
   .tray { grid-template: "news news" "hand hand" "aids main" / minmax(0, 22rem) minmax(0, 22rem); gap: .9rem .5rem; }
   .primary { align-self: stretch; }
 }
-
-/* The news of a bow can take three lines, which mustn't crowd out the board. */
-@media (max-width: 66.25rem) and (max-height: 45rem) {
-  .prompt { font-size: 1.05rem; }
-  .missed { font-size: .9rem; }
-}
-
-/* A short laptop window has one row of buttons, and smaller cards. */
-@media (47.5rem < width <= 66.25rem) and (32.5rem < height <= 39.375rem) {
+@variant short-laptop {
   .tray { grid-template-columns: minmax(0, 28rem) minmax(0, 16rem); row-gap: .7rem; padding-block: .3rem .5rem; }
-  .hand, .cover { --card-width: 3rem; }
   #bow { flex-basis: 6rem; }
   .primary { min-height: 0; }
 }
-
-/* A phone, either way up. */
-@media (max-width: 47.5rem), (max-height: 32.5rem) {
+@variant phone {
   .tray { container-type: inline-size; align-content: center; padding: .3rem .5rem .5rem; row-gap: .7rem; }
-  .news { display: grid; align-content: center; min-height: 2.73rem; }
+  #bow { min-height: 2.9rem; padding-block: 0; }
+}
+@variant large-font-phone {
+  .tray { grid-template: "news" "hand" "aids" "main" / minmax(0, 1fr); }
+  .primary { min-height: 3.3rem; }
+}
+
+/* ---- The prompt, and what was missed ---- */
+
+@variant small-prompt {
   .prompt { font-size: 1.05rem; }
   .missed { font-size: .9rem; }
+}
+@variant phone {
+  .news { display: grid; align-content: center; min-height: 2.73rem; }
   .prompt:has(+ .missed) { line-height: 1.1; }
-  #bow { min-height: 2.9rem; padding-block: 0; }
-  .hand, .cover { --card-width: min(4.4rem, (100cqw - 1.4rem) / 8); flex-wrap: nowrap; gap: .2rem; }
 }
-@media (max-width: 47.5rem), (max-height: 32.5rem), (max-width: 66.25rem) and (max-height: 39.375rem) {
-  .price { right: 0; padding: 0 .2rem; font-size: .6rem; white-space: nowrap; }
-}
-
 /* Sideways the tray is centered, so it keeps room for what was missed, or the hand would move. */
-@media (min-width: 45rem) and (max-height: 32.5rem) { .news { min-height: 3.9rem; } }
+@variant sideways-phone { .news { min-height: 3.9rem; } }
 
-/* Cards that grew with the width would leave a short window no room for the dancers. */
-@media (26.875rem < width <= 47.5rem) and (32.5rem < height <= 45.625rem) { .hand, .cover { --card-width: 3rem; } }
+/* ---- The cards. On a phone they share the tray's width, with the two exceptions that follow. ---- */
 
-/* Eight cards are each wide enough for a finger only if they touch, so a dark edge parts them. */
-@media (max-width: 24.3125rem) {
+@variant phone { .hand, .cover { --card-width: min(4.4rem, (100cqw - 1.4rem) / 8); flex-wrap: nowrap; gap: .2rem; } }
+@variant small-cards { .hand, .cover { --card-width: 3rem; } }
+@variant slim-phone {
   .hand, .cover { --card-width: calc((100cqw + .5rem) / 8); gap: 0; margin-inline: -.25rem; }
+  /* The cards touch, so a dark edge parts them. */
   .hand button { padding-inline: 2px; border-inline: 1px solid var(--ink); }
 }
 
-@media (width < 22.5rem) {
-  .tray { grid-template: "news" "hand" "aids" "main" / minmax(0, 1fr); }
-  .primary { min-height: 3.3rem; }
-  .price { left: 0; padding: .1rem 0; border-radius: .3rem; line-height: 1; white-space: normal; }
-}
+/* ---- Their prices ---- */
+
+@variant nameless-cards { .price { right: 0; padding: 0 .2rem; font-size: .6rem; white-space: nowrap; } }
+@variant large-font-phone { .price { left: 0; padding: .1rem 0; border-radius: .3rem; line-height: 1; white-space: normal; } }

@@ -36,7 +36,7 @@ hgroup p { color: var(--wool); font-size: 1.1rem; }
 strong { font: 700 1.15rem var(--font-heading); }
 .manner { color: var(--faded); font-size: .88rem; }
 
-@media (max-width: 47.5rem) {
+@variant narrow {
   .welcome { padding-bottom: 1.5rem; }
   .rivals { grid-template-columns: minmax(0, 26rem); gap: .6rem; }
   .challenge { grid-template-columns: 5.5rem 1fr; column-gap: .8rem; padding: .6rem; text-align: start; }
