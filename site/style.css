@@ -32,11 +32,12 @@
 /* A window of a small phone's size has buttons for a finger, whatever pointer it reports. */
 @variant small-phone { main { --control-height: 2.75rem; } }
 
-.you { --cloth: #0f9f9a; --trim: #ff7a45; --thread: #55e0d2; }
-.rival { --cloth: var(--rival-cloth, #d62b6b); --trim: var(--rival-trim, #8fd14f); --thread: var(--rival-thread, #ff92bb); }
-.as-fox { --rival-cloth: #d9541e; --rival-trim: #5aa9ff; --rival-thread: #ffb070; }
-.as-condor { --rival-cloth: #7445d1; --rival-trim: #ff5468; --rival-thread: #c9adff; }
-.as-friends { --rival-cloth: #b5309f; --rival-trim: #ffd04a; --rival-thread: #f7a1e8; }
+/* The costumes. The first dancer's depends on who the evening is with. */
+.second { --cloth: #0f9f9a; --trim: #ff7a45; --thread: #55e0d2; }
+.first { --cloth: var(--first-cloth, #d62b6b); --trim: var(--first-trim, #8fd14f); --thread: var(--first-thread, #ff92bb); }
+.as-fox { --first-cloth: #d9541e; --first-trim: #5aa9ff; --first-thread: #ffb070; }
+.as-condor { --first-cloth: #7445d1; --first-trim: #ff5468; --first-thread: #c9adff; }
+.as-friends { --first-cloth: #b5309f; --first-trim: #ffd04a; --first-thread: #f7a1e8; }
 
 /* Stet's warnings are outside the page, and have dark words on a light ground. */
 :where(.page) button:not(.primary, .ghost, .plain) { background: #3a2856; }

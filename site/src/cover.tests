@@ -107,7 +107,7 @@ test "a friend's turn is covered when the page is put out of sight, but not one 
   tab.hide()
   tab.show()
   expect is_covered_for(tab, "Luna") == has_friend
-  expect words(tab, ".board .you .node") == if has_friend { "" } else { "5 1" }
+  expect words(tab, ".board .second .node") == if has_friend { "" } else { "5 1" }
 }
 
 test "a tab that missed a move doesn't show the hand that it was made from" {

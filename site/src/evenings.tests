@@ -66,12 +66,12 @@ pub fn careless_turns(deal: u32) -> List<Record> {
   var whim = random.new(deal)
   while played.winner() is none {
     var move = thrifty_move(played)
-    if played.current.turn() == :rival {
+    if played.current.turn() == :first {
       move = Rival.fox.choose(played)
     } else if played.current.call() is some(call) {
       turns.push(record)
-      affordable =
-        every_answer(call, played.you.hand).filter(cards => price(cards) <= played.you.stamina)
+      affordable = every_answer(call, played.second.hand)
+        .filter(cards => price(cards) <= played.second.stamina)
       if whim.choice(affordable) is some(cards) { move = :dance(cards) }
     }
 
@@ -86,7 +86,7 @@ test "Atuq and a thrifty player make just the moves that are written for them" {
   played = each(deal_16, deal_2, longest_answer)
   var evening = dealt(played.deal)
   for move in moves_of(played.moves) {
-    is_atuqs = evening.current.turn() == :rival
+    is_atuqs = evening.current.turn() == :first
     expect move == if is_atuqs { Rival.fox.choose(evening) } else { thrifty_move(evening) }
     evening.play(move)
   }

@@ -16,18 +16,18 @@ test "the evening begins covered, and nothing can be played until the hand is sh
   for key in ["4", "h", "b"] { tab.press(key) }
   expect is_covered_for(tab, "Sol") and words(tab, ".board text") == "Sol opens"
   expect show(tab, "Sol") == "1 1 3 3 4 5 7 8" and not is_handless(tab)
-  expect tab.name_of(css(".hand")) == "Sol's hand" and tab.count(css(".hand .rival")) == 8
+  expect tab.name_of(css(".hand")) == "Sol's hand" and tab.count(css(".hand .first")) == 8
 }
 
 test "the hand goes as its dancer dances, and nobody moves for the other" {
   tab = resume_friends(Played(16))
   _ = show(tab, "Sol")
   lay(tab, "435")
-  expect words(tab, ".board .rival .node") == "4 3 5"
-  expect tab.count(css(".rival .lit.promised")) == 3 and tab.count(css(".you .promised")) == 0
+  expect words(tab, ".board .first .node") == "4 3 5"
+  expect tab.count(css(".first .lit.promised")) == 3 and tab.count(css(".second .promised")) == 0
   expect words(tab, "#dance small") == "Spend 3, draw 3"
   tab.click(css("#dance"))
-  expect prompt(tab) == "Sol dances." and words(tab, ".gauge.rival .strength b") == "17"
+  expect prompt(tab) == "Sol dances." and words(tab, ".gauge.first .strength b") == "17"
   for _ in 0..50 {
     expect is_handless(tab) and words(tab, ".board .node") == "4 3 5"
     wait(200ms)
@@ -37,7 +37,7 @@ test "the hand goes as its dancer dances, and nobody moves for the other" {
   expect is_covered_for(tab, "Luna") and tab.is_focused("Show Luna's hand")
   expect saved(tab).moves == moves_of("435") and words(tab, ".board .label") == "fall rise any"
   expect tab.name_of(css(".board svg")) == "Sol: 4, 3, 5. Luna: no cards."
-  expect show(tab, "Luna") == "1 1 2 5 7 7 9 9" and tab.count(css(".hand .you")) == 8
+  expect show(tab, "Luna") == "1 1 2 5 7 7 9 9" and tab.count(css(".hand .second")) == 8
 }
 
 test "the news, the gauges and the sash use the friends' names" {
@@ -46,9 +46,9 @@ test "the news, the gauges and the sash use the friends' names" {
   lay(tab, "21")
   tab.click(css("#bow"))
   expect is_handless(tab) and prompt(tab) == "Sol bows out. Luna wins 18 applause."
-  expect words(tab, ".board .rival") == "Sol bows out" and words(tab, ".woven.you") == "Luna +18"
-  expect words(tab, ".gauge.rival strong, .gauge.rival b") == "Sol 0 18"
-  expect words(tab, ".gauge.you strong, .gauge.you b") == "Luna 18 9"
+  expect words(tab, ".board .first") == "Sol bows out" and words(tab, ".woven.second") == "Luna +18"
+  expect words(tab, ".gauge.first strong, .gauge.first b") == "Sol 0 18"
+  expect words(tab, ".gauge.second strong, .gauge.second b") == "Luna 18 9"
   tab.click("Next exchange")
   expect is_covered_for(tab, "Luna") and show(tab, "Luna") == "2 6 7 8 9"
 }
@@ -111,7 +111,7 @@ test "a whole evening is played by keys, and the first friend dances the solo" {
   }
 
   expect tab.is_visible("Sol wins the solo") and tab.is_visible("47 applause to 18")
-  expect words(tab, ".hand .rival b") == "1 2 3 4 5 6 7 8 9"
+  expect words(tab, ".hand .first b") == "1 2 3 4 5 6 7 8 9"
   var danced = List<Text>()
   wait(100ms)
   for _ in 0..20 {
@@ -145,7 +145,7 @@ test "a rematch swaps the friends' places, with a new deal and three hints each"
   expect saved(tab).friends?.second.hints_left() == 2
   tab.click("Rematch")
   expect is_covered_for(tab, "Luna") and tab.is_focused("Show Luna's hand")
-  expect words(tab, ".board .rival") == "Luna opens" and words(tab, "#hint small") == "3 left"
+  expect words(tab, ".board .first") == "Luna opens" and words(tab, "#hint small") == "3 left"
   expect saved(tab).friends == Friends.named("Luna", "Sol")
   expect saved(tab).deal != 2 and saved(tab).moves.is_empty()
 }

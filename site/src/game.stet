@@ -43,7 +43,7 @@ var hindsight: Hindsight? = none
 // What would be saved always replays to the evening on the screen.
 tested claim @record.replay() is some(replayed)
   and (replayed.past, replayed.current) == (@evening.past, @evening.current)
-  and (replayed.you.hand, replayed.rival.hand) == (@evening.you.hand, @evening.rival.hand)
+  and (replayed.second.hand, replayed.first.hand) == (@evening.second.hand, @evening.first.hand)
 
 // No card is laid twice, and none is left laid once the turn is over or covered.
 tested claim @picked.all(at => @picked.count(other => other == at) == 1)
@@ -53,7 +53,7 @@ pub live rival = @record.rival
 pub live friends = @record.friends
 
 // Whose cards the tray holds.
-pub live player: Side = if @friends is none { :you } else { @evening.current.turn() }
+pub live player: Side = if @friends is none { :second } else { @evening.current.turn() }
 live held = @evening.dancer(@player).hand
 
 // The hand that may be seen. A friend's is there only from when it's shown until they move.
@@ -103,12 +103,12 @@ pub live waiting: Record? = if is_unfinished(@saved.value) { @saved.value } else
 pub live has_saved_solo = @saved.value.replay()?.winner() is not none
 
 // Whether somebody at this screen moves for this side.
-pub fn is_played(side: Side) -> Bool { side == :you or @friends is not none }
+pub fn is_played(side: Side) -> Bool { side == :second or @friends is not none }
 
 // What this side's dancer is called, or none if it's "you", which it never is between friends.
 pub fn name_of(side: Side) -> Text? {
   if @friends is some(friends) { return friends.on(side).name }
-  if side == :rival and @rival is some(rival) { rival.title } else { none }
+  if side == :first and @rival is some(rival) { rival.title } else { none }
 }
 
 pub fn label_of(side: Side) -> Text { name_of(side) else "You" }
@@ -183,8 +183,8 @@ pub fn go_on() {
   @phase = match @evening.current.turn() {
     _ if @evening.winner() is not none => :finale
     _ if @friends is not none => :covered
-    :you => :choosing
-    :rival => :thinking
+    :second => :choosing
+    :first => :thinking
   }
 }
 
@@ -284,7 +284,7 @@ fn play(move: Move) {
   if not save() { return }
 
   @phase = if move is :bow_out { :bowed } else { :dancing(0) }
-  if @evening.winner() == :you and @rival is some(rival) { remember_win(rival) }
+  if @evening.winner() == :second and @rival is some(rival) { remember_win(rival) }
 }
 
 // A tab that was frozen may not have heard that it's been overtaken. Then this leaves the evening,

@@ -121,7 +121,7 @@ pub fn at_every_turn(check: fn(BrowserTab, Prospect)) {
   for deal in 0..10 {
     for record in careless_turns(u32(deal)) {
       switch_to(tab, record)
-      answers = every_answer(cards_in(tab, ".board .rival .node"), cards_in(tab, ".hand b"))
+      answers = every_answer(cards_in(tab, ".board .first .node"), cards_in(tab, ".hand b"))
       prospect = Prospect { stamina: stamina(tab), answers }
       check(tab, prospect)
       seen.add(prospect.reach())
@@ -182,7 +182,7 @@ pub fn missed(tab: BrowserTab) -> Text { words(tab, ".missed") }
 
 // The player's stamina, as their gauge shows it.
 pub fn stamina(tab: BrowserTab) -> Int {
-  words(tab, ".gauge.you .strength b").to_int() else panic("the gauge doesn't show one number")
+  words(tab, ".gauge.second .strength b").to_int() else panic("the gauge doesn't show one number")
 }
 
 pub fn cards_in(tab: BrowserTab, selector: Str) -> List<Card> {

@@ -45,7 +45,7 @@ test "the hint says when even the cheapest answer is too tiring" {
 // Presses Hint, and compares what it lays and says with trying every answer.
 fn check_hint(tab: BrowserTab, prospect: Prospect) {
   tab.click("Hint")
-  laid = cards_in(tab, ".board .you .node")
+  laid = cards_in(tab, ".board .second .node")
   expect cards_in(tab, ".hand [aria-pressed=true] b") == laid.sorted()
 
   least = prospect.least_price() else {
@@ -71,7 +71,7 @@ test "the hint is the cheapest answer at every turn of ten evenings" {
 
 // What the Hint button says, and the cards that are laid.
 fn hinted(tab: BrowserTab) -> (Text, Text) {
-  side = if tab.count(css(".hand .you")) > 0 { "you" } else { "rival" }
+  side = if tab.count(css(".hand .second")) > 0 { "second" } else { "first" }
   (words(tab, "#hint small"), words(tab, ".board .{side} .node"))
 }
 
@@ -102,7 +102,7 @@ test "Luna spends her three hints, one a turn, and Sol's are counted apart" {
   tab.press("h")
   expect hinted(tab) == ("2 left", "5 1 2 1")
   dance_what_is_laid(tab)
-  expect words(tab, ".gauge.you .strength b") == "14"
+  expect words(tab, ".gauge.second .strength b") == "14"
   expect show(tab, "Sol") == "1 1 2 3 7 7 8 8" and hinted(tab) == ("3 left", "")
 
   dance(tab, "87873")
@@ -178,7 +178,7 @@ test "a tab that missed a spent hint doesn't erase it by a move, or give one on 
   tab = resume_friends(deal_16.through("435"))
   _ = show(tab, "Luna")
   var ahead = saved(tab)
-  if edit ahead.friends is some(friends) { _ = friends.take_hint(:you, 1) }
+  if edit ahead.friends is some(friends) { _ = friends.take_hint(:second, 1) }
   key = each("b", "h")
   if key == "h" { ahead.moves += moves_of("5121") }
   save_elsewhere(tab, ahead, is_heard: false)

@@ -10,7 +10,7 @@ test "an exchange can be played by keys alone" {
   tab = first_turn()
   for key in ["5", "1", "7", "backspace", "2", "1", "enter"] { tab.press(key) }
   expect prompt(tab) == "You dance."
-  expect words(tab, ".board .you .node") == "5 1 2 1"
+  expect words(tab, ".board .second .node") == "5 1 2 1"
   wait(10s)
   for key in ["h", "enter"] { tab.press(key) }
   wait(10s)
@@ -22,20 +22,20 @@ test "an exchange can be played by keys alone" {
 test "a key lays only a card that's held, and only while there's room" {
   tab = first_turn()
   for key in ["backspace", "3", "5", "5", "1", "1", "1", "9", "9"] { tab.press(key) }
-  expect words(tab, ".board .you .node") == "5 1 1 9"
+  expect words(tab, ".board .second .node") == "5 1 1 9"
 }
 
 test "a key that's held down lays one card" {
   tab = first_turn()
   tab.key_down("7")
   tab.key_repeat("7")
-  expect words(tab, ".board .you .node") == "7"
+  expect words(tab, ".board .second .node") == "7"
 }
 
 test "H and B do nothing with Shift" {
   tab = first_turn()
   for key in ["shift+h", "shift+b"] { tab.press(key) }
-  expect words(tab, ".board .you .node") == "" and saved(tab).moves.size == 1
+  expect words(tab, ".board .second .node") == "" and saved(tab).moves.size == 1
   tab.press("b")
   expect prompt(tab) == "You bow out. Atuq wins 3 applause."
 }
@@ -89,7 +89,7 @@ test "a button or a card that's reached by Tab is pressed by Enter or Space, and
   lay(tab, "2157")
   tab_to(tab, target, "shift+tab")
   tab.press(each("enter", "space"))
-  expect words(tab, ".board .you .node") == left
+  expect words(tab, ".board .second .node") == left
   expect saved(tab).moves.size == 1 and stamina(tab) == 20
 }
 
@@ -99,7 +99,7 @@ test "Enter that's held down to lay a card doesn't go on to dance it" {
   tab_to(tab, card_at(4), "tab")
   tab.key_down("enter")
   tab.key_repeat("enter")
-  expect words(tab, ".board .you .node") == "2 1 5 7" and saved(tab).moves.size == 1
+  expect words(tab, ".board .second .node") == "2 1 5 7" and saved(tab).moves.size == 1
 }
 
 test "a button that's reached by Tab keeps the focus when it's pressed, if it lays nothing" {
@@ -164,7 +164,7 @@ test "whatever came before, Enter dances exactly the cards that are laid, once" 
     make(tab, last, edit chance)
     if tab.is_disabled(css("#dance")) { continue }
 
-    laid = cards_in(tab, ".board .you .node")
+    laid = cards_in(tab, ".board .second .node")
     for _ in 0..2 { tab.press("enter") }
     expect saved(tab).moves == start.moves + [:dance(laid)]
     dances += 1

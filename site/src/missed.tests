@@ -118,7 +118,7 @@ test "a reload drops it, and the evening goes on from the bow" {
 // Bows out, and compares what's said with trying every answer, and with what Hint laid.
 fn check_bow(tab: BrowserTab, prospect: Prospect) {
   tab.press("h")
-  hinted = tab.texts(css(".board .you .node")).join(", ")
+  hinted = tab.texts(css(".board .second .node")).join(", ")
   tab.press("backspace")
   tab.press("b")
   expect missed(tab) == match prospect.least_price() {
@@ -174,7 +174,7 @@ test "it waits through the other friend's turn, and goes when a hint lays cards"
   _ = show(tab, "Sol")
   expect missed(tab) == "When you bowed out, you had no answer."
   tab.press("h")
-  expect words(tab, ".board .rival .node") == "1 2 2" and missed(tab) == ""
+  expect words(tab, ".board .first .node") == "1 2 2" and missed(tab) == ""
 }
 
 test "a hint that lays nothing leaves it, and it goes with the hand at another bow" {
@@ -249,7 +249,7 @@ test "friends who bow out at every chance are each told of their own bows, once"
   tab = resume_friends(Played(u32(each(0..3))))
   var owed = Map<Text, Text>()
   while saved(tab).replay() is some(evening) and evening.winner() is none {
-    name = if evening.current.turn() == :rival { "Sol" } else { "Luna" }
+    name = if evening.current.turn() == :first { "Sol" } else { "Luna" }
     expect missed(tab) == ""
     _ = show(tab, name)
     expect missed(tab) == (owed.swap_remove(name) else "")

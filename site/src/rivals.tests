@@ -42,16 +42,16 @@ test "the rival doesn't move in an evening that's been left" {
 
 // Kuntur answers with some of the cards that it holds, and passes the turn back.
 fn expect_an_answer(tab: BrowserTab, held: [Card]) {
-  call = cards_in(tab, ".board .you .node")
+  call = cards_in(tab, ".board .second .node")
   wait(10s)
-  expect every_answer(call, held).has(cards_in(tab, ".board .rival .node"))
+  expect every_answer(call, held).has(cards_in(tab, ".board .first .node"))
   expect tab.is_enabled(css("#bow"))
 }
 
 test "Kuntur dances on in the last exchange, however far behind it is" {
   moves = "77 888 bow 33 998 7755 bow 12 122 4556 56699 bow 11 bow 21 432 4313 76499 976886 bow 11"
   tab = resume(Played(81, moves), rival: :condor)
-  expect words(tab, ".applause b") == "30 20" and words(tab, ".rival .strength b") == "11"
+  expect words(tab, ".applause b") == "30 20" and words(tab, ".first .strength b") == "11"
   expect_an_answer(tab, [2, 3, 3, 4, 4, 5])
 }
 
@@ -59,7 +59,7 @@ test "Kuntur dances on in a level tiebreak" {
   moves = "23 899 3445 bow 11 778 3345 66898 667877 bow 11 222 bow 44 bow "
     + "23 355 2554 56611 599776 bow 77 bow 543 9878"
   tab = resume(Played(85, moves), rival: :condor)
-  expect words(tab, ".applause b") == "29 29" and words(tab, ".rival .strength b") == "18"
+  expect words(tab, ".applause b") == "29 29" and words(tab, ".first .strength b") == "18"
   expect_an_answer(tab, [1, 1, 2, 3, 4, 6, 9, 9])
 }
 

@@ -188,7 +188,7 @@ test "an evening that's left after every move still ends in its result and solo"
   }
 
   ended = saved(tab).replay() else panic("a save always replays")
-  (yours, theirs) = (ended.applause(:you), ended.applause(:rival))
+  (yours, theirs) = (ended.applause(:second), ended.applause(:first))
   expect tab.is_visible("{max(yours, theirs)} applause to {min(yours, theirs)}")
   expect words(tab, ".node") == "{ended.solo()[0]}"
 }

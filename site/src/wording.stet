@@ -113,8 +113,8 @@ pub fn giving_up(record: Record) -> Text {
 
 pub fn bad_names(reason: BadNames) -> Text {
   match reason {
-    :too_long(:rival) => "The first name has more than {longest_name} characters."
-    :too_long(:you) => "The second name has more than {longest_name} characters."
+    :too_long(:first) => "The first name has more than {longest_name} characters."
+    :too_long(:second) => "The second name has more than {longest_name} characters."
     :alike => "Both dancers would have the same name. Capitals don't make a difference."
   }
 }

@@ -6,7 +6,7 @@ import ./rules/dancer { Dancer, Stamina }
 // The advice for a player with 1 1 2 5 7 7 9 9, who has to answer a fall and then a rise.
 fn told(draft: List<Card>, stamina: Stamina) -> Text {
   var evening =
-    Evening(Dancer.holding([1, 1, 2, 5, 7, 7, 9, 9], stamina: stamina), Dancer.holding([3, 4, 5]))
+    Evening(Dancer.holding([3, 4, 5]), Dancer.holding([1, 1, 2, 5, 7, 7, 9, 9], stamina: stamina))
   evening.play(:dance([4, 3, 5]))
   advice(evening, draft)
 }
@@ -31,7 +31,7 @@ test told {
 }
 
 test "an opening that's too tiring is pointed out" {
-  var evening = Evening(Dancer.holding([1, 1, 9], stamina: 0), Dancer.holding([5]))
+  var evening = Evening(Dancer.holding([5]), Dancer.holding([1, 1, 9], stamina: 0))
   for move in [Move.dance([5]), Move.bow_out] { evening.play(move) }
   expect advice(evening, [1, 9]) == "You open. Lay one, two or three cards, in any shape."
   expect advice(evening, [1, 9, 1]) == "That costs 16 stamina, and you have 8."
@@ -51,7 +51,7 @@ test "an answer always begins with the offer of a bow, in words that give nothin
     call = evening.current.call() else panic("these turns are answers")
     said = advice(evening, [])
     expect said.lower_ascii().contains("bow out") and evening.refusal(:bow_out) is none
-    if evening.you.hand.size > call.size { expect said == told([], 20) }
+    if evening.second.hand.size > call.size { expect said == told([], 20) }
   }
 }
 
@@ -60,26 +60,26 @@ test "the buttons' forecasts come true" (deal: u32) {
     before = record.replay() else panic("it was played by the rules")
     var bowed = copy before
     bowed.play(:bow_out)
-    conceded = bowed.applause(:rival) - before.applause(:rival)
+    conceded = bowed.applause(:first) - before.applause(:first)
     expect bow_forecast(before)
-      == "Concede {conceded}, regain {bowed.you.stamina - before.you.stamina}"
+      == "Concede {conceded}, regain {bowed.second.stamina - before.second.stamina}"
 
     :dance(cards) = rivals.thrifty_move(before) else continue
     var danced = copy before
     danced.play(:dance(cards))
-    drawn = danced.you.hand.size - (before.you.hand.size - cards.size)
+    drawn = danced.second.hand.size - (before.second.hand.size - cards.size)
     expect dance_forecast(before, cards)
-      == "Spend {before.you.stamina - danced.you.stamina}, draw {drawn}"
+      == "Spend {before.second.stamina - danced.second.stamina}, draw {drawn}"
   }
 }
 
-test "the dancer in the rival's place is told what the player would be, with the same cards" {
+test "the first dancer is told what the second would be, with the same cards" {
   (tired, fresh) = (Dancer.holding([1, 2, 5, 9], stamina: 7), Dancer.holding([3, 4, 5, 6, 6, 6]))
-  var mine = Evening(tired, fresh), theirs = Evening(fresh, tired)
+  var mine = Evening(fresh, tired), theirs = Evening(tired, fresh)
   mine.play(:dance([4, 3]))
   for move in [Move.dance([1]), Move.dance([4, 3])] { theirs.play(move) }
-  theirs = theirs.recast(mine.rival, mine.you)
-  expect theirs.current.turn() == :rival
+  theirs = theirs.recast(mine.second, mine.first)
+  expect theirs.current.turn() == :first
   draft: List<Card> = each([9], [9, 2], [9, 1], [5, 2, 1])
   expect advice(theirs, draft) == advice(mine, draft)
   expect dance_forecast(theirs, [5, 2, 1]) == "Spend 4, draw 1"

@@ -1,4 +1,4 @@
-/* The costume's colors come from the `.you` or `.rival` that a figure is drawn in. */
+/* The costume's colors come from the `.first` or `.second` that a figure is drawn in. */
 .joint { transition: rotate .26s cubic-bezier(.3, 1.3, .5, 1), translate .24s ease-out; }
 .shadow { fill: #0004; }
 .cloth { fill: var(--cloth); }
@@ -22,5 +22,5 @@
   rotate: 13deg;
   animation: var(--snip, none) .11s infinite alternate;
 }
-.blade.second { rotate: -13deg; }
+.blade.crossed { rotate: -13deg; }
 .flutter { rotate: 20deg; animation: var(--snip, none) .22s infinite alternate; }

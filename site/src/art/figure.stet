@@ -59,7 +59,7 @@ view Arm(limb: Limb, children: view()) {
 // The scissors are two loose blades, which ring against each other.
 view Scissors() {
   <path class="blade" d="M -2 2 L 0 34 L 3 2 Z M 0 -2 a 4 4 0 1 1 0.1 0"/>
-  <path class="blade second" d="M -2 2 L 0 34 L 3 2 Z M 0 -2 a 4 4 0 1 1 0.1 0"/>
+  <path class="blade crossed" d="M -2 2 L 0 34 L 3 2 Z M 0 -2 a 4 4 0 1 1 0.1 0"/>
 }
 
 view Kerchief() {

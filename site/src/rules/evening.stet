@@ -21,14 +21,14 @@ pub type Refusal =
   | too_tired
 
 pub type Evening {
-  pub readonly you: Dancer,
-  pub readonly rival: Dancer,
+  pub readonly first: Dancer,
+  pub readonly second: Dancer,
   pub readonly current: Exchange,
   pub readonly past: List<Exchange>,
 }
-  // The rival opens the first exchange, and then the two take turns to.
-  claim every i, ended in @past { (ended.opener == :rival) == (i % 2 == 0) }
-  claim (@current.opener == :rival) == (@past.size % 2 == 0)
+  // The first dancer opens the evening, and then the two take turns to.
+  claim every i, ended in @past { (ended.opener == :first) == (i % 2 == 0) }
+  claim (@current.opener == :first) == (@past.size % 2 == 0)
   // Nobody bows out instead of opening, so every exchange is worth some applause.
   claim every ended in @past { ended.sequences.size > 0 }
   // There's a seventh exchange only after a tie, and it settles the evening.
@@ -37,7 +37,7 @@ pub type Evening {
   claim if @past.size >= 6 and @current.sequences.size > 0 { is_tied(@past) }
 
 spec fn is_tied(exchanges: [Exchange]) -> Bool {
-  earned(exchanges, :you) == earned(exchanges, :rival)
+  earned(exchanges, :first) == earned(exchanges, :second)
 }
 
 // An evening is at most seven exchanges, each of at most eight dances and a bow.
@@ -51,21 +51,21 @@ spec fn earned(exchanges: [Exchange], side: Side) -> Int {
   exchanges.sum(exchange => exchange.earns(side))
 }
 
-pub fn Evening.new(you: Dancer, rival: Dancer) -> Evening {
-  claim identical(result.you, you) and identical(result.rival, rival)
+pub fn Evening.new(first: Dancer, second: Dancer) -> Evening {
+  claim identical(result.first, first) and identical(result.second, second)
   claim result.past.is_empty() and result.current.sequences.is_empty()
-  claim result.current.turn() == :rival
+  claim result.current.turn() == :first
 
-  Evening { you, rival, current: Exchange(:rival), past: [] }
+  Evening { first, second, current: Exchange(:first), past: [] }
 }
 
 pub fn Evening.dancer(self, side: Side) -> read Dancer {
   claim identical(result, match side {
-    :you => @you
-    :rival => @rival
+    :first => @first
+    :second => @second
   })
 
-  if side == :you { @you } else { @rival }
+  if side == :first { @first } else { @second }
 }
 
 // The dancer whose turn it is.
@@ -86,9 +86,9 @@ pub fn Evening.winner(self) -> Side? {
   claim if @past.size >= 7 { result is not none }
   claim never panics
 
-  lead = @applause(:you) - @applause(:rival)
+  lead = @applause(:first) - @applause(:second)
   if @past.size < exchanges_in_an_evening or lead == 0 { return none }
-  if lead > 0 { :you } else { :rival }
+  if lead > 0 { :first } else { :second }
 }
 
 // The closing solo strings together the sequences with which the winner won their exchanges.
@@ -169,7 +169,7 @@ pub fn Evening.play(edit self, move: Move) {
 
   // After a bow both dancers keep every card, and draw from their own piles by their new stamina.
   claim if succeeds and move is :bow_out {
-    @you.has_drawn(before.you, []) and @rival.has_drawn(before.rival, [])
+    @first.has_drawn(before.first, []) and @second.has_drawn(before.second, [])
   }
 
   // The exchange joins the past ones, and the dancer who didn't open it opens the next.
@@ -187,15 +187,15 @@ pub fn Evening.play(edit self, move: Move) {
 
   if @refusal(move) is some(reason) { fail reason }
 
-  is_yours = @current.turn() == :you
+  is_first = @current.turn() == :first
   match move {
     :dance(cards) => {
-      if is_yours { @you.dance(cards) } else { @rival.dance(cards) }
+      if is_first { @first.dance(cards) } else { @second.dance(cards) }
       @current.add(cards)
     }
     :bow_out => {
-      @you.rest(if is_yours { rest_after_bowing } else { rest_after_winning })
-      @rival.rest(if is_yours { rest_after_winning } else { rest_after_bowing })
+      @first.rest(if is_first { rest_after_bowing } else { rest_after_winning })
+      @second.rest(if is_first { rest_after_winning } else { rest_after_bowing })
       next = Exchange(@current.opener.other())
       @past.push(replace(edit @current, next))
     }
@@ -203,8 +203,8 @@ pub fn Evening.play(edit self, move: Move) {
 }
 
 // The same evening with other dancers in it, for a rival to think ahead with.
-pub fn Evening.recast(self, you: Dancer, rival: Dancer) -> Evening {
-  Evening { ..self, you, rival }
+pub fn Evening.recast(self, first: Dancer, second: Dancer) -> Evening {
+  Evening { ..self, first, second }
 }
 
 // However tired or unlucky a dancer is, they can bow out, or else open with a single card.

@@ -1,5 +1,5 @@
 fn fresh() -> Evening {
-  Evening(Dancer.holding([1, 2, 2, 4, 6, 7, 9, 9]), Dancer.holding([1, 3, 3, 5, 5, 6, 8, 9]))
+  Evening(Dancer.holding([1, 3, 3, 5, 5, 6, 8, 9]), Dancer.holding([1, 2, 2, 4, 6, 7, 9, 9]))
 }
 
 // Plays an exchange in which the opening, of this many cards, goes unanswered.
@@ -27,31 +27,31 @@ test "each kind of bad answer is refused for its own reason" {
   expect evening.play(:dance([1, 4, 2, 4])) fails Refusal.not_in_hand
   expect evening.play(:dance([2, 9, 2, 9])) fails Refusal.too_tired
   evening.play(:dance([1, 9, 2, 7]))
-  expect evening.you.stamina == 0
+  expect evening.second.stamina == 0
 }
 
-test "bowing out gives the rival every card's applause, and is the better rest" {
+test "bowing out gives the other dancer every card's applause, and is the better rest" {
   var evening = fresh()
   evening.play(:dance([1, 9, 3]))
   evening.play(:dance([1, 9, 2, 4]))
-  expect (evening.you.stamina, evening.rival.stamina) == (3, 6)
+  expect (evening.second.stamina, evening.first.stamina) == (3, 6)
   evening.play(:bow_out)
-  expect (evening.applause(:you), evening.applause(:rival)) == (7, 0)
-  expect (evening.you.stamina, evening.rival.stamina) == (7, 14)
-  expect evening.current.turn() == :you
+  expect (evening.applause(:second), evening.applause(:first)) == (7, 0)
+  expect (evening.second.stamina, evening.first.stamina) == (7, 14)
+  expect evening.current.turn() == :second
 }
 
 test "after a bow both dancers keep their cards, and draw from their own piles" {
-  // The player's pile begins 9, 1, 9, and the rival's begins 1, 8, 3.
+  // The first dancer's pile begins 1, 8, 3, and the second's begins 9, 1, 9.
   var evening = Evening(
-    Dancer.holding([2, 3], stamina: 3, seed: 32),
     Dancer.holding([4, 8], stamina: 0, seed: 33),
+    Dancer.holding([2, 3], stamina: 3, seed: 32),
   )
   evening.play(:dance([4]))
   evening.play(:dance([2, 3]))
-  expect evening.you.hand == [9] and evening.rival.hand == [1, 8]
+  expect evening.second.hand == [9] and evening.first.hand == [1, 8]
   evening.play(:bow_out)
-  expect evening.you.hand == [1, 9, 9] and evening.rival.hand == [1, 3, 8, 8]
+  expect evening.second.hand == [1, 9, 9] and evening.first.hand == [1, 3, 8, 8]
   expect evening.past.map(ended => ended.sequences) == [[[4], [2, 3]]]
 }
 
@@ -62,8 +62,8 @@ test "the most applause after six exchanges wins, and ends the evening" {
     open_and_win(edit evening, size)
   }
 
-  expect evening.winner() == :you
-  expect evening.refusal(:dance([evening.rival.hand[0]])) == :evening_over
+  expect evening.winner() == :second
+  expect evening.refusal(:dance([evening.first.hand[0]])) == :evening_over
 }
 
 test "a tie is settled by a seventh exchange" {
@@ -71,7 +71,7 @@ test "a tie is settled by a seventh exchange" {
   for _ in 0..6 { open_and_win(edit evening, 1) }
   expect evening.winner() is none
   open_and_win(edit evening, 1)
-  expect evening.winner() == :rival
+  expect evening.winner() == :first
 }
 
 test "an exchange can reach eight sequences, and then the only move is to bow out" {
@@ -84,5 +84,5 @@ test "an exchange can reach eight sequences, and then the only move is to bow ou
 
   expect evening.refusal(:dance(sevens.hand + [7])) == :not_in_hand
   evening.play(:bow_out)
-  expect (evening.applause(:you), evening.applause(:rival)) == (36, 0)
+  expect (evening.applause(:second), evening.applause(:first)) == (36, 0)
 }

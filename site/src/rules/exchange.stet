@@ -4,12 +4,14 @@ import ./sequence { Card, answers }
 
 pub const longest_opening = 3
 
-pub type Side = you | rival
+// The first dancer opens the evening, and stands on the right. That's a rival, or the first of two
+// friends. The second is whoever plays that rival, or the other friend.
+pub type Side = first | second
 
 pub fn Side.other(self) -> Side {
   claim result != self
 
-  if self == :you { :rival } else { :you }
+  if self == :first { :second } else { :first }
 }
 
 pub type Exchange { pub readonly opener: Side, pub readonly sequences: List<List<Card>> }

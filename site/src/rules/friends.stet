@@ -15,7 +15,6 @@ pub type Friend { pub readonly name: Name, pub readonly hinted_turns: List<Size>
 
 pub Friend is Json
 
-// The first takes a rival's place, and so opens the evening. The second takes the player's.
 pub type Friends { pub readonly first: Friend, pub readonly second: Friend }
 pub Friends is Json
 
@@ -23,14 +22,14 @@ pub type BadNames = too_long(side: Side) | alike
 
 // What a dancer is called who gives no name.
 pub table stand_in(side: Side) -> Str {
-  :rival => "Dancer 1"
-  :you   => "Dancer 2"
+  :first  => "Dancer 1"
+  :second => "Dancer 2"
 }
 
 // Takes the names as they were typed.
 pub fn Friends.named(first: Str, second: Str) -> Friends {
-  one = tidy(first, stand_in(:rival)) else fail BadNames.too_long(:rival)
-  other = tidy(second, stand_in(:you)) else fail BadNames.too_long(:you)
+  one = tidy(first, stand_in(:first)) else fail BadNames.too_long(:first)
+  other = tidy(second, stand_in(:second)) else fail BadNames.too_long(:second)
   if unicode.name_key(one) == unicode.name_key(other) { fail BadNames.alike }
   Friends { first: Friend { name: one }, second: Friend { name: other } }
 }
@@ -42,11 +41,11 @@ fn tidy(typed: Str, if_blank: Str) -> Name? {
 
 pub fn Friends.on(self, side: Side) -> read Friend {
   claim identical(result, match side {
-    :rival => @first
-    :you => @second
+    :first => @first
+    :second => @second
   })
 
-  if side == :rival { @first } else { @second }
+  if side == :first { @first } else { @second }
 }
 
 // The same two in each other's places, with no hints spent.
@@ -75,7 +74,7 @@ pub fn Friends.take_hint(edit self, side: Side, turn: Size) -> Bool {
   // A hint is never given on a turn that isn't on the list, and the list has room for only three.
   claim if result { @on(side).hinted_turns.has(turn) }
 
-  edit friend = if side == :rival { @first } else { @second }
+  edit friend = if side == :first { @first } else { @second }
   if not friend.can_have_hint(turn) { return false }
   if not friend.hinted_turns.has(turn) { friend.hinted_turns.push(turn) }
   true

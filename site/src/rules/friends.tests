@@ -1,6 +1,6 @@
 fn names(first: Str, second: Str) -> Text {
   friends = Friends.named(first, second)
-  "{friends.on(:rival).name}|{friends.on(:you).name}"
+  "{friends.on(:first).name}|{friends.on(:second).name}"
 }
 
 test "spaces around a name are dropped, and a blank one is filled in" {
@@ -11,11 +11,11 @@ test "spaces around a name are dropped, and a blank one is filled in" {
 
 test "a name has at most ten characters, as a reader counts them" {
   expect names("  Abcdefghij  ", "Luna") == "Abcdefghij|Luna"
-  expect names("Abcdefghijk", "Luna") fails BadNames.too_long(:rival)
-  expect names("Sol", "Abcdefghijk") fails BadNames.too_long(:you)
+  expect names("Abcdefghijk", "Luna") fails BadNames.too_long(:first)
+  expect names("Sol", "Abcdefghijk") fails BadNames.too_long(:second)
   character = each("ñ", "n\u{303}", "🇵🇪")
   expect names(character.repeat(10), "Luna") == "{character.repeat(10)}|Luna"
-  expect names(character.repeat(11), "Luna") fails BadNames.too_long(:rival)
+  expect names(character.repeat(11), "Luna") fails BadNames.too_long(:first)
 }
 
 test "two names have to differ in more than case" {

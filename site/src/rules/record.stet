@@ -20,7 +20,7 @@ pub Record is Json
 // Stands in while there's no evening.
 pub const blank = Record { rival: :hummingbird, deal: 0 }
 
-pub fn dealt(deal: u32) -> Evening { Evening(Dancer(2 * Int(deal)), Dancer(2 * Int(deal) + 1)) }
+pub fn dealt(deal: u32) -> Evening { Evening(Dancer(2 * Int(deal) + 1), Dancer(2 * Int(deal))) }
 
 // A rival opens at once, but friends have given their names and may be thinking over a hand.
 pub fn Record.is_begun(self) -> Bool { @friends is not none or not @moves.is_empty() }

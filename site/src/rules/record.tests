@@ -6,8 +6,9 @@ test "a saved evening comes back as it was, at every move" (deal: u32) {
     record.moves.push(move)
     again = json.decode<Record>(json.encode(record)).replay() else panic("it wasn't replayed")
     expect (again.past, again.current) == (evening.past, evening.current)
-    expect (again.you.hand, again.you.stamina) == (evening.you.hand, evening.you.stamina)
-    expect (again.rival.hand, again.rival.stamina) == (evening.rival.hand, evening.rival.stamina)
+    expect (again.second.hand, again.second.stamina)
+      == (evening.second.hand, evening.second.stamina)
+    expect (again.first.hand, again.first.stamina) == (evening.first.hand, evening.first.stamina)
   }
 }
 
@@ -21,8 +22,8 @@ test "a save is written as it always has been, and is read as the same evening" 
   record = json.decode<Record>(text)
   expect json.encode(record) == text
   evening = record.replay() else panic("it wasn't replayed")
-  expect (evening.applause(:you), evening.you.stamina, evening.rival.stamina) == (7, 18, 20)
-  expect evening.you.hand == [4, 4, 6, 7, 7, 7, 9, 9]
+  expect (evening.applause(:second), evening.second.stamina, evening.first.stamina) == (7, 18, 20)
+  expect evening.second.hand == [4, 4, 6, 7, 7, 7, 9, 9]
 }
 
 test "a save between friends is written like this, and has at most three hints for each" {

@@ -1,5 +1,6 @@
 // The three rivals, and how each chooses a move. They only propose: `Evening.play` holds them to
 // the same rules as the player. None of them looks at the player's cards, or at either pile.
+// A rival is always the first dancer, and the player is the second.
 import json { Json }
 import random
 import ./dancer { Dancer }
@@ -52,7 +53,7 @@ pub fn Rival.choose(self, evening: Evening) -> Move {
 }
 
 spec fn is_rivals_turn(evening: Evening) -> Bool {
-  evening.winner() is none and evening.current.turn() == :rival
+  evening.winner() is none and evening.current.turn() == :first
 }
 
 spec fn cannot_dance(evening: Evening) -> Bool {
@@ -80,7 +81,7 @@ fn on_a_whim(choices: [List<Card>], evening: Evening) -> Move {
     result is :dance(cards) and choices.has(cards)
   }
 
-  var whim = random.new(evening.rival.hand.sum())
+  var whim = random.new(evening.first.hand.sum())
   shapely = choices.filter(cards => cards.size > 1)
   dance_or_bow(if shapely.is_empty() { whim.choice(choices) } else { whim.choice(shapely) })
 }
@@ -122,7 +123,7 @@ fn options(evening: Evening) -> List<List<Card>> {
     }
   }
 
-  shapes.filter_map(steps => cheapest_of_shape(steps, evening.rival))
+  shapes.filter_map(steps => cheapest_of_shape(steps, evening.first))
 }
 
 fn cheapest_of_shape(steps: [Step], dancer: Dancer) -> List<Card>? {
@@ -167,21 +168,21 @@ fn farsighted_move(evening: Evening) -> Move {
 // Whether the rival's bow would end the evening, with the player ahead.
 fn is_lost_by_a_bow(evening: Evening) -> Bool {
   claim if is_rivals_turn(evening) and evening.refusal(:bow_out) is none {
-    if winner_after(evening, :bow_out) returns winner { result == (winner == :you) }
+    if winner_after(evening, :bow_out) returns winner { result == (winner == :second) }
   }
 
   evening.past.size + 1 >= exchanges_in_an_evening
-    and evening.applause(:you) + evening.current.applause() > evening.applause(:rival)
+    and evening.applause(:second) + evening.current.applause() > evening.applause(:first)
 }
 
 // Keeps what the rival can see, and makes up the player's cards and both piles.
 fn imagine(evening: Evening, guess: Int) -> Evening {
   seed = (evening.past.size * guesses + guess) * 3
   var unseen = Pile(seed)
-  hand = List.filled_by(evening.you.hand.size, _ => unseen.draw())
+  hand = List.filled_by(evening.second.hand.size, _ => unseen.draw())
   evening.recast(
-    Dancer.holding(hand, stamina: evening.you.stamina, seed: seed + 1),
-    Dancer.holding(evening.rival.hand, stamina: evening.rival.stamina, seed: seed + 2),
+    Dancer.holding(evening.first.hand, stamina: evening.first.stamina, seed: seed + 2),
+    Dancer.holding(hand, stamina: evening.second.stamina, seed: seed + 1),
   )
 }
 
@@ -196,11 +197,11 @@ fn outcome(start: Evening, first: Move) -> Int {
 }
 
 fn standing(evening: Evening) -> Int {
-  lead = worth_of_applause * (evening.applause(:rival) - evening.applause(:you))
+  lead = worth_of_applause * (evening.applause(:first) - evening.applause(:second))
   match evening.winner() {
-    some(:rival) => lead + worth_of_the_solo
-    some(:you) => lead - worth_of_the_solo
-    none => lead + worth_of_strength * (strength(evening.rival) - strength(evening.you))
+    some(:first) => lead + worth_of_the_solo
+    some(:second) => lead - worth_of_the_solo
+    none => lead + worth_of_strength * (strength(evening.first) - strength(evening.second))
   }
 }
 
@@ -208,9 +209,9 @@ fn strength(dancer: Dancer) -> Int { dancer.stamina + dancer.hand.size }
 
 // The player never wins the evening by the move of a rival who could have danced instead.
 pub proof fn no_rival_throws_the_evening(rival: Rival, evening: Evening, answer: List<Card>) {
-  require evening.current.turn() == :rival and evening.refusal(:dance(answer)) is none
+  require evening.current.turn() == :first and evening.refusal(:dance(answer)) is none
   claim if rival.choose(evening) returns move and winner_after(evening, move) returns winner {
-    winner != :you
+    winner != :second
   }
 }
 
@@ -223,10 +224,11 @@ fn winner_after(evening: Evening, move: Move) -> Side? {
 // Two evenings that look the same from the rival's side get the same move, whatever is in the
 // player's hand and in the piles.
 pub proof fn no_rival_peeks(rival: Rival, one: Evening, other: Evening) {
-  require one.current.turn() == :rival
+  require one.current.turn() == :first
   require identical(one.current, other.current) and identical(one.past, other.past)
-  require one.rival.hand == other.rival.hand and one.rival.stamina == other.rival.stamina
-  require one.you.hand.size == other.you.hand.size and one.you.stamina == other.you.stamina
+  require one.first.hand == other.first.hand and one.first.stamina == other.first.stamina
+  require one.second.hand.size == other.second.hand.size
+    and one.second.stamina == other.second.stamina
   claim if rival.choose(one) returns first and rival.choose(other) returns second {
     first == second
   }

@@ -2,9 +2,9 @@ import ../model { every_answer, price }
 
 // Plays a whole evening for someone who always takes the hint. A refused move fails the test.
 fn contest(rival: Rival, seed: Int) -> Evening {
-  var evening = Evening(Dancer(2 * seed), Dancer(2 * seed + 1))
+  var evening = Evening(Dancer(2 * seed + 1), Dancer(2 * seed))
   while evening.winner() is none {
-    is_yours = evening.current.turn() == :you
+    is_yours = evening.current.turn() == :second
     evening.play(if is_yours { thrifty_move(evening) } else { rival.choose(evening) })
   }
 
@@ -12,7 +12,7 @@ fn contest(rival: Rival, seed: Int) -> Evening {
 }
 
 fn wins(rival: Rival, evenings: Size) -> Int {
-  List.filled_by(evenings, seed => contest(rival, seed)).count(ended => ended.winner() == :rival)
+  List.filled_by(evenings, seed => contest(rival, seed)).count(ended => ended.winner() == :first)
 }
 
 test "every rival keeps to the rules, and an evening ends in time" (rival: Rival, seed: u16) {
@@ -27,13 +27,13 @@ test "each rival is harder to beat than the one before" {
 
 test "no rival's move depends on cards that are hidden" (rival: Rival, seed: u16, other: u16) {
   set_time_limit(120s)
-  var evening = Evening(Dancer(seed), Dancer(Int(seed) + 1))
+  var evening = Evening(Dancer(Int(seed) + 1), Dancer(seed))
   while evening.past.is_empty() {
-    if evening.current.turn() == :rival {
-      (you, them) = (evening.you, evening.rival)
+    if evening.current.turn() == :first {
+      (you, them) = (evening.second, evening.first)
       disguised = evening.recast(
-        Dancer.holding(Dancer(other).hand[..you.hand.size], stamina: you.stamina, seed: other),
         Dancer.holding(them.hand, stamina: them.stamina, seed: other),
+        Dancer.holding(Dancer(other).hand[..you.hand.size], stamina: you.stamina, seed: other),
       )
       expect rival.choose(disguised) == rival.choose(evening)
     }
@@ -43,9 +43,9 @@ test "no rival's move depends on cards that are hidden" (rival: Rival, seed: u16
 }
 
 test "the condor bows out of an exchange that it could answer, when it's spent" {
-  var evening = Evening(Dancer.holding([1, 2, 3, 4, 5, 6, 7, 8]), Dancer.holding([5]))
+  var evening = Evening(Dancer.holding([5]), Dancer.holding([1, 2, 3, 4, 5, 6, 7, 8]))
   for move in [Move.dance([5]), Move.bow_out, Move.dance([1, 2])] { evening.play(move) }
-  spent = evening.recast(evening.you, Dancer.holding([3, 5, 6], stamina: 4))
+  spent = evening.recast(Dancer.holding([3, 5, 6], stamina: 4), evening.second)
   expect Rival.fox.choose(spent) == :dance([3, 5, 6])
   expect Rival.condor.choose(spent) == :bow_out
 }
@@ -53,7 +53,7 @@ test "the condor bows out of an exchange that it could answer, when it's spent" 
 test "the fox opens with many shapes" {
   var shapes = Set<List<Step>>()
   for seed in 0..30 {
-    if Rival.fox.choose(Evening(Dancer(0), Dancer(seed))) is :dance(cards) {
+    if Rival.fox.choose(Evening(Dancer(seed), Dancer(0))) is :dance(cards) {
       shapes.add(shape(cards))
     }
   }
@@ -62,15 +62,15 @@ test "the fox opens with many shapes" {
 }
 
 test "a spent rival with no pair opens with a single card" (rival: Rival) {
-  evening = Evening(Dancer(0), Dancer.holding([2, 7], stamina: 0))
+  evening = Evening(Dancer.holding([2, 7], stamina: 0), Dancer(0))
   expect rival.choose(evening) == :dance([2])
 }
 
 // The rival's reply when the player opens the second exchange with the call.
 fn reply(rival: Rival, call: [Card], hand: [Card], stamina: dancer.Stamina) -> Move {
-  var evening = Evening(Dancer.holding(call), Dancer.holding([5]))
+  var evening = Evening(Dancer.holding([5]), Dancer.holding(call))
   for move in [Move.dance([5]), Move.bow_out, Move.dance(call)] { evening.play(move) }
-  rival.choose(evening.recast(evening.you, Dancer.holding(hand, stamina: stamina)))
+  rival.choose(evening.recast(Dancer.holding(hand, stamina: stamina), evening.second))
 }
 
 test "the fox answers as cheaply as it can, and bows out only when it has to" (

@@ -1,5 +1,5 @@
 // The sequence to answer and the answer to it, with the shape that they share between them. The
-// rival's cards are always above, and the player's below.
+// first dancer's cards are always above, and the second's below.
 import ../art/contour { Blanks, Contour, ShapeLabels, column_width, lane_height }
 import ../game
 import ../rules/exchange { Side }
@@ -49,15 +49,15 @@ pub view Board() {
     <svg
       viewBox="{(@width - @frame) / 2} -6 {@frame} {2 * lane_height + gap + 12}"
       role="img"
-      aria-label="{described(:rival)} {described(:you)}"
+      aria-label="{described(:first)} {described(:second)}"
     >
       <rect class="band" x="-1000" y={lane_height + 3} width="3000" height={gap - 6}/>
-      <g class="rival"><Lane side={:rival} width={@width}/></g>
+      <g class="first"><Lane side={:first} width={@width}/></g>
       if not @call.is_empty() {
         <g transform="translate(0 {lane_height + gap / 2})"><ShapeLabels steps={shape(@call)}/></g>
       }
-      <g class="you" transform="translate(0 {lane_height + gap})">
-        <Lane side={:you} width={@width}/>
+      <g class="second" transform="translate(0 {lane_height + gap})">
+        <Lane side={:second} width={@width}/>
       </g>
     </svg>
   </section>

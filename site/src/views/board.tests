@@ -8,21 +8,21 @@ test "the call is drawn with its shape and costs, above a place for each card of
   tab = first_turn()
   expect words(tab, ".board h2") == "Afternoon · exchange 1 of 6"
   expect words(tab, ".stake") == "3 applause at stake"
-  expect words(tab, ".board .rival .node") == "4 3 5"
-  expect words(tab, ".board .rival .jump") == "1 2"
+  expect words(tab, ".board .first .node") == "4 3 5"
+  expect words(tab, ".board .first .jump") == "1 2"
   expect words(tab, ".board .label") == "fall rise any"
-  expect tab.count(css(".board .you .blank")) == 4
+  expect tab.count(css(".board .second .blank")) == 4
 }
 
 test "the player's cards are drawn at their heights as they're laid, and a slip is marked" {
   tab = first_turn()
   lay(tab, "911")
   expect tab.name_of(css(".board svg")) == "Atuq: 4, 3, 5. You: 9, 1, 1."
-  expect words(tab, ".board .you .node") == "9 1 1"
-  expect words(tab, ".board .you .jump") == "8 0"
-  expect tab.attribute(css(".board .you .step:not(.slip) path"), "d") == "M 36 18 L 108 98"
+  expect words(tab, ".board .second .node") == "9 1 1"
+  expect words(tab, ".board .second .jump") == "8 0"
+  expect tab.attribute(css(".board .second .step:not(.slip) path"), "d") == "M 36 18 L 108 98"
   expect tab.attribute(css(".board .slip path"), "d") == "M 108 98 L 180 98"
-  expect tab.count(css(".board .you .blank")) == 1
+  expect tab.count(css(".board .second .blank")) == 1
 }
 
 test "the rival's answer is turned up a card at a time, and then becomes the call" {
@@ -31,8 +31,8 @@ test "the rival's answer is turned up a card at a time, and then becomes the cal
   tab.click(css("#dance"))
   expect words(tab, ".board .on-beat") == "5"
   wait(3100ms)
-  expect words(tab, ".board .you .node") == "5 1 2 1"
-  expect words(tab, ".board .rival .node") == "8 7"
+  expect words(tab, ".board .second .node") == "5 1 2 1"
+  expect words(tab, ".board .first .node") == "8 7"
   expect words(tab, ".board .label") == "fall rise fall any"
   wait(3s)
   expect tab.name_of(css(".board svg")) == "Atuq: 8, 7, 8, 7, 3. You: no cards."
@@ -43,8 +43,8 @@ test "the rival's answer is turned up a card at a time, and then becomes the cal
 test "an exchange stays on the board after a bow, until the player goes on" {
   tab = first_turn()
   tab.click(css("#bow"))
-  expect words(tab, ".board .rival .node") == "4 3 5"
-  expect words(tab, ".board .you") == "You bow out"
+  expect words(tab, ".board .first .node") == "4 3 5"
+  expect words(tab, ".board .second") == "You bow out"
   expect words(tab, ".stake") == "3 applause won"
   tab.click("Next exchange")
   expect words(tab, ".board h2") == "Sunset · exchange 2 of 6"
@@ -63,5 +63,5 @@ test "the arrows point the way that each step goes, and the last place is for th
 test "a rival's bow is shown in the rival's lane" {
   tab = resume(deal_16.through("769744"))
   wait(1s)
-  expect words(tab, ".board .rival") == "Atuq bows out"
+  expect words(tab, ".board .first") == "Atuq bows out"
 }

@@ -10,7 +10,7 @@ test "the winner's solo is made of the sequences that went unanswered" {
   expect words(tab, ".node") == "7 6 9 7 4 4 5 4"
   wait(10s)
   expect words(tab, ".node") == "3 3 9 8 9 7 7 6"
-  expect tab.count(css(".finale.you .hour-6")) == 1 and tab.count(css(".jump")) == 0
+  expect tab.count(css(".finale.second .hour-6")) == 1 and tab.count(css(".jump")) == 0
   tab.click("Encore")
   expect words(tab, ".node") == "7"
 }
@@ -38,7 +38,7 @@ test "a rival who wins dances the solo alone" {
   tab = lose()
   expect tab.is_visible("Atuq takes the closing solo") and tab.is_visible("47 applause to 18")
   expect prompt(tab) == "Atuq dances each sequence that you left unanswered."
-  expect tab.count(css(".finale.rival .hour-5")) == 1
+  expect tab.count(css(".finale.first .hour-5")) == 1
   expect tab.count(css(".hand button")) == 0
   tab.press("5")
   wait(3s)

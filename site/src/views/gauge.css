@@ -9,8 +9,8 @@
   color: var(--faded);
   font-size: .85rem;
 }
-.you { grid-area: your-gauge; }
-.rival { grid-area: rival-gauge; }
+.second { grid-area: second-gauge; }
+.first { grid-area: first-gauge; }
 p { display: flex; align-items: baseline; justify-content: space-between; margin: 0; line-height: 1.25; white-space: nowrap; }
 strong { overflow: hidden; text-overflow: ellipsis; color: var(--thread); font: 700 1.45em var(--font-heading); }
 b { color: var(--wool); }

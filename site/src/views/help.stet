@@ -72,9 +72,9 @@ view Rules() {
 view Example() {
   <figure>
     <svg viewBox="0 10 360 215" aria-hidden="true">
-      <g class="rival"><Contour cards={call}/></g>
+      <g class="first"><Contour cards={call}/></g>
       <g transform="translate(0 118)"><ShapeLabels steps={shape(call)}/></g>
-      <g class="you" transform="translate(0 140)"><Contour cards={answer}/></g>
+      <g class="second" transform="translate(0 140)"><Contour cards={answer}/></g>
     </svg>
     <figcaption>
       "{listed(answer)} answers {listed(call)}, and costs {cost(answer)} stamina."

@@ -26,7 +26,7 @@ test "reading the rules leaves a half-laid answer as it was" {
   lay(tab, "51")
   tab.click("How to play")
   tab.click("Got it")
-  expect words(tab, ".board .you .node") == "5 1"
+  expect words(tab, ".board .second .node") == "5 1"
 }
 
 test "the rules explain playing a friend" {

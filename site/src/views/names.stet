@@ -25,8 +25,8 @@ pub view Names(on.close) {
     <form on.submit={start()} on.input={@refusal = none}>
       <p>"Each name can have up to {longest_name} characters. The first dancer opens."</p>
       <div class="pair">
-        <Field side={:rival} label="First dancer" name={edit @first} refusal={@refusal}/>
-        <Field side={:you} label="Second dancer" name={edit @second} refusal={@refusal}/>
+        <Field side={:first} label="First dancer" name={edit @first} refusal={@refusal}/>
+        <Field side={:second} label="Second dancer" name={edit @second} refusal={@refusal}/>
       </div>
       if @refusal is some(reason) {
         <p class="refusal" role="alert">{wording.bad_names(reason)}</p>

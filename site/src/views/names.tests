@@ -6,8 +6,8 @@ with test_tabs
 test "the evening begins with the names tidied, and is saved at once" {
   tab = open_tab("/")
   give_names(tab, " Sol ", "")
-  expect words(tab, ".gauge.rival strong") == "Sol"
-    and words(tab, ".gauge.you strong") == "Dancer 2"
+  expect words(tab, ".gauge.first strong") == "Sol"
+    and words(tab, ".gauge.second strong") == "Dancer 2"
   expect is_covered_for(tab, "Sol") and tab.is_focused("Show Sol's hand")
   tab.reload()
   expect tab.is_visible("Continue with Sol and Dancer 2")

@@ -20,8 +20,8 @@ test "an exchange is woven in with its winner, its applause and its last shape" 
 test "a tie adds a panel" {
   tab = resume(deal_16.through("777 bow"))
   expect words(tab, ".applause b") == "36 36"
-  expect words(tab, ".woven.you") == "You +18 You +18"
-  expect words(tab, ".woven.rival") == "Atuq +14 Atuq +3 Atuq +14 Atuq +5"
+  expect words(tab, ".woven.second") == "You +18 You +18"
+  expect words(tab, ".woven.first") == "Atuq +14 Atuq +3 Atuq +14 Atuq +5"
   expect tab.count(css(".scenery.hour-6")) == 1
   expect words(tab, ".now") == "Cockcrow"
   expect words(tab, ".board h2") == "Cockcrow · the tiebreak"

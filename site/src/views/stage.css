@@ -4,17 +4,17 @@
   display: grid;
   flex: 1;
   grid-template:
-    "your-gauge board rival-gauge" auto
-    "your-dancer board rival-dancer" 1.7fr
-    "your-dancer . rival-dancer" 1fr
+    "second-gauge board first-gauge" auto
+    "second-dancer board first-dancer" 1.7fr
+    "second-dancer . first-dancer" 1fr
     / min(23vw, 19rem) minmax(0, 39rem) min(23vw, 19rem);
   column-gap: 1rem;
   justify-content: center;
   padding: .75rem 1rem .25rem;
 }
 .dancer { position: relative; }
-.dancer.you { grid-area: your-dancer; }
-.dancer.rival { grid-area: rival-dancer; scale: -1 1; }
+.dancer.second { grid-area: second-dancer; }
+.dancer.first { grid-area: first-dancer; scale: -1 1; }
 .dancing { --snip: snip; }
 .picture { position: absolute; bottom: 0; width: 100%; max-height: 100%; overflow: visible; }
 
@@ -23,8 +23,8 @@
 @variant board-below {
   .stage {
     grid-template:
-      "your-gauge rival-gauge" auto
-      "your-dancer rival-dancer" minmax(0, 1fr)
+      "second-gauge first-gauge" auto
+      "second-dancer first-dancer" minmax(0, 1fr)
       "board board" auto
       / minmax(0, 1fr) minmax(0, 1fr);
     column-gap: 0;
@@ -39,7 +39,7 @@
 }
 
 @variant large-font-phone {
-  .stage { grid-template: "your-gauge" auto "rival-gauge" auto "." .3rem "board" 1fr / minmax(0, 1fr); }
+  .stage { grid-template: "second-gauge" auto "first-gauge" auto "." .3rem "board" 1fr / minmax(0, 1fr); }
   .backdrop { grid-area: 1 / 1 / 4 / 2; }
   .dancer { display: none; }
 }

@@ -7,13 +7,15 @@ import ../rules/exchange { Side }
 import ./board { Board }
 import ./gauge { Gauge }
 
+const left_to_right: List<Side> = [:second, :first]
+
 fn pose_of(side: Side) -> Pose {
   has_turn = game.shown.turn() == side
   match game.phase {
     :bowed => if has_turn { poses.bowing } else { poses.cheering }
     :dancing(beat) if not has_turn and game.shown.call() is some(cards) =>
       poses.of_card(cards[beat])
-    // The player's dancer tries out each card as it's laid.
+    // A dancer tries out each card as it's laid.
     :choosing if has_turn and game.draft.last() is some(card) => poses.of_card(card)
     else => poses.ready
   }
@@ -24,7 +26,7 @@ pub view Stage() {
     <div class="backdrop">
       <Scenery hour={game.exchange_index} is_cheering={game.phase is :bowed}/>
     </div>
-    for side in Side.all {
+    for side in left_to_right {
       <Gauge side={side}/>
       <div
         class="dancer {side.name}"

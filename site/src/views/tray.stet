@@ -1,4 +1,5 @@
-// The player's side of the table: what to do next, their hand, and their buttons.
+// What to do next, a hand, and its buttons. They're the player's against a rival, and between
+// friends they're passed to whoever has the turn.
 import icons { Icon }
 import ../game
 import ../keys

@@ -45,7 +45,7 @@ pub view Welcome(on.help) {
 }
 
 view Challenge(rival: Rival) {
-  <button class="plain challenge rival as-{rival.name}" on.click={game.challenge(rival)}>
+  <button class="plain challenge first as-{rival.name}" on.click={game.challenge(rival)}>
     <svg viewBox="-130 -240 260 255" aria-hidden="true">
       <Figure pose={poses.of_card(favorite_move(rival))}/>
     </svg>
@@ -59,9 +59,9 @@ view Challenge(rival: Rival) {
 }
 
 view Invitation(...button) {
-  <button class="plain challenge rival as-friends" ...>
+  <button class="plain challenge first as-friends" ...>
     <svg viewBox="-165 -240 330 255" aria-hidden="true">
-      <g class="you" transform="translate(-78 0)"><Figure pose={poses.of_card(6)}/></g>
+      <g class="second" transform="translate(-78 0)"><Figure pose={poses.of_card(6)}/></g>
       <g transform="translate(78 0) scale(-1 1)"><Figure pose={poses.of_card(5)}/></g>
     </svg>
     <span class="kicker">"Two dancers"</span>
