@@ -7,7 +7,7 @@ import ./rules/evening as rules { Move }
 import ./rules/exchange { Exchange, Side, longest_opening }
 import ./rules/friends as pairs { Friends }
 import ./rules/hindsight { Hindsight }
-import ./rules/hint as hints
+import ./rules/cheapest
 import ./rules/record as records { Record }
 import ./rules/rivals { Rival }
 import ./rules/sequence { Card }
@@ -72,7 +72,7 @@ tested claim if @told is not none {
   (@hand is not none or @evening.winner() is not none) and @picked.is_empty()
 }
 
-pub live draft: List<Card> = hints.cards_at(@held, @picked)
+pub live draft: List<Card> = cheapest.cards_at(@held, @picked)
 pub live is_choosing = @phase is :choosing
 pub live can_dance = @is_choosing and @evening.refusal(:dance(@draft)) is none
 pub live can_bow = @is_choosing and @evening.refusal(:bow_out) is none
@@ -240,7 +240,7 @@ pub fn hint() {
   if not @can_hint { return }
   call = @evening.current.call() else return
   if @friends is some(friends) and not pay_for_hint(friends) { return }
-  @picked = hints.places(call, @held)
+  @picked = cheapest.places(call, @held)
   @hinting = :given
   if not @picked.is_empty() { dismiss_told() }
   for card in @draft { music.pluck(card) }

@@ -4,7 +4,7 @@ import ./rules/dancer { cards_drawn, full_stamina }
 import ./rules/evening { Evening, exchanges_in_an_evening, rest_after_bowing }
 import ./rules/friends { BadNames, longest_name }
 import ./rules/hindsight { Hindsight }
-import ./rules/hint as hints
+import ./rules/cheapest
 import ./rules/record { Record }
 import ./rules/sequence { Card, Step, cost, shape }
 
@@ -62,11 +62,11 @@ fn demand(step: Step, from: Card) -> Text {
 
 // `found` is the hint's answer, or empty if there is none.
 pub fn hint(found: [Card], stamina: Int) -> Text {
-  cheapest = "Your cheapest answer is {listed(found)}, for {cost(found)} stamina"
-  match hints.verdict(found, stamina) {
+  named = "Your cheapest answer is {listed(found)}, for {cost(found)} stamina"
+  match cheapest.verdict(found, stamina) {
     :no_answer => "Your hand has no answer to this. Bow out, and rest."
-    :too_tiring => "{cheapest}, but you have {stamina}. Bow out."
-    :affordable => "{cheapest}."
+    :too_tiring => "{named}, but you have {stamina}. Bow out."
+    :affordable => "{named}."
   }
 }
 
@@ -93,7 +93,7 @@ pub fn outcome(applause: Int, winner: Text?, loser: Text?) -> Text {
 pub fn missed(past: Hindsight, lead: Text?) -> Text {
   (you, your) = lead.map(it => ("{it}, you", "{it}, your")) else ("You", "Your")
   priced = "{listed(past.answer)}, for {cost(past.answer)} stamina"
-  match hints.verdict(past.answer, past.stamina) {
+  match cheapest.verdict(past.answer, past.stamina) {
     :no_answer => "{you} had no answer."
     :too_tiring => "{your} cheapest answer was {priced}, but you had {past.stamina}."
     :affordable => "{you} had an answer: {priced}."

@@ -1,7 +1,7 @@
 // What a dancer missed by bowing out.
 import ./evening { Evening }
 import ./exchange { Side }
-import ./hint { cards_at, places, verdict }
+import ./cheapest { cards_at, places, verdict }
 import ./sequence { Card, answers, differences, holds }
 
 // Who bowed out, their cheapest answer, which is empty if they had none, and their stamina then.

@@ -1,4 +1,5 @@
-// What the Hint button lays, and what it says about those cards.
+// A hand's cheapest answer, and whether its dancer can afford it. The hint lays that answer, and
+// what was missed names it.
 import ./evening { Evening }
 import ./search { cheapest_answer }
 import ./sequence { Card, answers, cost, differences, holds }
@@ -62,12 +63,12 @@ fn locate(cards: [Card], hand: [Card]) -> List<Int> {
 
 pub type Verdict = no_answer | too_tiring | affordable
 
-// What the hint says of the cards that it has laid.
-pub fn verdict(laid: [Card], stamina: Int) -> Verdict {
-  claim (result == :no_answer) == laid.is_empty()
+// Takes the cheapest answer, which is empty if there is none.
+pub fn verdict(answer: [Card], stamina: Int) -> Verdict {
+  claim (result == :no_answer) == answer.is_empty()
 
-  if laid.is_empty() { return :no_answer }
-  if cost(laid) > stamina { :too_tiring } else { :affordable }
+  if answer.is_empty() { return :no_answer }
+  if cost(answer) > stamina { :too_tiring } else { :affordable }
 }
 
 // A dancer who takes the hint's word is never refused, and never bows out when they could answer.
@@ -75,9 +76,9 @@ pub proof fn the_hint_can_be_trusted(evening: Evening, call: List<Card>, other: 
   require evening.current.call() == some(call)
 
   spec mover = evening.dancer(evening.current.turn())
-  spec laid = cards_at(mover.hand, places(call, mover.hand))
-  claim if verdict(laid, mover.stamina) == :affordable {
-    evening.refusal(:dance(laid)) is none
+  spec answer = cards_at(mover.hand, places(call, mover.hand))
+  claim if verdict(answer, mover.stamina) == :affordable {
+    evening.refusal(:dance(answer)) is none
   } else {
     evening.refusal(:dance(other)) is not none and evening.refusal(:bow_out) is none
   }
