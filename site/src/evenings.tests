@@ -7,7 +7,8 @@ import ./model { every_answer, price }
 import ./rules/evening { Move }
 import ./rules/friends { Friends }
 import ./rules/record { Record, dealt }
-import ./rules/rivals { Rival, thrifty_move }
+import ./rules/rivals { Rival }
+import ./rules/rivals/options { thrifty_move }
 import ./rules/sequence { Card }
 
 // A deal, and the moves that have been made in it.

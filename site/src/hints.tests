@@ -10,7 +10,7 @@ import ./helpers {
 }
 import ./model { price }
 import ./rules/exchange { Side }
-import ./rules/rivals { thrifty_move }
+import ./rules/rivals/options { thrifty_move }
 
 with test_tabs
 

@@ -6,7 +6,7 @@ import ./helpers {
   dance, first_turn, hand, lay, lose, press_on, prompt, resume, save_elsewhere, saved, words,
 }
 import ./rules/record { Record }
-import ./rules/rivals { thrifty_move }
+import ./rules/rivals/options { thrifty_move }
 
 with test_tabs
 

@@ -1,6 +1,6 @@
 import ./evenings { careless_turns }
 import ./rules/evening { Move }
-import ./rules/rivals
+import ./rules/rivals/options { thrifty_move }
 import ./rules/dancer { Dancer, Stamina }
 
 // The advice for a player with 1 1 2 5 7 7 9 9, who has to answer a fall and then a rise.
@@ -64,7 +64,7 @@ test "the buttons' forecasts come true" (deal: u32) {
     expect bow_forecast(before)
       == "Concede {conceded}, regain {bowed.second.stamina - before.second.stamina}"
 
-    :dance(cards) = rivals.thrifty_move(before) else continue
+    :dance(cards) = thrifty_move(before) else continue
     var danced = copy before
     danced.play(:dance(cards))
     drawn = danced.second.hand.size - (before.second.hand.size - cards.size)

@@ -1,7 +1,9 @@
+import ./rivals/options { thrifty_move }
+
 test "a saved evening comes back as it was, at every move" (deal: u32) {
   var evening = dealt(deal), record = Record { rival: :fox, deal }
   while evening.past.size < 2 {
-    move = rivals.thrifty_move(evening)
+    move = thrifty_move(evening)
     evening.play(move)
     record.moves.push(move)
     again = json.decode<Record>(json.encode(record)).replay() else panic("it wasn't replayed")
@@ -45,13 +47,13 @@ test "a save has either a rival or two friends, whose names have to be valid" {
 test "a record that goes on after the evening is over isn't replayed" {
   var evening = dealt(2), record = Record { rival: :fox, deal: 2 }
   while evening.winner() is none {
-    move = rivals.thrifty_move(evening)
+    move = thrifty_move(evening)
     evening.play(move)
     record.moves.push(move)
   }
 
   expect record.replay() is not none
-  record.moves.push(rivals.thrifty_move(evening))
+  record.moves.push(thrifty_move(evening))
   expect record.replay() is none
 }
 

@@ -1,4 +1,6 @@
 import ../model { every_answer, price }
+import ./dancer { Dancer, Stamina }
+import ./sequence { Step, shape }
 
 // Plays a whole evening for someone who always takes the hint. A refused move fails the test.
 fn contest(rival: Rival, seed: Int) -> Evening {
@@ -67,7 +69,7 @@ test "a spent rival with no pair opens with a single card" (rival: Rival) {
 }
 
 // The rival's reply when the player opens the second exchange with the call.
-fn reply(rival: Rival, call: [Card], hand: [Card], stamina: dancer.Stamina) -> Move {
+fn reply(rival: Rival, call: [Card], hand: [Card], stamina: Stamina) -> Move {
   var evening = Evening(Dancer.holding([5]), Dancer.holding(call))
   for move in [Move.dance([5]), Move.bow_out, Move.dance(call)] { evening.play(move) }
   rival.choose(evening.recast(Dancer.holding(hand, stamina: stamina), evening.second))
@@ -76,7 +78,7 @@ fn reply(rival: Rival, call: [Card], hand: [Card], stamina: dancer.Stamina) -> M
 test "the fox answers as cheaply as it can, and bows out only when it has to" (
   call: [Card; 3],
   hand: [Card; 6],
-  stamina: dancer.Stamina,
+  stamina: Stamina,
 ) {
   move = reply(:fox, call, hand, stamina)
   affordable = every_answer(call, hand).filter(cards => price(cards) <= stamina)
@@ -89,7 +91,7 @@ test "the fox answers as cheaply as it can, and bows out only when it has to" (
 test "the hummingbird answers whenever she can, with her cheapest cards for the shape" (
   call: [Card; 3],
   hand: [Card; 6],
-  stamina: dancer.Stamina,
+  stamina: Stamina,
 ) {
   affordable = every_answer(call, hand).filter(cards => price(cards) <= stamina)
   match reply(:hummingbird, call, hand, stamina) {
