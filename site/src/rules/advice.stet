@@ -44,7 +44,7 @@ pub fn advise(evening: Evening, draft: [Card]) -> Advice {
     is_true_of(choice, draft, previous, mover.hand, mover.stamina)
   }
 
-  dancer = evening.dancer(evening.current.turn())
+  dancer = evening.mover()
   is_overspent = cost(draft) > dancer.stamina
   call = evening.current.call() else return if is_overspent { :too_tired } else { :open }
   if evening.refusal(:dance(draft)) is none { return :dance }

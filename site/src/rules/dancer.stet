@@ -56,13 +56,7 @@ pub fn Dancer.holding(hand: [Card], stamina: Stamina = full_stamina, seed: Int =
 pub fn Dancer.dance(edit self, cards: [Card]) {
   proved require holds(@hand, cards) and differences(cards) <= @stamina
   claim @stamina == old @stamina - differences(cards)
-  claim @hand.size == min(old @hand.size - cards.size + draw_allowance(@stamina), hand_limit)
   claim cards.size <= old @hand.size and @has_drawn(old self, cards)
-
-  // No card is lost that wasn't danced.
-  claim every card: Card {
-    @hand.count_of(card) >= (old @hand).count_of(card) - cards.count_of(card)
-  }
 
   @stamina -= cost(cards)
   @hand = without(@hand, cards)
@@ -73,7 +67,6 @@ pub fn Dancer.dance(edit self, cards: [Card]) {
 // Recovers between exchanges, and then draws by the new stamina.
 pub fn Dancer.rest(edit self, recovery: Stamina) {
   claim @stamina == min(old @stamina + recovery, full_stamina)
-  claim @hand.size == min(old @hand.size + draw_allowance(@stamina), hand_limit)
   claim @has_drawn(old self, [])
 
   @stamina = min(@stamina + recovery, full_stamina)

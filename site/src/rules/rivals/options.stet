@@ -14,7 +14,7 @@ pub fn thrifty_move(evening: Evening) -> Move {
   claim if evening.winner() is none { evening.refusal(result) is none }
   claim answers_thriftily(evening, result)
 
-  mover = evening.dancer(evening.current.turn())
+  mover = evening.mover()
   call = evening.current.call() else {
     pair = cheapest(Goal { steps: [], size: 2 }, mover.hand, mover.stamina)
     return :dance(pair else [mover.hand[0]])
