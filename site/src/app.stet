@@ -12,6 +12,12 @@ import ./views/welcome { Welcome }
 
 var is_help_open = false
 
+// Which colors the first dancer wears.
+live costume: Literal = match game.company {
+  :rival(rival) => rival.name
+  :friends(_) => "friends"
+}
+
 fn close_help() {
   @is_help_open = false
 
@@ -25,7 +31,7 @@ view Page() {
       <Welcome on.help={@is_help_open = true}/>
     } else {
       <TopBar/>
-      <main class="as-{game.rival?.name else "friends"}" class.duel={game.phase is not :finale}>
+      <main class="as-{@costume}" class.duel={game.phase is not :finale}>
         if game.phase is :finale and game.evening.winner() is some(winner) {
           <Finale winner={winner}/>
         } else {

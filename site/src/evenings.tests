@@ -42,11 +42,11 @@ pub fn Played.before_last_bow(self) -> Played {
 }
 
 pub fn Played.against(self, rival: Rival) -> Record {
-  Record { rival, deal: @deal, moves: moves_of(@moves) }
+  Record { company: :rival(rival), deal: @deal, moves: moves_of(@moves) }
 }
 
 pub fn Played.between(self, first: Str, second: Str) -> Record {
-  Record { friends: Friends.named(first, second), deal: @deal, moves: moves_of(@moves) }
+  Record { company: :friends(Friends.named(first, second)), deal: @deal, moves: moves_of(@moves) }
 }
 
 pub fn cards_of(written: Str) -> List<Card> {
@@ -63,7 +63,7 @@ pub fn moves_of(written: Str) -> List<Move> {
 // The record at each turn on which the player has to answer, in an evening with Atuq. This player
 // dances any answer that they can afford, and so is often tired.
 pub fn careless_turns(deal: u32) -> List<Record> {
-  var played = dealt(deal), record = Record { rival: :fox, deal }, turns = List<Record>()
+  var played = dealt(deal), record = Record { company: :rival(:fox), deal }, turns = List<Record>()
   var whim = random.new(deal)
   while played.winner() is none {
     var move = thrifty_move(played)

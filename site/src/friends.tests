@@ -142,10 +142,10 @@ test "a rematch swaps the friends' places, with a new deal and three hints each"
   tab = resume_friends(deal_2.before_last_bow())
   _ = show(tab, "Luna")
   for key in ["h", "b", "enter"] { tab.press(key) }
-  expect saved(tab).friends?.second.hints_left() == 2
+  expect saved(tab).company.friend_on(:second)?.hints_left() == 2
   tab.click("Rematch")
   expect is_covered_for(tab, "Luna") and tab.is_focused("Show Luna's hand")
   expect words(tab, ".board .first") == "Luna opens" and words(tab, "#hint small") == "3 left"
-  expect saved(tab).friends == Friends.named("Luna", "Sol")
+  expect saved(tab).company == :friends(Friends.named("Luna", "Sol"))
   expect saved(tab).deal != 2 and saved(tab).moves.is_empty()
 }

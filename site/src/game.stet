@@ -3,6 +3,7 @@ import json
 import storage
 import widgets/dialog
 import ./music
+import ./rules/company { Company }
 import ./rules/evening as rules { Move }
 import ./rules/exchange { Exchange, Side, longest_opening }
 import ./rules/friends as pairs { Friends }
@@ -18,7 +19,14 @@ const thinking_time = 800ms
 
 // A move takes effect at once. `dancing` then shows it a card at a time, and `bowed` waits for the
 // player to go on. Between friends, each turn is `covered` until its dancer asks to see their hand.
-pub type Phase = welcome | covered | choosing | thinking | dancing(beat: Size) | bowed | finale
+pub type Phase =
+  | welcome
+  | covered
+  | choosing
+  | thinking(Rival)
+  | dancing(beat: Size)
+  | bowed
+  | finale
 
 const save_key = "evening"
 
@@ -49,20 +57,20 @@ tested claim @record.replay() is some(replayed)
 tested claim @picked.all(at => @picked.count(other => other == at) == 1)
 tested claim @picked.is_empty() or @phase is :choosing
 
-pub live rival = @record.rival
-pub live friends = @record.friends
+pub live company = @record.company
+live hides_hands = @company.hides_hands()
 
 // Whose cards the tray holds.
-pub live player: Side = if @friends is none { :second } else { @evening.current.turn() }
+pub live player: Side = if is_played(:first) { @evening.current.turn() } else { :second }
 live held = @evening.dancer(@player).hand
 
 // The hand that may be seen. A friend's is there only from when it's shown until they move.
-pub live hand: List<Card>? = if @friends is none or @is_choosing { @held } else { none }
+pub live hand: List<Card>? = if @is_choosing or not @hides_hands { @held } else { none }
 
 // What a friend missed gives away cards that they still hold, so it waits until their hand is
 // shown, unless the evening is over.
 pub live told: Hindsight? = match @phase {
-  :bowed if @friends is none or @evening.winner() is not none => @hindsight
+  :bowed if not @hides_hands or @evening.winner() is not none => @hindsight
   :choosing if @hindsight?.side == @player => @hindsight
   else => none
 }
@@ -79,10 +87,10 @@ pub live can_bow = @is_choosing and @evening.refusal(:bow_out) is none
 
 pub live can_hint = @is_choosing
   and @evening.current.call() is not none
-  and (@friends?.on(@player).can_have_hint(@record.moves.size) else true)
+  and (@company.friend_on(@player)?.can_have_hint(@record.moves.size) else true)
 
 // A friend is given a hint only on a turn that it's been spent on.
-tested claim if @hinting is :given and @friends is some(friends) {
+tested claim if @hinting is :given and @company is :friends(friends) {
   friends.on(@player).hinted_turns.has(@record.moves.size)
 }
 
@@ -103,15 +111,9 @@ pub live waiting: Record? = if is_unfinished(@saved.value) { @saved.value } else
 pub live has_saved_solo = @saved.value.replay()?.winner() is not none
 
 // Whether somebody at this screen moves for this side.
-pub fn is_played(side: Side) -> Bool { side == :second or @friends is not none }
+pub fn is_played(side: Side) -> Bool { @company.rival_on(side) is none }
 
-// What this side's dancer is called, or none if it's "you", which it never is between friends.
-pub fn name_of(side: Side) -> Text? {
-  if @friends is some(friends) { return friends.on(side).name }
-  if side == :first and @rival is some(rival) { rival.title } else { none }
-}
-
-pub fn label_of(side: Side) -> Text { name_of(side) else "You" }
+pub fn label_of(side: Side) -> Text { @company.name_of(side) else "You" }
 
 fn is_unfinished(kept: Record) -> Bool {
   kept.is_begun() and kept.replay() is some(replayed) and replayed.winner() is none
@@ -126,19 +128,10 @@ task step_back {
   leave()
 }
 
-pub fn challenge(chosen: Rival) { begin(Record { rival: chosen, deal: fresh_deal() }) }
-
-pub fn duel(pair: Friends) { begin(Record { friends: pair, deal: fresh_deal() }) }
-
-pub fn rematch() {
-  if @rival is some(rival) { challenge(rival) }
-  if @friends is some(friends) { duel(friends.swapped()) }
-}
-
-fn fresh_deal() -> u32 { u32(Random.below(1 << 32)) }
+pub fn rematch() { begin(@company.for_rematch()) }
 
 // Starts a new evening, in place of the saved one. If that's unfinished, it asks first.
-action begin(fresh: Record) {
+pub action begin(chosen: Company) {
   skip if running
 
   // Another tab may play on while the question is open, and then the answer no longer holds.
@@ -147,11 +140,11 @@ action begin(fresh: Record) {
     @saved.read_again()
     if not is_unfinished(@saved.value) or given_up == @saved.value { break }
     given_up = @saved.value
-    question = wording.giving_up(@saved.value)
+    question = wording.giving_up(@saved.value.company)
     if not await dialog.confirm(question, accept: "Start a new one", decline: "Keep it") { return }
   }
 
-  open(fresh)
+  open(Record { company: chosen, deal: u32(Random.below(1 << 32)) })
   @saved.set(@record)
 }
 
@@ -180,11 +173,11 @@ fn dismiss_told() {
 
 pub fn go_on() {
   dismiss_told()
-  @phase = match @evening.current.turn() {
+  @phase = match @company.rival_on(@evening.current.turn()) {
     _ if @evening.winner() is not none => :finale
-    _ if @friends is not none => :covered
-    :second => :choosing
-    :first => :thinking
+    some(rival) => :thinking(rival)
+    none if @hides_hands => :covered
+    none => :choosing
   }
 }
 
@@ -197,7 +190,7 @@ pub fn show_hand() {
 
 // A page that's put out of sight is kept as it is, and either friend may be the one to come back.
 task cover_when_left {
-  run while @friends is not none and @is_choosing
+  run while @hides_hands and @is_choosing
 
   while Window.is_visible() { await Window.wait_for(["visibilitychange"]) }
   put_hand_away()
@@ -232,14 +225,14 @@ pub fn clear() {
 // A note that rang on would tell a friend which card had been laid.
 fn put_hand_away() {
   clear()
-  if @friends is not none { music.damp() }
+  if @hides_hands { music.damp() }
 }
 
 // Lays the cheapest answer in place of whatever was laid.
 pub fn hint() {
   if not @can_hint { return }
   call = @evening.current.call() else return
-  if @friends is some(friends) and not pay_for_hint(friends) { return }
+  if @company is :friends(friends) and not pay_for_hint(friends) { return }
   @picked = cheapest.places(call, @held)
   @hinting = :given
   if not @picked.is_empty() { dismiss_told() }
@@ -250,11 +243,11 @@ pub fn hint() {
 fn pay_for_hint(take pair: Friends) -> Bool {
   before = @record
   if not pair.take_hint(@player, before.moves.size) { return false }
-  @record.friends = pair
+  @record.company = :friends(pair)
   if not save() { return false }
 
   // If the save failed, and left this evening in the browser, a reload would win the hint back.
-  if stored() is some(kept) and kept.is_carried_on_by(before) and kept.friends != @friends {
+  if stored() is some(kept) and kept.is_carried_on_by(before) and kept.company != @company {
     @record = before
     @saved.set(before)
     @hinting = :withheld
@@ -284,7 +277,7 @@ fn play(move: Move) {
   if not save() { return }
 
   @phase = if move is :bow_out { :bowed } else { :dancing(0) }
-  if @evening.winner() == :second and @rival is some(rival) { remember_win(rival) }
+  if @evening.winner() == :second and @company is :rival(rival) { remember_win(rival) }
 }
 
 // A tab that was frozen may not have heard that it's been overtaken. Then this leaves the evening,
@@ -305,10 +298,9 @@ task keep_time {
   restart on @phase
 
   match @phase {
-    :thinking => {
+    :thinking(rival) => {
       await sleep(thinking_time)
-      thinker = @rival else panic("nobody moves for a friend")
-      play(thinker.choose(@evening))
+      play(rival.choose(@evening))
     }
     :dancing(beat) => {
       cards = @shown.call() else panic("a dance has just been played")

@@ -178,7 +178,7 @@ test "a tab that missed a spent hint doesn't erase it by a move, or give one on 
   tab = resume_friends(deal_16.through("435"))
   _ = show(tab, "Luna")
   var ahead = saved(tab)
-  if edit ahead.friends is some(friends) { _ = friends.take_hint(:second, 1) }
+  if edit ahead.company is :friends(friends) { _ = friends.take_hint(:second, 1) }
   key = each("b", "h")
   if key == "h" { ahead.moves += moves_of("5121") }
   save_elsewhere(tab, ahead, is_heard: false)

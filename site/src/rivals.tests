@@ -24,7 +24,7 @@ test "it's the chosen rival who answers, and their move is saved at once" {
   (rival, reply) = each((Rival.hummingbird, "32878"), (Rival.fox, "87873"), (Rival.condor, "bow"))
   tab = resume(deal_16.through("5121"), rival: rival)
   wait(1s)
-  expect saved(tab).rival == rival and saved(tab).moves[2..] == moves_of(reply)
+  expect saved(tab).company == :rival(rival) and saved(tab).moves[2..] == moves_of(reply)
 }
 
 test "the rival doesn't move in an evening that's been left" {

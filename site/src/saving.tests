@@ -18,7 +18,7 @@ test "each new evening has a new deal, and replaces the saved one at once" {
   tab.click(css(".as-condor"))
   tab.click("Start a new one")
   first = saved(tab)
-  expect first.rival == :condor and first.moves.is_empty()
+  expect first.company == :rival(:condor) and first.moves.is_empty()
   tab.click("Rivals")
   tab.click(css(".as-condor"))
   expect saved(tab).deal != first.deal
@@ -105,7 +105,7 @@ test "an evening that's been given up isn't brought back by the tab that still s
   other.click("Start a new one")
   behind.press("b")
   wait(1s)
-  expect saved(other).rival == :condor and prompt(other) == "Kuntur dances."
+  expect saved(other).company == :rival(:condor) and prompt(other) == "Kuntur dances."
 }
 
 test "an evening goes on, and is saved again, if its save is erased or damaged" {
@@ -125,10 +125,10 @@ test "a new evening can be played, left and continued while nothing can be saved
   tab.click(css("#bow"))
   tab.click("Rivals")
   tab.click("Continue with Kuntur")
-  expect words(tab, ".now") == "Sunset" and saved(tab).rival == :fox
+  expect words(tab, ".now") == "Sunset" and saved(tab).company == :rival(:fox)
   tab.set_storage_full(false)
   press_on(tab)
-  expect saved(tab).rival == :condor and saved(tab).moves.size == 3
+  expect saved(tab).company == :rival(:condor) and saved(tab).moves.size == 3
 }
 
 test "a rematch asks before it replaces an evening from another tab" {

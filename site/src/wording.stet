@@ -1,11 +1,11 @@
 // The sentences that tell the player what's happening, and what they can do.
 import ./rules/advice { Choice, advise }
+import ./rules/company { Company }
 import ./rules/dancer { cards_drawn, full_stamina }
 import ./rules/evening { Evening, exchanges_in_an_evening, rest_after_bowing }
 import ./rules/friends { BadNames, longest_name }
 import ./rules/hindsight { Hindsight }
 import ./rules/cheapest
-import ./rules/record { Record }
 import ./rules/sequence { Card, Step, cost, shape }
 
 pub const hours: List<Text> = [
@@ -101,14 +101,18 @@ pub fn missed(past: Hindsight, lead: Text?) -> Text {
 }
 
 // Who an evening is with.
-pub fn company(record: Record) -> Text {
-  if record.friends is some(friends) { return "{friends.first.name} and {friends.second.name}" }
-  record.rival?.title else panic("an evening without friends has a rival")
+pub fn names(company: Company) -> Text {
+  match company {
+    :rival(rival) => rival.title
+    :friends(friends) => "{friends.first.name} and {friends.second.name}"
+  }
 }
 
-pub fn giving_up(record: Record) -> Text {
-  which = if record.friends is none { "your evening with" } else { "the evening between" }
-  "Give up {which} {company(record)}?"
+pub fn giving_up(company: Company) -> Text {
+  match company {
+    :rival(_) => "Give up your evening with {names(company)}?"
+    :friends(_) => "Give up the evening between {names(company)}?"
+  }
 }
 
 pub fn bad_names(reason: BadNames) -> Text {

@@ -1,7 +1,7 @@
 import ./rivals/options { thrifty_move }
 
 test "a saved evening comes back as it was, at every move" (deal: u32) {
-  var evening = dealt(deal), record = Record { rival: :fox, deal }
+  var evening = dealt(deal), record = Record { company: :rival(:fox), deal }
   while evening.past.size < 2 {
     move = thrifty_move(evening)
     evening.play(move)
@@ -15,8 +15,8 @@ test "a saved evening comes back as it was, at every move" (deal: u32) {
 }
 
 test "a record that breaks the rules isn't replayed" {
-  expect Record { rival: :fox, deal: 1, moves: [:bow_out] }.replay() is none
-  expect Record { rival: :fox, deal: 1, moves: [:dance([1, 1, 1, 1])] }.replay() is none
+  expect Record { company: :rival(:fox), deal: 1, moves: [:bow_out] }.replay() is none
+  expect Record { company: :rival(:fox), deal: 1, moves: [:dance([1, 1, 1, 1])] }.replay() is none
 }
 
 test "a save is written as it always has been, and is read as the same evening" {
@@ -44,8 +44,15 @@ test "a save has either a rival or two friends, whose names have to be valid" {
   expect json.try_decode<Record>(`{"deal":16}`) is none
 }
 
+test "a record reads back as it was written, whoever it's with" (rival: Rival, deal: u32) {
+  for company in [Company.rival(rival), Company.friends(Friends.named("Sol", "Luna"))] {
+    record = Record { company, deal, moves: [:dance([4, 3, 5]), :bow_out] }
+    expect json.decode<Record>(json.encode(record)) == record
+  }
+}
+
 test "a record that goes on after the evening is over isn't replayed" {
-  var evening = dealt(2), record = Record { rival: :fox, deal: 2 }
+  var evening = dealt(2), record = Record { company: :rival(:fox), deal: 2 }
   while evening.winner() is none {
     move = thrifty_move(evening)
     evening.play(move)
@@ -58,16 +65,19 @@ test "a record that goes on after the evening is over isn't replayed" {
 }
 
 test "a save gives way only to the same evening with all of its moves" {
-  kept = Record { rival: :fox, deal: 16, moves: [:dance([4, 3, 5]), :bow_out] }
+  kept = Record { company: :rival(:fox), deal: 16, moves: [:dance([4, 3, 5]), :bow_out] }
   expect kept.gives_way_to(kept)
   expect kept.gives_way_to(Record { ..kept, moves: kept.moves + [:dance([7])] })
   expect not kept.gives_way_to(Record { ..kept, moves: [:dance([4, 3, 5])] })
   expect not kept.gives_way_to(Record { ..kept, moves: [:dance([4, 3, 5]), :dance([5, 1, 2, 1])] })
   expect not kept.gives_way_to(Record { ..kept, deal: 17 })
-  expect not kept.gives_way_to(Record { ..kept, rival: :condor })
+  expect not kept.gives_way_to(Record { ..kept, company: :rival(:condor) })
 
-  shared = Record { friends: Friends.named("Sol", "Luna"), deal: 16, moves: kept.moves }
+  shared = Record { company: :friends(Friends.named("Sol", "Luna")), deal: 16, moves: kept.moves }
   expect shared.gives_way_to(shared)
   expect not kept.gives_way_to(shared) and not shared.gives_way_to(kept)
-  expect not shared.gives_way_to(Record { ..shared, friends: Friends.named("Luna", "Sol") })
+  expect not shared.gives_way_to(Record {
+    ..shared,
+    company: :friends(Friends.named("Luna", "Sol")),
+  })
 }

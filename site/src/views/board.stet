@@ -32,7 +32,7 @@ fn described(side: Side) -> Text { "{game.label_of(side)}: {listed(cards_of(side
 pub view Board() {
   live width = (if @call.is_empty() { max(@reply.size, 1) } else { @call.size + 1 }) * column_width
   live has_remark = game.phase is :bowed or (@call.is_empty() and @reply.is_empty())
-  live frame = if @has_remark and game.friends is not none {
+  live frame = if @has_remark and game.company is :friends(_) {
     max(@width, widest_remark)
   } else {
     @width
@@ -64,7 +64,7 @@ pub view Board() {
 }
 
 view Lane(side: Side, width: Int) {
-  live name = game.name_of(side)
+  live name = game.company.name_of(side)
 
   if side != @replier {
     <Contour cards={@call}/>

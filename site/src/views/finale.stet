@@ -29,7 +29,7 @@ pub view Finale(winner: Side) {
   <Sash/>
   if game.is_played(winner) {
     <p class="prompt">
-      if game.name_of(winner) is some(name) {
+      if game.company.name_of(winner) is some(name) {
         "{name}, dance any move you like: it costs nothing now."
       } else {
         "The square is yours. Dance any move you like: it costs nothing now."
@@ -49,10 +49,10 @@ view Verdict(winner: Side) {
   live width = max(solo.trail.size, 1) * column_width
 
   <section class="verdict" aria-label="The result" tabindex="-1" autofocus>
-    <h2 class.friend={game.friends is not none}>
-      match game.name_of(winner) {
+    <h2 class.friend={game.company is :friends(_)}>
+      match game.company.name_of(winner) {
         none => "The closing solo is yours"
-        some(name) if game.friends is none => "{name} takes the closing solo"
+        some(name) if not game.is_played(winner) => "{name} takes the closing solo"
         some(name) => "{name} wins the solo"
       }
     </h2>

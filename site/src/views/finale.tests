@@ -74,5 +74,5 @@ test "a rematch is with the same rival, and a new deal" {
   tab = win(rival: :condor)
   tab.click("Rematch")
   expect prompt(tab) == "Kuntur is thinking…"
-  expect saved(tab).rival == :condor and saved(tab).deal != 16
+  expect saved(tab).company == :rival(:condor) and saved(tab).deal != 16
 }

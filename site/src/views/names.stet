@@ -17,7 +17,7 @@ pub view Names(on.close) {
     }
 
     on.close()
-    game.duel(pair)
+    game.begin(:friends(pair))
   }
 
   <Dialog class="names as-friends" aria-label="Play a friend" on.close={on.close()}>

@@ -75,5 +75,5 @@ test "an unfinished evening gives way to friends once the question is answered" 
   give_names(tab, "Sol", "Luna")
   tab.click("Start a new one")
   expect is_covered_for(tab, "Sol") and tab.is_focused("Show Sol's hand")
-  expect saved(tab).rival is none and saved(tab).moves.is_empty() and saved(tab).deal != 16
+  expect saved(tab).company is :friends(_) and saved(tab).moves.is_empty() and saved(tab).deal != 16
 }

@@ -21,7 +21,7 @@ pub view Sash() {
 view Woven(ended: Exchange) {
   live name = game.label_of(ended.winner())
 
-  <li class="woven {ended.winner().name}" class.friend={game.friends is not none}>
+  <li class="woven {ended.winner().name}" class.friend={game.company is :friends(_)}>
     <svg viewBox="-4 -3 78 24" aria-hidden="true">
       <polyline points={zigzag(ended.call() else [])}/>
     </svg>

@@ -19,16 +19,20 @@ live prompt = match game.phase {
     "This browser can't save a hint just now, so none was spent."
   :choosing if game.hinting is :given => wording.hint(game.draft, game.evening.mover().stamina)
   :choosing => wording.advice(game.evening, game.draft)
-  :thinking => "{game.label_of(@next)} is thinking…"
-  :dancing(_) => game.name_of(@latest).map(name => "{name} dances.") else "You dance."
-  :bowed => wording.outcome(game.shown.applause(), game.name_of(@latest), game.name_of(@next))
+  :thinking(rival) => "{rival.title} is thinking…"
+  :dancing(_) => game.company.name_of(@latest).map(name => "{name} dances.") else "You dance."
+  :bowed => wording.outcome(
+    game.shown.applause(),
+    game.company.name_of(@latest),
+    game.company.name_of(@next),
+  )
   :welcome | :finale => ""
 }
 
 // On a later turn, what was missed mustn't seem to be about the sequence that's on the board now.
-live lead: Text? = if game.is_choosing { "When you bowed out" } else { game.name_of(@next) }
+live lead: Text? = if game.is_choosing { "When you bowed out" } else { game.company.name_of(@next) }
 
-live whose = game.name_of(game.player).map(name => "{name}'s") else "Your"
+live whose = game.company.name_of(game.player).map(name => "{name}'s") else "Your"
 
 pub view Tray() {
   live is_wrong = game.is_choosing and advise(game.evening, game.draft) is :slip(_) | :too_tired
@@ -51,8 +55,9 @@ pub view Tray() {
         <Icon name={icons.lightbulb}/>
         <span>
           "Hint "
-          if game.phase is :covered | :choosing and game.friends is some(friends) {
-            <small>"{friends.on(game.player).hints_left()} left"</small>
+          if game.phase is :covered | :choosing
+              and game.company.friend_on(game.player) is some(friend) {
+            <small>"{friend.hints_left()} left"</small>
           }
         </span>
       </button>

@@ -29,7 +29,7 @@ pub view Welcome(on.help) {
     }
     if game.waiting is some(waiting) {
       <button class="primary" on.click={game.resume()}>
-        "Continue with {wording.company(waiting)}"
+        "Continue with {wording.names(waiting.company)}"
       </button>
     } else if game.has_saved_solo {
       <button on.click={game.resume()}>"See the closing solo"</button>
@@ -45,7 +45,7 @@ pub view Welcome(on.help) {
 }
 
 view Challenge(rival: Rival) {
-  <button class="plain challenge first as-{rival.name}" on.click={game.challenge(rival)}>
+  <button class="plain challenge first as-{rival.name}" on.click={game.begin(:rival(rival))}>
     <svg viewBox="-130 -240 260 255" aria-hidden="true">
       <Figure pose={poses.of_card(favorite_move(rival))}/>
     </svg>
