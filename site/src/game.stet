@@ -1,18 +1,15 @@
 // The evening that's being played, and the pace at which it's shown.
-import json
-import storage
-import widgets/dialog
 import ./music
 import ./rules/company { Company }
-import ./rules/evening as rules { Move }
+import ./rules/evening as rules { Evening, Move }
 import ./rules/exchange { Exchange, Side, longest_opening }
 import ./rules/friends as pairs { Friends }
 import ./rules/hindsight { Hindsight }
 import ./rules/cheapest
-import ./rules/record as records { Record }
+import ./rules/record { dealt }
 import ./rules/rivals { Rival }
 import ./rules/sequence { Card }
-import ./wording
+import ./saving
 
 pub const beat_length = 420ms
 const thinking_time = 800ms
@@ -28,13 +25,7 @@ pub type Phase =
   | bowed
   | finale
 
-const save_key = "evening"
-
-live saved = storage.slot(save_key, records.blank)
-pub live beaten = storage.slot("beaten", List<Rival>())
-
-var record = records.blank
-pub var evening = records.dealt(0)
+pub var evening = dealt(0)
 pub var phase = Phase.welcome
 
 // The positions in the player's hand of the cards that they've laid so far, in order.
@@ -49,7 +40,7 @@ pub var hinting = Hinting.unasked
 var hindsight: Hindsight? = none
 
 // What would be saved always replays to the evening on the screen.
-tested claim @record.replay() is some(replayed)
+tested claim saving.record.replay() is some(replayed)
   and (replayed.past, replayed.current) == (@evening.past, @evening.current)
   and (replayed.second.hand, replayed.first.hand) == (@evening.second.hand, @evening.first.hand)
 
@@ -57,7 +48,7 @@ tested claim @record.replay() is some(replayed)
 tested claim @picked.all(at => @picked.count(other => other == at) == 1)
 tested claim @picked.is_empty() or @phase is :choosing
 
-pub live company = @record.company
+pub live company = saving.record.company
 live hides_hands = @company.hides_hands()
 
 // Whose cards the tray holds.
@@ -87,11 +78,11 @@ pub live can_bow = @is_choosing and @evening.refusal(:bow_out) is none
 
 pub live can_hint = @is_choosing
   and @evening.current.call() is not none
-  and (@company.friend_on(@player)?.can_have_hint(@record.moves.size) else true)
+  and (@company.friend_on(@player)?.can_have_hint(saving.record.moves.size) else true)
 
 // A friend is given a hint only on a turn that it's been spent on.
 tested claim if @hinting is :given and @company is :friends(friends) {
-  friends.on(@player).hinted_turns.has(@record.moves.size)
+  friends.on(@player).hinted_turns.has(saving.record.moves.size)
 }
 
 live longest_draft = @evening.current.call().map(call => call.size + 1) else longest_opening
@@ -104,26 +95,13 @@ pub live shown: Exchange = @evening.past.get(@exchange_index) else @evening.curr
 // Which card of the latest sequence is being danced.
 pub live beat: Int? = if @phase is :dancing(at) { at } else { none }
 
-// The saved evening, if it's begun and isn't over.
-pub live waiting: Record? = if is_unfinished(@saved.value) { @saved.value } else { none }
-
-// Whether the saved evening is over. The player may have left it before its solo.
-pub live has_saved_solo = @saved.value.replay()?.winner() is not none
-
 // Whether somebody at this screen moves for this side.
 pub fn is_played(side: Side) -> Bool { @company.rival_on(side) is none }
 
 pub fn label_of(side: Side) -> Text { @company.name_of(side) else "You" }
 
-fn is_unfinished(kept: Record) -> Bool {
-  kept.is_begun() and kept.replay() is some(replayed) and replayed.winner() is none
-}
-
-// Whether another tab has saved something that this one would erase if it played on.
-pub live is_overtaken = @record.is_begun() and not @saved.value.gives_way_to(@record)
-
 task step_back {
-  run while @is_overtaken and @evening.winner() is none
+  run while saving.is_overtaken and @evening.winner() is none
 
   leave()
 }
@@ -134,28 +112,15 @@ pub fn rematch() { begin(@company.for_rematch()) }
 pub action begin(chosen: Company) {
   skip if running
 
-  // Another tab may play on while the question is open, and then the answer no longer holds.
-  var given_up: Record? = none
-  loop {
-    @saved.read_again()
-    if not is_unfinished(@saved.value) or given_up == @saved.value { break }
-    given_up = @saved.value
-    question = wording.giving_up(@saved.value.company)
-    if not await dialog.confirm(question, accept: "Start a new one", decline: "Keep it") { return }
-  }
-
-  open(Record { company: chosen, deal: u32(Random.below(1 << 32)) })
-  @saved.set(@record)
+  if await saving.may_start() { open(saving.start(chosen)) }
 }
 
 pub fn resume() {
-  @saved.read_again()
-  open(@saved.value)
+  if saving.load() is some(kept) { open(kept) }
 }
 
-fn open(kept: Record) {
-  @evening = kept.replay() else return
-  @record = kept
+fn open(take opened: Evening) {
+  @evening = opened
   @hindsight = none
   clear()
   go_on()
@@ -182,9 +147,9 @@ pub fn go_on() {
 }
 
 pub fn show_hand() {
-  // A tab that was frozen may not have heard that this turn has been played.
-  @saved.read_again()
-  if @is_overtaken { return leave() }
+  // This turn may have been played in another tab.
+  saving.catch_up()
+  if saving.is_overtaken { return leave() }
   if @phase is :covered { @phase = :choosing }
 }
 
@@ -241,24 +206,15 @@ pub fn hint() {
 
 // Saves a friend's hint as spent, and returns whether it can be given.
 fn pay_for_hint(take pair: Friends) -> Bool {
-  before = @record
-  if not pair.take_hint(@player, before.moves.size) { return false }
-  @record.company = :friends(pair)
-  if not save() { return false }
-
-  // If the save failed, and left this evening in the browser, a reload would win the hint back.
-  if stored() is some(kept) and kept.is_carried_on_by(before) and kept.company != @company {
-    @record = before
-    @saved.set(before)
-    @hinting = :withheld
-    return false
+  if not pair.take_hint(@player, saving.record.moves.size) { return false }
+  match saving.spend_hint(pair) {
+    :saved => return true
+    :overtaken => leave()
+    :failed => @hinting = :withheld
   }
 
-  true
+  false
 }
-
-// What a reload would find. The slot differs if it's holding a save that failed.
-fn stored() -> Record? { json.try_decode<Record>(try Storage.get(:local, save_key)) }
 
 pub fn dance() {
   if @can_dance { play(:dance(@draft)) }
@@ -273,24 +229,11 @@ pub fn bow_out() {
 fn play(move: Move) {
   put_hand_away()
   @evening.play(move) catch _ { panic("a move is checked before it's played") }
-  @record.moves.push(move)
-  if not save() { return }
+  saving.add_move(move)
+  if saving.is_overtaken { return leave() }
 
   @phase = if move is :bow_out { :bowed } else { :dancing(0) }
-  if @evening.winner() == :second and @company is :rival(rival) { remember_win(rival) }
-}
-
-// A tab that was frozen may not have heard that it's been overtaken. Then this leaves the evening,
-// and returns false.
-fn save() -> Bool {
-  played = @record
-  @saved.change(it => if it.gives_way_to(played) { it = copy played })
-  if @is_overtaken { leave() }
-  not @is_overtaken
-}
-
-fn remember_win(loser: Rival) {
-  @beaten.change(it => if not it.has(loser) { it.push(loser) })
+  if @evening.winner() == :second and @company is :rival(rival) { saving.remember_win(rival) }
 }
 
 // All waiting is here, so leaving an evening stops whatever was about to happen in it.

@@ -211,10 +211,10 @@ fn act(tab: BrowserTab, step: Step) {
     :reload => tab.reload()
     :pause => wait(3s)
     :move_unheard => {
-      var record = saved(tab)
-      evening = record.replay() else panic("a save always replays")
-      if evening.winner() is none { record.moves.push(thrifty_move(evening)) }
-      save_elsewhere(tab, record, is_heard: false)
+      var ahead = saved(tab)
+      evening = ahead.replay() else panic("a save always replays")
+      if evening.winner() is none { ahead.moves.push(thrifty_move(evening)) }
+      save_elsewhere(tab, ahead, is_heard: false)
     }
     :try_another => {
       if tab.is_visible("Rivals") and not tab.is_visible("Rematch") { tab.click("Rivals") }

@@ -5,6 +5,7 @@ import ../art/scenery { Scenery }
 import ../game
 import ../rules/rivals { Rival }
 import ../rules/sequence { Card }
+import ../saving
 import ../wording
 import ./names { Names }
 
@@ -24,14 +25,14 @@ pub view Welcome(on.help) {
       <h1>"Answer and Add a Step"</h1>
       <p>"Echo the rises and falls of your rival's cards, then go one card further."</p>
     </hgroup>
-    if game.is_overtaken {
+    if saving.is_overtaken {
       <p class="notice" role="status">"Play has gone on in another tab."</p>
     }
-    if game.waiting is some(waiting) {
+    if saving.waiting is some(company) {
       <button class="primary" on.click={game.resume()}>
-        "Continue with {wording.names(waiting.company)}"
+        "Continue with {wording.names(company)}"
       </button>
-    } else if game.has_saved_solo {
+    } else if saving.has_solo {
       <button on.click={game.resume()}>"See the closing solo"</button>
     }
     <h2>"Choose your rival"</h2>
@@ -51,7 +52,7 @@ view Challenge(rival: Rival) {
     </svg>
     <span class="kicker">
       {rival.level}
-      if game.beaten.value.has(rival) { " · beaten ★" }
+      if saving.is_beaten(rival) { " · beaten ★" }
     </span>
     <strong>"{rival.title}, {rival.animal}"</strong>
     <span class="manner">{rival.manner}</span>
