@@ -1,6 +1,8 @@
 // Playing by keyboard. A card's number lays it.
 import widgets/shortcuts { Command, Listener }
+import ./draft
 import ./game
+import ./hints
 import ./rules/sequence { Card }
 import ./solo
 
@@ -32,9 +34,9 @@ pub fn press(event: KeyEvent) {
   // A key that's held down mustn't lay a second card, or bow out of the next exchange too.
   if event.repeat { return }
   match request {
-    :lay(card) => if game.phase is :finale { solo.improvise(card) } else { game.lay(card) }
-    :take_back => if game.picked.last() is some(at) { game.toggle(at) }
-    :hint => game.hint()
+    :lay(card) => if game.phase is :finale { solo.improvise(card) } else { draft.lay(card) }
+    :take_back => if draft.places.last() is some(at) { draft.toggle(at) }
+    :hint => hints.give()
     :bow_out => game.bow_out()
   }
 

@@ -1,6 +1,7 @@
 // The sequence to answer and the answer to it, with the shape that they share between them. The
 // first dancer's cards are always above, and the second's below.
 import ../art/contour { Blanks, Contour, ShapeLabels, column_width, lane_height }
+import ../draft
 import ../game
 import ../rules/exchange { Side }
 import ../rules/sequence { Card, shape }
@@ -18,7 +19,7 @@ live replier = game.shown.dancer_of(@settled)
 
 // A rival's cards are turned up one at a time, as they're danced.
 live reply: List<Card> = match game.beat {
-  none => game.draft
+  none => draft.cards
   some(_) if game.is_played(@replier) => game.shown.sequences[@settled]
   some(beat) => game.shown.sequences[@settled][..beat + 1]
 }

@@ -1,3 +1,4 @@
+import ../draft
 import ../game
 import ../rules/dancer { draw_allowance, full_stamina, stamina_per_card }
 import ../rules/exchange { Side }
@@ -7,7 +8,7 @@ import ../rules/sequence { cost }
 pub view Gauge(side: Side) {
   live name = game.label_of(side)
   live stamina = game.evening.dancer(side).stamina
-  live promised = if side == game.player { cost(game.draft) } else { 0 }
+  live promised = if side == game.player { cost(draft.cards) } else { 0 }
   live held = game.evening.dancer(side).hand.size
 
   <section class="gauge {side.name}" aria-label={@name}>

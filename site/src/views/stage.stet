@@ -2,6 +2,7 @@
 import ../art/figure { Portrait }
 import ../art/poses { Pose }
 import ../art/scenery { Scenery }
+import ../draft
 import ../game
 import ../rules/exchange { Side }
 import ./board { Board }
@@ -16,7 +17,7 @@ fn pose_of(side: Side) -> Pose {
     :dancing(beat) if not has_turn and game.shown.call() is some(cards) =>
       poses.of_card(cards[beat])
     // A dancer tries out each card as it's laid.
-    :choosing if has_turn and game.draft.last() is some(card) => poses.of_card(card)
+    :choosing if has_turn and draft.cards.last() is some(card) => poses.of_card(card)
     else => poses.ready
   }
 }
